@@ -8,11 +8,13 @@ import server/config
 import server/http
 import server/saved_state
 import ./access
+import ./airlines
 import ./lots
 import ./state { database }
 
 fn add_routes(edit router: http.Router<Text>) {
   lots.add_routes(edit router)
+  airlines.add_routes(edit router)
   router.health("/healthz", () => true)
 }
 
