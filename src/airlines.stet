@@ -4,7 +4,7 @@ import json { Json }
 import time { YearMonth }
 import server/http { Created, Request, Response }
 import server/verbs { Verbs }
-import ./access { Operator }
+import ./access { Manager, Operator }
 import ./contract { Terms }
 import ./names { Name }
 import ./state { Airline, database, Title }
@@ -33,7 +33,8 @@ fn add(operator: Operator, request: Request, new: NewAirline) -> Response {
 data DatedTerms is Json { from_month: YearMonth, terms: Terms }
 data AirlineReply is Json { airline: Text, title: Text, contract: List<DatedTerms> }
 
-fn show(_: Operator, request: Request, airline: Str) -> AirlineReply {
+fn show(manager: Manager, request: Request) -> AirlineReply {
+  airline = manager.airline
   database.read(request, state => {
     title = error.found(state.airlines.get(airline)).title
     contract = state.terms.all()

@@ -8,6 +8,7 @@ import server/config
 import server/http
 import server/saved_state
 import ./access
+import ./access_keys
 import ./airlines
 import ./lots
 import ./state { database }
@@ -15,6 +16,7 @@ import ./state { database }
 fn add_routes(edit router: http.Router<Text>) {
   lots.add_routes(edit router)
   airlines.add_routes(edit router)
+  access_keys.add_routes(edit router)
   router.health("/healthz", () => true)
 }
 

@@ -1,5 +1,6 @@
 // Helpers for the tests that run the real server on a simulated network, disk and clock. Each of
 // those begins just after 09:00 on 2027-03-01.
+import json
 import server/scenarios { TestClient, as_user }
 import ./main
 
@@ -11,4 +12,16 @@ pub fn with_server(scene: fn()) {
 
 pub fn operator() -> TestClient {
   as_user("operator").with_header("authorization", "Bearer {operator_token}")
+}
+
+pub fn add_airline(name: Str) {
+  body = json.object().put("airline", name).put("title", "{name} air").finish()
+  expect operator().post("/airlines", body).status() == 201
+}
+
+// Returns a client with a new key. `place` is a lot, or for a manager an airline.
+pub fn key_for(role: Str, place: Str) -> TestClient {
+  body =
+    json.object().put("holder", "{place} {role}").object("grant", json.object().put(role, place))
+  as_user("{place}-{role}").with_login(operator().post("/keys", body.finish()))
 }

@@ -1,8 +1,11 @@
 // The stored data, and the rules that every change to it has to pass.
+import error
+import json { Json }
 import time { YearMonth }
 import server/saved_state { Tx }
 import server/store
 import ./contract { Terms }
+import ./names { Name }
 
 pub type Zone = near | remote
 pub data Lot { zone: Zone }
@@ -10,10 +13,22 @@ pub data Lot { zone: Zone }
 pub type Title = Text where 1 <= it.char_count() <= 200
 pub data Airline { title: Title }
 
+// What a key is for. A gate or an attendant has one lot, and a manager has one airline.
+pub type Grant = gate(Name) | attendant(Name) | manager(Name)
+pub Grant is Json
+
+pub data AccessKey { hash: Text, holder: Title, grant: Grant }
+pub data KeyIndexes { pub hash: store.Index<Text> }
+
+KeyIndexes is store.Indexes<Text, AccessKey> {
+  fn add_keys(edit self, _id: Text, key: AccessKey) { @hash.add_unique(key.hash) }
+}
+
 pub type State {
   pub lots: store.Table<Text, Lot> = store.Table(),
   pub airlines: store.Table<Text, Airline> = store.Table(),
   pub terms: store.Table<(Text, YearMonth), Terms> = store.Table(),  // by airline and first month
+  pub keys: store.Table<Text, AccessKey, store.InMemory, KeyIndexes> = store.Table(),  // by id
 }
 
 pub State is store.Tables
@@ -21,9 +36,16 @@ pub State is store.Tables
 pub const database = saved_state.Database<State>.new()
 
 pub State is saved_state.Stored {
+  // A key may be revoked while a request that used it is still running.
+  fn check_caller(self, user: saved_state.AppUser, _now: Moment) {
+    if user.key_hash is not none and not @keys.has(user.id) {
+      fail error.new(401, code: "key_revoked")
+    }
+  }
+
   fn rules(before: State, after: State, edit tx: Tx) {
     // A new table won't compile until it's listed here.
-    State { lots, airlines: _, terms: _ } = after
+    State { lots, airlines: _, terms: _, keys: _ } = after
 
     // A lot's zone sets the price of every stay that was ever in it.
     tx.guard_rule("a lot never changes", lots.all_old_rows(before.lots, _ => false))
