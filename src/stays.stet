@@ -1,0 +1,144 @@
+// Rebuilds one car's stays from what the gates and the attendants saw of it. The stays depend only
+// on the times of those sightings, so one that arrives late is as good as one that came at once.
+
+// `entry` and `exit` come from gates, and `present` and `absent` from lot checks.
+pub table Seen | order_in_a_tie: Int {
+  entry        | 3
+  present      | 0
+  absent       | 2
+  exit         | 1
+}
+
+pub data Sighting { at: Moment, lot: Text, seen: Seen }
+
+pub type Ending =
+  | exited        // A gate saw it leave.
+  | still_parked  // as far as anyone knows
+  | found_gone    // A lot check didn't find it.
+  | seen_again    // It entered again, or turned up in another lot, so it must have left.
+
+// A stay that is over lasted until `last_seen`. If no gate saw the car leave, it may have stayed
+// for longer, but nobody can show that.
+pub data Stay { lot: Text, began: Moment, last_seen: Moment, has_entry: Bool, ending: Ending }
+  where began <= last_seen
+
+pub type Flag = no_entry | no_exit
+
+pub fn Stay.flags(self) -> List<Flag> {
+  claim result.has(:no_entry) == not @has_entry
+  claim result.has(:no_exit) == (@ending is not :exited)
+
+  var flags = List<Flag>()
+  if not @has_entry { flags.push(:no_entry) }
+  if @ending is not :exited { flags.push(:no_exit) }
+  flags
+}
+
+// Returns the stays, earliest first. The sightings may be in any order.
+pub fn rebuild(sightings: [Sighting]) -> List<Stay> {
+  claim every stay in result { is_backed(stay, sightings) }
+  claim every stay in result {
+    every sighting in sightings { not contradicts(sighting, stay) }
+  }
+
+  claim every sighting in sightings { is_accounted_for(sighting, result) }
+  claim follow_each_other(result)
+
+  in_order = sightings.sorted_by(it => (it.at, it.seen.order_in_a_tie, it.lot[..]))
+  var stays = List<Stay>()
+  for done, sighting in in_order {
+    invariant explains(stays, in_order[..done])
+
+    prove every it in in_order[..done] { it.at <= sighting.at }
+    follow(edit stays, sighting, proof_only(in_order[..done]))
+  }
+
+  stays
+}
+
+// Takes in the sighting that comes after `earlier`, which are those that the stays came from.
+fn follow(edit stays: List<Stay>, sighting: Sighting, earlier: ProofOnly<List<Sighting>>) {
+  proved require explains(stays, earlier), every it in earlier { it.at <= sighting.at }
+  claim explains(stays, earlier + [sighting])
+
+  Sighting { at, lot, seen } = sighting
+  if edit stays.last() is some(last) {
+    is_same_lot = last.lot == lot
+
+    // An entry comes last in a tie, as suits a car that leaves and comes straight back. If the car
+    // wasn't there before, the entry belongs to the stay that the rest of the tie began.
+    if seen is :entry and is_same_lot and last.began == at {
+      last.has_entry = true
+      return
+    }
+
+    if last.ending is :still_parked {
+      match (seen, is_same_lot) {
+        (:present, true) => {
+          last.last_seen = at
+          return
+        }
+        (:exit, true) => {
+          last.last_seen = at
+          last.ending = :exited
+          return
+        }
+        (:absent, true) => last.ending = :found_gone
+        (:absent, false) => {}
+        (:entry, _) | (:present | :exit, false) => last.ending = :seen_again
+      }
+    }
+  }
+
+  if seen is :absent { return }
+  ending: Ending = if seen is :exit { :exited } else { :still_parked }
+  stays.push(Stay { lot, began: at, last_seen: at, has_entry: seen is :entry, ending })
+}
+
+spec fn explains(stays: [Stay], sightings: [Sighting]) -> Bool {
+  follow_each_other(stays)
+    and (every stay in stays { is_backed(stay, sightings) })
+    and (every stay in stays {
+      every it in sightings { not contradicts(it, stay) }
+    })
+    and (every it in sightings { is_accounted_for(it, stays) })
+}
+
+// The car was really seen in that lot at both ends of the stay, by a gate unless it's flagged.
+spec fn is_backed(stay: Stay, sightings: [Sighting]) -> Bool {
+  (any it in sightings {
+    shows_car(it, stay.lot, stay.began) and (it.seen is :entry or not stay.has_entry)
+  })
+    and (any it in sightings {
+      shows_car(it, stay.lot, stay.last_seen) and (it.seen is :exit or stay.ending is not :exited)
+    })
+}
+
+spec fn shows_car(sighting: Sighting, lot: Str, at: Moment) -> Bool {
+  sighting.seen is not :absent and sighting.lot == lot and sighting.at == at
+}
+
+// In the middle of the stay, the car passed a gate, was missing from the lot, or was in another.
+spec fn contradicts(sighting: Sighting, stay: Stay) -> Bool {
+  is_during =
+    stay.began < sighting.at and (sighting.at < stay.last_seen or stay.ending is :still_parked)
+  is_during
+    and if sighting.lot == stay.lot {
+      sighting.seen is not :present
+    } else {
+      sighting.seen is not :absent
+    }
+}
+
+spec fn is_accounted_for(sighting: Sighting, stays: [Stay]) -> Bool {
+  sighting.seen is :absent or any stay in stays {
+    stay.lot == sighting.lot and stay.began <= sighting.at <= stay.last_seen
+  }
+}
+
+// The car is never in two places at once.
+spec fn follow_each_other(stays: [Stay]) -> Bool {
+  every i in 1..stays.size {
+    stays[i - 1].ending is not :still_parked and stays[i - 1].last_seen <= stays[i].began
+  }
+}

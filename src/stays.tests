@@ -1,0 +1,67 @@
+import random
+
+// Reads sightings such as "entry a 0, exit a 30", each with its lot and its minute.
+fn sightings_in(story: Str) -> List<Sighting> {
+  story.split(',').map(part => {
+    [seen, lot, minute] = part.words().list() else panic("a sighting has three words")
+    Sighting {
+      at: Moment.epoch() + 1m * (minute.to_int() else panic("that's a number")),
+      lot,
+      seen: Seen.from_name(seen) else panic("that's a kind of sighting"),
+    }
+  })
+}
+
+fn stays_in(story: Str) -> Text {
+  rebuild(sightings_in(story))
+    .map(stay => {
+      "{stay.lot} {stay.began.seconds() / 60}-{stay.last_seen.seconds() / 60} {stay.ending} {stay.flags()}"
+    })
+    .join(", ")
+}
+
+test "an entry and an exit make a stay, whichever arrives first" {
+  expect rebuild([]).is_empty()
+  expect stays_in(each("entry a 0, exit a 30", "exit a 30, entry a 0")) == "a 0-30 exited []"
+}
+
+test "a stay with no exit is flagged, and ends when the car was last seen" {
+  expect stays_in("entry a 0") == "a 0-0 still_parked [no_exit]"
+  expect stays_in("entry a 0, present a 10, absent a 20") == "a 0-10 found_gone [no_exit]"
+  expect stays_in("entry a 0, present a 10, entry a 20, exit a 30")
+    == "a 0-10 seen_again [no_exit], a 20-30 exited []"
+}
+
+test "a stay with no entry is flagged, and begins when the car was first seen" {
+  expect stays_in("exit a 30") == "a 30-30 exited [no_entry]"
+  expect stays_in("present a 10, exit a 30") == "a 10-30 exited [no_entry]"
+}
+
+test "a stay is in one lot" {
+  expect stays_in("entry a 0, exit b 30") == "a 0-0 seen_again [no_exit], b 30-30 exited [no_entry]"
+  expect stays_in("entry a 0, absent b 10, exit a 30") == "a 0-30 exited []"
+}
+
+test "a late exit replaces what a lot check settled" {
+  expect stays_in("entry a 0, absent a 20, exit a 15") == "a 0-15 exited []"
+}
+
+test "sightings at the same moment are read in the order that makes sense" {
+  expect stays_in("entry a 5, exit a 5") == "a 5-5 exited []"
+  expect stays_in("entry a 5, present a 5, exit a 9") == "a 5-9 exited []"
+  expect stays_in("entry a 0, exit a 5, present a 5, absent a 5") == "a 0-5 exited []"
+  expect stays_in("entry a 0, entry a 5, exit a 5, exit a 9") == "a 0-5 exited [], a 5-9 exited []"
+}
+
+type FewMinutes = Int where 0 <= it <= 6
+
+test "the order of arrival doesn't matter" (drawn: List<(FewMinutes, Bool, Seen)>, seed: u32) {
+  var sightings = drawn.map(((minute, is_first_lot, seen)) => {
+    Sighting { at: Moment.epoch() + 1m * minute, lot: if is_first_lot { "a" } else { "b" }, seen }
+  })
+
+  stays = rebuild(sightings)
+  var rng = random.new(seed)
+  rng.shuffle(edit sightings)
+  expect rebuild(sightings) == stays
+}
