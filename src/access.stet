@@ -57,3 +57,17 @@ pub Manager is verbs.Caller<Text> {
     Manager { airline: given.airline }
   }
 }
+
+data InLot { lot: Text }
+
+// Something that may report the entries and exits of the lot in the path.
+pub check Gate { pub readonly by: SignedIn<Text>, pub readonly lot: Text }
+
+pub Gate is verbs.Caller<Text> {
+  checks = ["gate"]
+  fn admit(take by: SignedIn<Text>, given: InLot, edit _tx: NoDatabase) -> Gate {
+    permit(by, :gate(given.lot))
+    _ = error.found(database.state().lots.get(given.lot))
+    Gate { by, lot: given.lot }
+  }
+}

@@ -8,7 +8,7 @@ test "a manager's key reads one airline, and changes nothing" {
     for name in ["kite", "lark"] { add_airline(name) }
     manager = key_for("manager", "kite")
     expect manager.get("/airlines/kite").status() == 200
-    for path in ["/airlines/lark", "/airlines/nobody", "/keys"] {
+    for path in ["/airlines/lark", "/airlines/nobody", "/airlines/Not%20a%20name", "/keys"] {
       expect manager.get(path).status() == 403
     }
 

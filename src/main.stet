@@ -10,13 +10,17 @@ import server/saved_state
 import ./access
 import ./access_keys
 import ./airlines
+import ./cars
 import ./lots
+import ./reports
 import ./state { database }
 
 fn add_routes(edit router: http.Router<Text>) {
   lots.add_routes(edit router)
   airlines.add_routes(edit router)
   access_keys.add_routes(edit router)
+  reports.add_routes(edit router)
+  cars.add_routes(edit router)
   router.health("/healthz", () => true)
 }
 

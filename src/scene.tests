@@ -1,7 +1,7 @@
 // Helpers for the tests that run the real server on a simulated network, disk and clock. Each of
 // those begins just after 09:00 on 2027-03-01.
 import json
-import server/scenarios { TestClient, as_user }
+import server/scenarios { Reply, TestClient, as_user }
 import ./main
 
 const operator_token = "the-operators-long-token"
@@ -24,4 +24,20 @@ pub fn key_for(role: Str, place: Str) -> TestClient {
   body =
     json.object().put("holder", "{place} {role}").object("grant", json.object().put(role, place))
   as_user("{place}-{role}").with_login(operator().post("/keys", body.finish()))
+}
+
+// Runs the scene with a near lot "north", a remote lot "field" and an airline "kite".
+pub fn with_airport(scene: fn()) {
+  with_server(() => {
+    expect operator().post("/lots", `{"lot":"north","zone":"near"}`).status() == 201
+    expect operator().post("/lots", `{"lot":"field","zone":"remote"}`).status() == 201
+    add_airline("kite")
+    scene()
+  })
+}
+
+// Reports a sighting of one of Kite's cars. `at` is a time in 2027, such as "02-01T08:00".
+pub fn report(seen: Str, plate: Str, at: Str, lot: Str = "north") -> Reply {
+  body = json.object().put("airline", "kite").put("plate", plate).put("at", "2027-{at}:00Z")
+  operator().post("/lots/{lot}/events", body.put("direction", seen).finish())
 }

@@ -5,7 +5,7 @@ import time { YearMonth }
 import server/saved_state { Tx }
 import server/store
 import ./contract { Terms }
-import ./names { Name }
+import ./parking { Parking }
 
 pub type Zone = near | remote
 pub data Lot { zone: Zone }
@@ -14,7 +14,7 @@ pub type Title = Text where 1 <= it.char_count() <= 200
 pub data Airline { title: Title }
 
 // What a key is for. A gate or an attendant has one lot, and a manager has one airline.
-pub type Grant = gate(Name) | attendant(Name) | manager(Name)
+pub type Grant = gate(Text) | attendant(Text) | manager(Text)
 pub Grant is Json
 
 pub data AccessKey { hash: Text, holder: Title, grant: Grant }
@@ -29,6 +29,7 @@ pub type State {
   pub airlines: store.Table<Text, Airline> = store.Table(),
   pub terms: store.Table<(Text, YearMonth), Terms> = store.Table(),  // by airline and first month
   pub keys: store.Table<Text, AccessKey, store.InMemory, KeyIndexes> = store.Table(),  // by id
+  pub parking: Parking = Parking(),
 }
 
 pub State is store.Tables
@@ -45,7 +46,7 @@ pub State is saved_state.Stored {
 
   fn rules(before: State, after: State, edit tx: Tx) {
     // A new table won't compile until it's listed here.
-    State { lots, airlines: _, terms: _, keys: _ } = after
+    State { lots, airlines: _, terms: _, keys: _, parking: _ } = after
 
     // A lot's zone sets the price of every stay that was ever in it.
     tx.guard_rule("a lot never changes", lots.all_old_rows(before.lots, _ => false))

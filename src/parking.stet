@@ -1,0 +1,80 @@
+// What has been reported about each car, and the stays that follow from it. The tables are private,
+// so a car's stays are rebuilt whenever its reports change.
+import error
+import server/store
+import ./names { Plate }
+import ./stays { Sighting, Stay }
+
+// How far a gate's clock may run ahead, and how late it may report. A time outside these comes from
+// a wrong clock, and could bill a car for years.
+const max_ahead = 5m
+const max_delay = 24h * 366
+
+const max_reports_per_car = 10_000
+
+pub data Car { airline: Text, plate: Plate }
+
+// `by` is the id of the key that sent it.
+pub data Report { sighting: Sighting, by: Text, received: Moment }
+
+pub type Parking {
+  reports: store.Table<(Text, Text, Text), Report> = store.Table(),  // by airline, plate and id
+  stays: store.Table<(Text, Text, Int), Stay> = store.Table(),  // by airline, plate and position
+}
+
+pub Parking is store.Tables
+
+pub fn Parking.new() -> Parking { Parking {} }
+
+fn Car.key(self) -> (Text, Text) { (@airline, "{@plate}") }
+
+// Returns each report with its id, in the order that they arrived.
+pub fn Parking.reports_of(self, car: Car) -> List<(Text, Report)> {
+  @reports.all().under(car.key()).to_list().map((((_, _, id), report)) => (id, report))
+}
+
+pub fn Parking.stays_of(self, car: Car) -> List<Stay> { @stays.all().under(car.key()).values() }
+
+// Returns the id of the report of this very sighting, if there has been one.
+pub fn Parking.find(self, car: Car, sighting: Sighting) -> Text? {
+  for row in @reports.all().under(car.key()) {
+    if row.value().sighting == sighting { return row.key().2 }
+  }
+
+  none
+}
+
+pub fn Parking.add(edit self, car: Car, id: Str, report: Report) {
+  if report.sighting.at > report.received + max_ahead {
+    fail error.new(422, "That time is in the future.", code: "in_the_future")
+  }
+
+  if report.sighting.at < report.received - max_delay {
+    fail error.new(422, "That time is over a year ago.", code: "too_old")
+  }
+
+  was_parked = @is_parked(car)
+  @reports.insert((car.airline, "{car.plate}", id), report)
+  @rebuild(car)
+
+  // A stay can always be ended, or a car at its limit would stay parked for ever.
+  ends_stay = was_parked and not @is_parked(car)
+  if @reports.count_under(car.key()) > max_reports_per_car and not ends_stay {
+    fail error.conflict("That car has too many reports.", code: "too_many_reports")
+  }
+}
+
+fn Parking.is_parked(self, car: Car) -> Bool {
+  @stays.all().under(car.key()).reversed().limit(1).values().any(it => it.ending is :still_parked)
+}
+
+fn Parking.rebuild(edit self, car: Car) {
+  (airline, plate) = car.key()
+  was = @stays_of(car)
+  rebuilt = stays.rebuild(@reports.all().under(car.key()).values().map(it => it.sighting))
+  for position, stay in rebuilt {
+    if was.get(position) != stay { @stays.put((airline, plate, position), stay) }
+  }
+
+  for position in rebuilt.size..was.size { @stays.remove((airline, plate, position)) }
+}

@@ -1,0 +1,46 @@
+// The routes by which gates say what they've seen.
+import error
+import json { Json }
+import server/http { Request, Response, SignedIn }
+import server/verbs { Verbs }
+import ./access { Gate }
+import ./names { Name, Plate }
+import ./parking { Car, Report }
+import ./state { database }
+import ./stays { Sighting }
+
+pub fn add_routes(edit router: http.Router<Text>) {
+  // A gate may not send an event again, so one is saved even if the gate hangs up.
+  router.with(http.Options { slow: :finish }, group => {
+    group.write("POST /lots/:lot/events", add_event)
+  })
+}
+
+type Direction = entry | exit
+data GateEvent is Json { airline: Name, plate: Plate, direction: Direction, at: Moment }
+
+fn add_event(gate: Gate, request: Request, event: GateEvent) -> Response {
+  seen: stays.Seen = match event.direction {
+    :entry => :entry
+    :exit => :exit
+  }
+
+  car = Car { airline: event.airline, plate: event.plate }
+  save(gate.by, request, car, Sighting { at: event.at, lot: gate.lot, seen })
+}
+
+data Saved is Json { id: Text }
+
+// A sighting that's sent again gets 200, and the id that it got the first time.
+fn save(caller: SignedIn<Text>, request: Request, car: Car, sighting: Sighting) -> Response {
+  database.write(request, caller, (state, tx) => {
+    if not state.airlines.has(car.airline) {
+      fail error.new(422, "No airline has that name.", code: "unknown_airline")
+    }
+
+    if state.parking.find(car, sighting) is some(id) { return http.json_of(200, Saved { id }) }
+    id = tx.new_id()
+    state.parking.add(car, id, Report { sighting, by: tx.user_id, received: tx.now })
+    http.json_of(201, Saved { id })
+  })
+}

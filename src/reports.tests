@@ -1,0 +1,49 @@
+import server/scenarios
+import ./scene { key_for, operator, report, with_airport }
+
+with scenarios
+
+test "a late exit splits a car's stays where it belongs" {
+  with_airport(() => {
+    expect report("entry", "AB1", "02-01T08:00").status() == 201
+    expect report("entry", "AB1", "02-10T08:00").status() == 201
+    before = operator().get("/airlines/kite/cars/AB1")
+    expect before.text_at("stays.0.ending") == "seen_again"
+    expect before.json_at("stays.0.flags") == `["no_exit"]`
+
+    expect report("exit", "AB1", "02-04T08:00").status() == 201
+    after = operator().get("/airlines/kite/cars/AB1")
+    expect after.int_at("stays.size") == 2 and after.json_at("stays.0.flags") == "[]"
+    expect after.text_at("stays.0.last_seen") == "2027-02-04T08:00:00.000Z"
+    expect after.text_at("reports.1.seen") == "exit"
+  })
+}
+
+test "an event that's sent again, however its plate is spelled, is saved once" {
+  with_airport(() => {
+    first = report("entry", "ab-1", "02-01T08:00")
+    again = report("entry", "AB 1", "02-01T08:00")
+    expect again.status() == 200 and again.text_at("id") == first.text_at("id")
+    expect operator().get("/airlines/kite/cars/Ab1").int_at("reports.size") == 1
+  })
+}
+
+test "an event needs the lot's gate, a known airline and a likely time" {
+  with_airport(() => {
+    event = `{"airline":"kite","plate":"AB1","direction":"entry","at":"2027-03-01T09:04:00Z"}`
+    gate = key_for("gate", "north")
+    expect gate.post("/lots/field/events", event).status() == 403
+    expect key_for("attendant", "north").post("/lots/north/events", event).status() == 403
+    expect operator().post("/lots/nowhere/events", event).status() == 404
+    for (right, wrong, code) in [
+      ("kite", "lark", "unknown_airline"),
+      ("09:04", "09:07", "in_the_future"),
+      ("2027", "2025", "too_old"),
+    ] {
+      expect gate.post("/lots/north/events", event.replace(right, wrong)).text_at("error") == code
+    }
+
+    expect operator().get("/airlines/kite/cars/AB1").status() == 404
+    expect gate.post("/lots/north/events", event).status() == 201
+  })
+}
