@@ -4,12 +4,17 @@ import json { Json }
 import server/http { Request }
 import server/verbs { Verbs }
 import ./access { Manager }
+import ./calendar { minute_of, month_of }
+import ./contract { Zone }
+import ./cover { Span }
+import ./meter
 import ./names { Plate }
 import ./parking { Car }
 import ./state { database }
 import ./stays { Ending, Flag, Seen, Stay }
 
 pub fn add_routes(edit router: http.Router<Text>) {
+  router.read("GET /airlines/:airline/occupancy", occupancy)
   router.read("GET /airlines/:airline/cars/:plate", show)
 }
 
@@ -42,6 +47,49 @@ fn show(manager: Manager, request: Request, plate: Plate) -> CarReply {
       plate,
       stays: state.parking.stays_of(car).map(stay => StayReply.of(stay)),
       reports: reports.sorted_by(it => it.at),
+    }
+  })
+}
+
+data When is http.Query { at: Moment? = none }
+data ParkedCar is Json { plate: Text, zone: Zone, is_covered: Bool, stay: StayReply }
+
+data Occupancy is Json {
+  at: Moment,
+  spaces: Int,
+  covered: Int,
+  overflow: Int,
+  cars: List<ParkedCar>,
+}
+
+// The cars that are parked in one minute. The first that isn't covered gets the next free space.
+fn occupancy(manager: Manager, request: Request, when: When) -> Occupancy {
+  now = Clock.now()
+  at = when.at else now
+  if at > now {
+    fail error.new(422, "That time is in the future.", code: "in_the_future")
+  }
+
+  minute = minute_of(at)
+  database.read(request, state => {
+    spaces = state.terms_in(manager.airline, month_of(at)).spaces
+    this_month = state.stays_in(manager.airline, month_of(at))
+    cars = meter.measure(this_month, Span { start: minute, end: minute + 1 }, spaces)
+      .filter(it => it.split.start < it.split.end)
+      .map(it => ParkedCar {
+        plate: it.car.plate,
+        zone: it.car.zone,
+        is_covered: it.split.covered_minutes() > 0,
+        stay: StayReply.of(it.car.stay),
+      })
+
+    covered = cars.count(it => it.is_covered)
+    Occupancy {
+      at: calendar.start_of_minute(minute),
+      spaces,
+      covered,
+      overflow: cars.size - covered,
+      cars,
     }
   })
 }

@@ -1,6 +1,7 @@
 // What an airline has agreed to rent, and at what prices.
 import json { Json }
 
+pub type Zone = near | remote
 pub type Spaces = Int where 0 <= it <= 1_000_000
 pub type Price = Int where 0 <= it <= 1_000_000_000  // in cents
 

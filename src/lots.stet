@@ -4,8 +4,9 @@ import json { Json }
 import server/http { Created, Request, Response }
 import server/verbs { Verbs }
 import ./access { Operator }
+import ./contract { Zone }
 import ./names { Name }
-import ./state { database, Lot, Zone }
+import ./state { database, Lot }
 
 pub fn add_routes(edit router: http.Router<Text>) { router.write("POST /lots", add) }
 

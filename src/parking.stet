@@ -1,7 +1,9 @@
 // What has been reported about each car, and the stays that follow from it. The tables are private,
 // so a car's stays are rebuilt whenever its reports change.
 import error
+import time { YearMonth }
 import server/store
+import ./calendar { month_of }
 import ./names { Plate }
 import ./stays { Sighting, Stay }
 
@@ -17,9 +19,25 @@ pub data Car { airline: Text, plate: Plate }
 // `by` is the id of the key that sent it.
 pub data Report { sighting: Sighting, by: Text, received: Moment }
 
+type StayKey = (Text, Text, Int)  // the airline, the plate, and the position among the car's stays
+
+data StayIndexes {
+  parked: store.Index<Text>,              // by airline
+  ended: store.Index<(Text, YearMonth)>,  // by airline, and each month that the stay touches
+}
+
+StayIndexes is store.Indexes<StayKey, Stay> {
+  fn add_keys(edit self, key: StayKey, stay: Stay) {
+    if stay.ending is :still_parked { return @parked.add(key.0) }
+    for month in month_of(stay.began).through(month_of(stay.last_seen)) {
+      @ended.add((key.0, month))
+    }
+  }
+}
+
 pub type Parking {
   reports: store.Table<(Text, Text, Text), Report> = store.Table(),  // by airline, plate and id
-  stays: store.Table<(Text, Text, Int), Stay> = store.Table(),  // by airline, plate and position
+  stays: store.Table<StayKey, Stay, store.InMemory, StayIndexes> = store.Table(),
 }
 
 pub Parking is store.Tables
@@ -34,6 +52,16 @@ pub fn Parking.reports_of(self, car: Car) -> List<(Text, Report)> {
 }
 
 pub fn Parking.stays_of(self, car: Car) -> List<Stay> { @stays.all().under(car.key()).values() }
+
+// Returns the airline's stays that are at least partly in the month, each with its plate.
+pub fn Parking.stays_in(self, airline: Str, month: YearMonth) -> List<(Text, Stay)> {
+  ended = @stays.all_with_key(it => it.ended, (airline, month)).to_list()
+  parked = @stays
+    .all_with_key(it => it.parked, airline)
+    .to_list()
+    .filter(((_, stay)) => month_of(stay.began) <= month)
+  (ended + parked).map((((_, plate, _), stay)) => (plate, stay))
+}
 
 // Returns the id of the report of this very sighting, if there has been one.
 pub fn Parking.find(self, car: Car, sighting: Sighting) -> Text? {

@@ -41,3 +41,13 @@ pub fn report(seen: Str, plate: Str, at: Str, lot: Str = "north") -> Reply {
   body = json.object().put("airline", "kite").put("plate", plate).put("at", "2027-{at}:00Z")
   operator().post("/lots/{lot}/events", body.put("direction", seen).finish())
 }
+
+// Kite then pays $90 for each space, and for overflow 2 cents a minute if near, or 1 if remote.
+pub fn set_spaces(from_month: Str, spaces: Int) {
+  terms = json.object()
+    .put("spaces", spaces)
+    .put("rent_cents_per_space", 9_000)
+    .put("near_cents_per_day", 2_880)
+    .put("remote_cents_per_day", 1_440)
+  expect operator().put("/airlines/kite/contract/{from_month}", terms.finish()).status() == 200
+}

@@ -4,10 +4,10 @@ import json { Json }
 import time { YearMonth }
 import server/saved_state { Tx }
 import server/store
-import ./contract { Terms }
+import ./contract { Terms, Zone }
+import ./meter { CarStay }
 import ./parking { Parking }
 
-pub type Zone = near | remote
 pub data Lot { zone: Zone }
 
 pub type Title = Text where 1 <= it.char_count() <= 200
@@ -35,6 +35,21 @@ pub type State {
 pub State is store.Tables
 
 pub const database = saved_state.Database<State>.new()
+
+// Fails if the airline's contract hadn't begun by then.
+pub fn State.terms_in(self, airline: Str, month: YearMonth) -> Terms {
+  latest = @terms.all().under(airline).through((airline, month)).reversed().limit(1).values()
+  latest.first()
+    else fail error.conflict("There's no contract for that month.", code: "no_contract")
+}
+
+// The airline's stays that are at least partly in the month.
+pub fn State.stays_in(self, airline: Str, month: YearMonth) -> List<CarStay> {
+  @parking.stays_in(airline, month).map(((plate, stay)) => {
+    lot = @lots.get(stay.lot) else panic("a lot is never removed")
+    CarStay { plate, zone: lot.zone, stay }
+  })
+}
 
 pub State is saved_state.Stored {
   // A key may be revoked while a request that used it is still running.
