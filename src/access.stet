@@ -71,3 +71,15 @@ pub Gate is verbs.Caller<Text> {
     Gate { by, lot: given.lot }
   }
 }
+
+// Someone who may check the lot in the path.
+pub check Attendant { pub readonly by: SignedIn<Text>, pub readonly lot: Text }
+
+pub Attendant is verbs.Caller<Text> {
+  checks = ["attendant"]
+  fn admit(take by: SignedIn<Text>, given: InLot, edit _tx: NoDatabase) -> Attendant {
+    permit(by, :attendant(given.lot))
+    _ = error.found(database.state().lots.get(given.lot))
+    Attendant { by, lot: given.lot }
+  }
+}

@@ -23,12 +23,18 @@ type StayKey = (Text, Text, Int)  // the airline, the plate, and the position am
 
 data StayIndexes {
   parked: store.Index<Text>,              // by airline
+  parked_in: store.Index<Text>,           // by lot
   ended: store.Index<(Text, YearMonth)>,  // by airline, and each month that the stay touches
 }
 
 StayIndexes is store.Indexes<StayKey, Stay> {
   fn add_keys(edit self, key: StayKey, stay: Stay) {
-    if stay.ending is :still_parked { return @parked.add(key.0) }
+    if stay.ending is :still_parked {
+      @parked.add(key.0)
+      @parked_in.add(stay.lot)
+      return
+    }
+
     for month in month_of(stay.began).through(month_of(stay.last_seen)) {
       @ended.add((key.0, month))
     }
@@ -61,6 +67,14 @@ pub fn Parking.stays_in(self, airline: Str, month: YearMonth) -> List<(Text, Sta
     .to_list()
     .filter(((_, stay)) => month_of(stay.began) <= month)
   (ended + parked).map((((_, plate, _), stay)) => (plate, stay))
+}
+
+// Returns the stays of the cars that should be in the lot, each with its airline and plate.
+pub fn Parking.parked_in(self, lot: Str) -> List<(Text, Text, Stay)> {
+  @stays
+    .all_with_key(it => it.parked_in, lot)
+    .to_list()
+    .map((((airline, plate, _), stay)) => (airline, plate, stay))
 }
 
 // Returns the id of the report of this very sighting, if there has been one.

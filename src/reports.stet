@@ -1,9 +1,9 @@
-// The routes by which gates say what they've seen.
+// The routes by which gates and attendants say what they've seen.
 import error
 import json { Json }
 import server/http { Request, Response, SignedIn }
 import server/verbs { Verbs }
-import ./access { Gate }
+import ./access { Attendant, Gate }
 import ./names { Name, Plate }
 import ./parking { Car, Report }
 import ./state { database }
@@ -14,6 +14,8 @@ pub fn add_routes(edit router: http.Router<Text>) {
   router.with(http.Options { slow: :finish }, group => {
     group.write("POST /lots/:lot/events", add_event)
   })
+
+  router.write("POST /lots/:lot/checks", add_check)
 }
 
 type Direction = entry | exit
@@ -27,6 +29,25 @@ fn add_event(gate: Gate, request: Request, event: GateEvent) -> Response {
 
   car = Car { airline: event.airline, plate: event.plate }
   save(gate.by, request, car, Sighting { at: event.at, lot: gate.lot, seen })
+}
+
+type Finding = present | absent
+
+// `at` is for a check that was made earlier and written down.
+data LotCheck is Json { airline: Name, plate: Plate, found: Finding, at: Moment? = none }
+
+fn add_check(attendant: Attendant, request: Request, check: LotCheck) -> Response {
+  seen: stays.Seen = match check.found {
+    :present => :present
+    :absent => :absent
+  }
+
+  car = Car { airline: check.airline, plate: check.plate }
+  save(attendant.by, request, car, Sighting {
+    at: check.at else Clock.now(),
+    lot: attendant.lot,
+    seen,
+  })
 }
 
 data Saved is Json { id: Text }

@@ -39,7 +39,13 @@ pub fn with_airport(scene: fn()) {
 // Reports a sighting of one of Kite's cars. `at` is a time in 2027, such as "02-01T08:00".
 pub fn report(seen: Str, plate: Str, at: Str, lot: Str = "north") -> Reply {
   body = json.object().put("airline", "kite").put("plate", plate).put("at", "2027-{at}:00Z")
-  operator().post("/lots/{lot}/events", body.put("direction", seen).finish())
+  (route, field) = if seen is "entry" | "exit" {
+    ("events", "direction")
+  } else {
+    ("checks", "found")
+  }
+
+  operator().post("/lots/{lot}/{route}", body.put(field, seen).finish())
 }
 
 // Kite then pays $90 for each space, and for overflow 2 cents a minute if near, or 1 if remote.

@@ -1,0 +1,48 @@
+import json
+import server/scenarios { day, move_clock }
+import ./scene { key_for, operator, report, set_spaces, with_airport }
+
+with scenarios
+
+fn doubts_in(lot: Str) -> Text {
+  reply = operator().get("/lots/{lot}/doubtful-stays")
+  List
+    .filled_by(reply.int_at("stays.size"), i => {
+      "{reply.text_at("stays.{i}.plate")} {reply.text_at("stays.{i}.doubt")}"
+    })
+    .join(", ")
+}
+
+test "a parked car is doubtful after a week, or once the month has turned" {
+  with_airport(() => {
+    _ = report("entry", "NEW", "03-01T00:00")
+    _ = report("entry", "OLD", "02-28T23:59")
+    _ = report("entry", "LEFT", "02-01T08:00")
+    _ = report("exit", "LEFT", "02-02T08:00")
+    expect doubts_in("north") == "OLD month_ended" and doubts_in("field") == ""
+    move_clock(day * 6)
+    expect doubts_in("north") == "OLD month_ended"
+    move_clock(day)
+    expect doubts_in("north") == "OLD month_ended, NEW long_unseen"
+  })
+}
+
+test "a lot check settles a doubt either way, and a car that's gone frees its space" {
+  with_airport(() => {
+    set_spaces("2027-02", 1)
+    _ = report("entry", "GONE", "02-01T08:00")
+    _ = report("entry", "HERE", "02-02T08:00")
+    attendant = key_for("attendant", "north")
+    for (plate, found) in [("GONE", "absent"), ("HERE", "present")] {
+      check = json.object().put("airline", "kite").put("plate", plate).put("found", found).finish()
+      expect key_for("gate", "north").post("/lots/north/checks", check).status() == 403
+      expect attendant.post("/lots/field/checks", check).status() == 403
+      expect attendant.post("/lots/north/checks", check).status() == 201
+    }
+
+    expect attendant.get("/lots/north/doubtful-stays").int_at("stays.size") == 0
+    expect operator().get("/airlines/kite/cars/GONE").text_at("stays.0.ending") == "found_gone"
+    now = operator().get("/airlines/kite/occupancy")
+    expect now.text_at("cars.0.plate") == "HERE" and now.int_at("overflow") == 0
+  })
+}
