@@ -31,7 +31,15 @@ pub fn StayReply.of(stay: Stay) -> StayReply {
   StayReply { lot, began, last_seen, ending, flags: stay.flags() }
 }
 
-data ReportReply is Json { id: Text, at: Moment, lot: Text, seen: Seen, received: Moment }
+data ReportReply is Json {
+  id: Text,
+  at: Moment,
+  lot: Text,
+  seen: Seen,
+  received: Moment,
+  withdrawn: Moment?,
+}
+
 data CarReply is Json { plate: Plate, stays: List<StayReply>, reports: List<ReportReply> }
 
 fn show(manager: Manager, request: Request, plate: Plate) -> CarReply {
@@ -39,7 +47,7 @@ fn show(manager: Manager, request: Request, plate: Plate) -> CarReply {
   database.read(request, state => {
     reports = state.parking.reports_of(car).map(((id, report)) => {
       stays.Sighting { at, lot, seen } = report.sighting
-      ReportReply { id, at, lot, seen, received: report.received }
+      ReportReply { id, at, lot, seen, received: report.received, withdrawn: report.withdrawn }
     })
 
     if reports.is_empty() { fail error.not_found() }

@@ -16,8 +16,9 @@ const max_reports_per_car = 10_000
 
 pub data Car { airline: Text, plate: Plate }
 
-// `by` is the id of the key that sent it.
-pub data Report { sighting: Sighting, by: Text, received: Moment }
+// `by` is the id of the key that sent it. A report that was withdrawn is kept, so that an earlier
+// bill can still be explained, and so that it doesn't count again if its gate repeats it.
+pub data Report { sighting: Sighting, by: Text, received: Moment, withdrawn: Moment? = none }
 
 type StayKey = (Text, Text, Int)  // the airline, the plate, and the position among the car's stays
 
@@ -106,6 +107,23 @@ pub fn Parking.add(edit self, car: Car, id: Str, report: Report) {
   }
 }
 
+// Fails with 404 if the car has no such report.
+pub fn Parking.withdraw(edit self, car: Car, id: Str, now: Moment) {
+  is_found = @reports.update((car.airline, "{car.plate}", id), report => {
+    report.withdrawn = report.withdrawn else now
+  })
+
+  if not is_found { fail error.not_found() }
+  @rebuild(car)
+}
+
+pub fn Parking.keeps_reports_of(self, before: Parking) -> Bool {
+  @reports.all_changes(before.reports, (_, old_report, new_report) => {
+    was = old_report else return true
+    was.withdrawn is none and new_report == Report { ..was, withdrawn: new_report?.withdrawn }
+  })
+}
+
 fn Parking.is_parked(self, car: Car) -> Bool {
   @stays.all().under(car.key()).reversed().limit(1).values().any(it => it.ending is :still_parked)
 }
@@ -113,7 +131,8 @@ fn Parking.is_parked(self, car: Car) -> Bool {
 fn Parking.rebuild(edit self, car: Car) {
   (airline, plate) = car.key()
   was = @stays_of(car)
-  rebuilt = stays.rebuild(@reports.all().under(car.key()).values().map(it => it.sighting))
+  standing = @reports.all().under(car.key()).values().filter(it => it.withdrawn is none)
+  rebuilt = stays.rebuild(standing.map(it => it.sighting))
   for position, stay in rebuilt {
     if was.get(position) != stay { @stays.put((airline, plate, position), stay) }
   }

@@ -17,3 +17,15 @@ test "a car at its limit of reports can still leave" {
     ..,
   }
 }
+
+test "a report can be withdrawn, and not edited, restored or removed" {
+  key = ("kite", "AB1", "1")
+  var before = Parking {}
+  before.reports.insert(key, report_at(0, :entry))
+  var withdrawn = copy before, edited = copy before, removed = copy before
+  withdrawn.reports.put(key, Report { ..report_at(0, :entry), withdrawn: Moment.epoch() })
+  edited.reports.put(key, report_at(1, :entry))
+  removed.reports.remove(key)
+  expect withdrawn.keeps_reports_of(before) and not before.keeps_reports_of(withdrawn)
+  expect not edited.keeps_reports_of(before) and not removed.keeps_reports_of(before)
+}

@@ -1,9 +1,9 @@
-// The routes by which gates and attendants say what they've seen.
+// The routes by which gates and attendants say what they've seen, and mistakes are withdrawn.
 import error
 import json { Json }
 import server/http { Request, Response, SignedIn }
 import server/verbs { Verbs }
-import ./access { Attendant, Gate }
+import ./access { Attendant, Gate, Operator }
 import ./names { Name, Plate }
 import ./parking { Car, Report }
 import ./state { database }
@@ -16,6 +16,7 @@ pub fn add_routes(edit router: http.Router<Text>) {
   })
 
   router.write("POST /lots/:lot/checks", add_check)
+  router.write("DELETE /airlines/:airline/cars/:plate/reports/:id", withdraw)
 }
 
 type Direction = entry | exit
@@ -63,5 +64,12 @@ fn save(caller: SignedIn<Text>, request: Request, car: Car, sighting: Sighting) 
     id = tx.new_id()
     state.parking.add(car, id, Report { sighting, by: tx.user_id, received: tx.now })
     http.json_of(201, Saved { id })
+  })
+}
+
+fn withdraw(operator: Operator, request: Request, airline: Str, plate: Plate, id: Str) -> Response {
+  database.write(request, operator, (state, tx) => {
+    state.parking.withdraw(Car { airline, plate }, id, tx.now)
+    http.empty(204)
   })
 }

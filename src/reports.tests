@@ -47,3 +47,22 @@ test "an event needs the lot's gate, a known airline and a likely time" {
     expect gate.post("/lots/north/events", event).status() == 201
   })
 }
+
+test "a withdrawn report stops counting, even if it's sent again" {
+  with_airport(() => {
+    _ = report("entry", "AB1", "02-01T08:00")
+    mistake = report("absent", "AB1", "02-02T08:00").text_at("id")
+    _ = report("exit", "AB1", "02-04T08:00")
+    expect operator().get("/airlines/kite/cars/AB1").int_at("stays.size") == 2
+
+    path = "/airlines/kite/cars/AB1/reports/{mistake}"
+    expect key_for("manager", "kite").delete(path).status() == 403
+    expect operator().delete(path.replace("AB1", "AB2")).status() == 404
+    for _ in 0..2 { expect operator().delete(path).status() == 204 }
+    expect report("absent", "AB1", "02-02T08:00").status() == 200
+
+    car = operator().get("/airlines/kite/cars/AB1")
+    expect car.int_at("stays.size") == 1 and car.json_at("stays.0.flags") == "[]"
+    expect car.text_at("reports.1.withdrawn").starts_with("2027-03-01")
+  })
+}

@@ -61,9 +61,10 @@ pub State is saved_state.Stored {
 
   fn rules(before: State, after: State, edit tx: Tx) {
     // A new table won't compile until it's listed here.
-    State { lots, airlines: _, terms: _, keys: _, parking: _ } = after
+    State { lots, airlines: _, terms: _, keys: _, parking } = after
 
     // A lot's zone sets the price of every stay that was ever in it.
     tx.guard_rule("a lot never changes", lots.all_old_rows(before.lots, _ => false))
+    tx.guard_rule("a report can only be withdrawn", parking.keeps_reports_of(before.parking))
   }
 }
