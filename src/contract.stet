@@ -12,3 +12,10 @@ pub data Terms is Json {
   near_cents_per_day: Price,
   remote_cents_per_day: Price,
 }
+
+pub fn Terms.overflow_rate(self, zone: Zone) -> Price {
+  match zone {
+    :near => @near_cents_per_day
+    :remote => @remote_cents_per_day
+  }
+}

@@ -10,6 +10,7 @@ import server/saved_state
 import ./access
 import ./access_keys
 import ./airlines
+import ./bills
 import ./cars
 import ./lots
 import ./reports
@@ -21,6 +22,7 @@ fn add_routes(edit router: http.Router<Text>) {
   access_keys.add_routes(edit router)
   reports.add_routes(edit router)
   cars.add_routes(edit router)
+  bills.add_routes(edit router)
   router.health("/healthz", () => true)
 }
 

@@ -1,0 +1,46 @@
+import server/scenarios
+import ./scene { operator, report, set_spaces, with_airport }
+
+with scenarios
+
+fn park(plate: Str, entry: Str, exit: Str, lot: Str = "north") {
+  expect report("entry", plate, entry, lot).status() == 201
+  expect report("exit", plate, exit, lot).status() == 201
+}
+
+test "a statement explains each car's minutes, at the rate for its lot" {
+  with_airport(() => {
+    set_spaces("2027-02", 1)
+    park("A", "02-01T08:00", "02-01T10:00")
+    park("B", "02-01T08:30", "02-01T12:00", lot: "field")
+    park("C", "02-01T09:00", "02-01T11:00")
+    park("C", "02-05T09:00", "02-05T09:45")
+
+    shown = operator().get("/airlines/kite/statements/2027-02")
+    expect shown.int_at("cars.0.covered_minutes") == 120 and shown.int_at("cars.0.cents") == 0
+    expect shown.json_at("cars.1.stays.0.overflow")
+      == `{"start":"2027-02-01T08:30:00.000Z","end":"2027-02-01T10:00:00.000Z","minutes":90}`
+    expect shown.int_at("cars.1.stays.0.covered.minutes") == 120
+    expect shown.int_at("cars.1.stays.0.cents_per_day") == 1_440
+      and shown.int_at("cars.1.cents") == 90
+    expect shown.int_at("cars.2.overflow_minutes") == 120
+      and shown.int_at("cars.2.covered_minutes") == 45
+    expect shown.int_at("cars.2.cents") == 240
+    expect shown.int_at("overflow_cents") == 330 and shown.int_at("total_cents") == 9_330
+  })
+}
+
+test "a stay is shared among its months, and this month's runs until now" {
+  with_airport(() => {
+    set_spaces("2027-01", 0)
+    _ = report("entry", "A", "01-31T23:00")
+    for (month, minutes) in [("01", 60), ("02", 28 * 1440), ("03", 9 * 60)] {
+      shown = operator().get("/airlines/kite/statements/2027-{month}")
+      expect shown.int_at("cars.0.overflow_minutes") == minutes
+      expect shown.json_at("cars.0.stays.0.stay.flags") == `["no_exit"]`
+    }
+
+    expect operator().get("/airlines/kite/statements/2026-12").text_at("error") == "no_contract"
+    expect operator().get("/airlines/kite/statements/2027-04").text_at("error") == "in_the_future"
+  })
+}
