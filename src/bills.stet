@@ -1,9 +1,11 @@
 // The routes for an airline's statements and bills.
 import error
+import json { Json }
 import time { YearMonth }
-import server/http { Request }
+import server/http { Request, Response }
 import server/verbs { Verbs }
-import ./access { Manager }
+import ./access { Manager, Operator }
+import ./bill { Bill }
 import ./calendar
 import ./explanation { Explanation, explain }
 import ./state { database, State }
@@ -11,6 +13,8 @@ import ./statement { Statement }
 
 pub fn add_routes(edit router: http.Router<Text>) {
   router.read("GET /airlines/:airline/statements/:month", show_statement)
+  router.write("POST /airlines/:airline/bills/:month", issue)
+  router.read("GET /airlines/:airline/bills/:month", show_bill)
 }
 
 fn statement_for(state: State, airline: Str, month: YearMonth, now: Moment) -> Statement {
@@ -22,4 +26,69 @@ fn statement_for(state: State, airline: Str, month: YearMonth, now: Moment) -> S
 fn show_statement(manager: Manager, request: Request, month: YearMonth) -> Explanation {
   now = Clock.now()
   database.read(request, state => explain(statement_for(state, manager.airline, month, now)))
+}
+
+data BillSummary is Json {
+  month: YearMonth,
+  revision: Int,
+  issued: Moment,
+  total_cents: Int,
+  due_cents: Int,
+}
+
+fn summarize(month: YearMonth, revision: Int, issued: Bill) -> BillSummary {
+  BillSummary {
+    month,
+    revision,
+    issued: issued.issued,
+    total_cents: issued.statement.total_cents,
+    due_cents: issued.due_cents,
+  }
+}
+
+// If the month's last bill is still right, this answers 200 with that one, and issues nothing.
+fn issue(operator: Operator, request: Request, airline: Str, month: YearMonth) -> Response {
+  database.write(request, operator, (state, tx) => {
+    _ = error.found(state.airlines.get(airline))
+    latest = state.latest_bill(airline, month)
+    billed_cents = latest?.1.statement.total_cents else 0
+    terms = state.terms_in(airline, month)
+    issued = bill.issue(
+      state.stays_in(airline, month),
+      calendar.span_of(month),
+      terms,
+      billed_cents,
+      tx.now,
+    ) catch reason {
+      fail refused(reason)
+    }
+
+    if latest is some((revision, last)) and last.statement.has_same_charges(issued.statement) {
+      return http.json_of(200, summarize(month, revision, last))
+    }
+
+    next_revision = (latest?.0 else 0) + 1
+    summary = summarize(month, next_revision, issued)
+    state.bills.insert((airline, month, next_revision), issued)
+    http.json_of(201, summary)
+  })
+}
+
+fn refused(reason: bill.Refusal) -> error.Error {
+  match reason {
+    :month_not_over => error.conflict("That month isn't over.", code: "month_not_over")
+    :doubtful_stays =>
+      error.conflict("Some stays with no exit need a lot check first.", code: "doubtful_stays")
+  }
+}
+
+data Which is http.Query { revision: Int? = none }
+data BillReply is Json { bill: BillSummary, statement: Explanation }
+
+fn show_bill(manager: Manager, request: Request, month: YearMonth, which: Which) -> BillReply {
+  database.read(request, state => {
+    revision = which.revision else state.bills.count_under((manager.airline, month))
+    issued = error.found(state.bills.get((manager.airline, month, revision)))
+    BillReply { bill: summarize(month, revision, issued), statement: explain(issued.statement) }
+  })
 }

@@ -1,5 +1,5 @@
 import server/scenarios
-import ./scene { operator, report, set_spaces, with_airport }
+import ./scene { issue_bill, key_for, operator, report, set_spaces, with_airport }
 
 with scenarios
 
@@ -42,5 +42,55 @@ test "a stay is shared among its months, and this month's runs until now" {
 
     expect operator().get("/airlines/kite/statements/2026-12").text_at("error") == "no_contract"
     expect operator().get("/airlines/kite/statements/2027-04").text_at("error") == "in_the_future"
+  })
+}
+
+test "a bill waits for its month to end, and for each doubtful stay to be settled" {
+  with_airport(() => {
+    set_spaces("2027-02", 0)
+    _ = report("entry", "GONE", "02-01T08:00")
+    _ = report("present", "GONE", "02-01T09:00")
+    _ = report("entry", "HERE", "02-28T23:00")
+    _ = report("present", "HERE", "02-28T23:59")
+    _ = report("entry", "MARCH", "03-01T00:00")
+    expect issue_bill("2027-03").text_at("error") == "month_not_over"
+    expect issue_bill("2027-02").text_at("error") == "doubtful_stays"
+    _ = report("absent", "GONE", "03-01T08:00")
+    expect issue_bill("2027-02").text_at("error") == "doubtful_stays"
+    expect operator().get("/airlines/kite/bills/2027-02").status() == 404
+
+    _ = report("present", "HERE", "03-01T00:00")
+    expect issue_bill("2027-02").int_at("due_cents") == 240
+    shown = key_for("manager", "kite").get("/airlines/kite/bills/2027-02")
+    expect shown.int_at("statement.cars.size") == 2
+    for car in 0..2 {
+      expect shown.int_at("statement.cars.{car}.overflow_minutes") == 60
+      expect shown.json_at("statement.cars.{car}.stays.0.stay.flags") == `["no_exit"]`
+    }
+
+    // Leaving in March changes nothing about February.
+    _ = report("exit", "HERE", "03-01T08:00")
+    again = issue_bill("2027-02")
+    expect again.status() == 200 and again.int_at("revision") == 1
+  })
+}
+
+test "late news leaves a bill as it was, and the next revision is for the difference" {
+  with_airport(() => {
+    set_spaces("2027-02", 1)
+    park("B", "02-01T09:00", "02-01T11:00")
+    expect issue_bill("2027-02").int_at("due_cents") == 9_000
+    first = operator().get("/airlines/kite/bills/2027-02").body
+
+    park("A", "02-01T08:00", "02-01T10:00")
+    expect operator().get("/airlines/kite/bills/2027-02").body == first
+    second = issue_bill("2027-02")
+    expect second.status() == 201 and second.int_at("revision") == 2
+    expect second.int_at("due_cents") == 120 and second.int_at("total_cents") == 9_120
+
+    _ = report("exit", "A", "02-01T09:10")
+    expect issue_bill("2027-02").int_at("due_cents") == -100
+    expect operator().get("/airlines/kite/bills/2027-02").int_at("bill.total_cents") == 9_020
+    expect operator().get("/airlines/kite/bills/2027-02?revision=1").body == first
   })
 }

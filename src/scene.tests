@@ -57,3 +57,5 @@ pub fn set_spaces(from_month: Str, spaces: Int) {
     .put("remote_cents_per_day", 1_440)
   expect operator().put("/airlines/kite/contract/{from_month}", terms.finish()).status() == 200
 }
+
+pub fn issue_bill(month: Str) -> Reply { operator().post("/airlines/kite/bills/{month}", "") }

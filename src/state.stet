@@ -4,6 +4,7 @@ import json { Json }
 import time { YearMonth }
 import server/saved_state { Tx }
 import server/store
+import ./bill { Bill }
 import ./contract { Terms, Zone }
 import ./meter { CarStay }
 import ./parking { Parking }
@@ -30,6 +31,9 @@ pub type State {
   pub terms: store.Table<(Text, YearMonth), Terms> = store.Table(),  // by airline and first month
   pub keys: store.Table<Text, AccessKey, store.InMemory, KeyIndexes> = store.Table(),  // by id
   pub parking: Parking = Parking(),
+
+  // By airline, month and revision. A month's first bill is revision 1.
+  pub bills: store.Table<(Text, YearMonth, Int), Bill> = store.Table(),
 }
 
 pub State is store.Tables
@@ -51,6 +55,12 @@ pub fn State.stays_in(self, airline: Str, month: YearMonth) -> List<CarStay> {
   })
 }
 
+// Returns the month's last bill, with its revision.
+pub fn State.latest_bill(self, airline: Str, month: YearMonth) -> (Int, Bill)? {
+  revision = @bills.count_under((airline, month))
+  (revision, try @bills.get((airline, month, revision)))
+}
+
 pub State is saved_state.Stored {
   // A key may be revoked while a request that used it is still running.
   fn check_caller(self, user: saved_state.AppUser, _now: Moment) {
@@ -61,10 +71,18 @@ pub State is saved_state.Stored {
 
   fn rules(before: State, after: State, edit tx: Tx) {
     // A new table won't compile until it's listed here.
-    State { lots, airlines: _, terms: _, keys: _, parking } = after
+    State { lots, airlines: _, terms: _, keys: _, parking, bills } = after
 
     // A lot's zone sets the price of every stay that was ever in it.
     tx.guard_rule("a lot never changes", lots.all_old_rows(before.lots, _ => false))
     tx.guard_rule("a report can only be withdrawn", parking.keeps_reports_of(before.parking))
+    tx.guard_rule("an issued bill never changes", bills.all_old_rows(before.bills, _ => false))
+
+    bills_add_up = bills.all_changes(before.bills, ((airline, month, _), _, _) => {
+      revisions = bills.all().under((airline, month)).values()
+      revisions.sum(it => it.due_cents) == revisions.last()?.statement.total_cents
+    })
+
+    tx.guard_rule("a month's bills add up to its latest total", bills_add_up)
   }
 }

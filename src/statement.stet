@@ -34,6 +34,18 @@ pub fn draw_up(cars: [CarStay], period: Span, terms: Terms) -> Statement {
   }
 }
 
+// Whether the two have the same minutes at the same prices. A stay's other details don't count,
+// such as that the car has left since.
+pub fn Statement.has_same_charges(self, other: Statement) -> Bool {
+  @period == other.period and @terms == other.terms and @charges() == other.charges()
+}
+
+fn Statement.charges(self) -> List<(Text, Split, Zone)> {
+  @lines
+    .map(it => (it.usage.car.plate, it.usage.split, it.usage.car.zone))
+    .filter(((_, split, _)) => split.start < split.end)
+}
+
 fn price(split: Split, cents_per_day: Price) -> Int {
   split.overflow_minutes() * cents_per_day / minutes_per_day
 }

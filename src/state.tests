@@ -1,0 +1,46 @@
+// These tests break each rule in `State.rules` on purpose. The routes never do, so nothing else
+// would notice if a rule were weakened or removed.
+import ./cover { Span }
+
+const february = YearMonth { year: 2027, month: 2 }
+
+// A bill for one space and no cars.
+fn bill_for(rent: contract.Price, billed_cents: Int) -> Bill {
+  terms = Terms {
+    spaces: 1,
+    rent_cents_per_space: rent,
+    near_cents_per_day: 0,
+    remote_cents_per_day: 0,
+  }
+
+  bill.issue([], Span { start: 0, end: 0 }, terms, billed_cents, Moment.epoch()) catch _ {
+    panic("nothing is in doubt")
+  }
+}
+
+// Starts from a State with one lot, and one bill for 100 cents.
+fn is_allowed(make_edit: fn(edit State)) -> Bool {
+  var before = State {}
+  before.lots.insert("north", Lot { zone: :near })
+  before.bills.insert(("kite", february, 1), bill_for(100, 0))
+  var after = copy before, tx = saved_state.fake_tx("operator", Moment.epoch())
+  make_edit(edit after)
+  saved_state.run_rules(before, after, edit tx)
+  tx.broken_rule is none
+}
+
+test "a lot never changes" {
+  expect is_allowed(state => state.lots.put("field", Lot { zone: :remote }))
+  expect not is_allowed(state => state.lots.put("north", Lot { zone: :remote }))
+  expect not is_allowed(state => state.lots.remove("north"))
+}
+
+test "an issued bill never changes" {
+  expect not is_allowed(state => state.bills.put(("kite", february, 1), bill_for(120, 0)))
+  expect not is_allowed(state => state.bills.remove(("kite", february, 1)))
+}
+
+test "a month's second bill asks only for the difference" {
+  expect is_allowed(state => state.bills.put(("kite", february, 2), bill_for(120, 100)))
+  expect not is_allowed(state => state.bills.put(("kite", february, 2), bill_for(120, 0)))
+}
