@@ -15,6 +15,7 @@ pub fn add_routes(edit router: http.Router<Text>) {
   router.read("GET /airlines/:airline/statements/:month", show_statement)
   router.write("POST /airlines/:airline/bills/:month", issue)
   router.read("GET /airlines/:airline/bills/:month", show_bill)
+  router.read("GET /airlines/:airline/bills", list_months)
 }
 
 fn statement_for(state: State, airline: Str, month: YearMonth, now: Moment) -> Statement {
@@ -91,4 +92,62 @@ fn show_bill(manager: Manager, request: Request, month: YearMonth, which: Which)
     issued = error.found(state.bills.get((manager.airline, month, revision)))
     BillReply { bill: summarize(month, revision, issued), statement: explain(issued.statement) }
   })
+}
+
+const months_listed = 12
+
+// A month is `ready` for its first bill, and `outdated` if it needs another.
+type Status = month_not_over | doubtful_stays | ready | billed | outdated
+
+data Through is http.Query { through: YearMonth? = none }
+
+data MonthReply is Json {
+  month: YearMonth,
+  status: Status,
+  total_cents: Int,
+  billed_cents: Int,
+  revisions: Int,
+}
+
+data MonthsReply is Json { months: List<MonthReply> }
+
+// Says where each month's billing stands, latest first.
+fn list_months(manager: Manager, request: Request, wanted: Through) -> MonthsReply {
+  now = Clock.now()
+  this_month = calendar.month_of(now)
+  through = min(wanted.through else this_month, this_month)
+  database.read(request, state => {
+    var months = List<MonthReply>()
+    for back in 0..months_listed {
+      month = through.plus_months(-back) else break
+      if not state.has_contract_in(manager.airline, month) { break }
+      months.push(describe_month(state, manager.airline, month, now))
+    }
+
+    MonthsReply { months }
+  })
+}
+
+fn describe_month(state: State, airline: Str, month: YearMonth, now: Moment) -> MonthReply {
+  current = statement_for(state, airline, month, now)
+  latest = state.latest_bill(airline, month)
+  cars = current.lines.map(it => it.usage.car)
+  status: Status = match (bill.refusal(cars, calendar.span_of(month), now), latest) {
+    (some(:month_not_over), _) => :month_not_over
+    (some(:doubtful_stays), _) => :doubtful_stays
+    (none, none) => :ready
+    (none, some((_, last))) => if last.statement.has_same_charges(current) {
+      :billed
+    } else {
+      :outdated
+    }
+  }
+
+  MonthReply {
+    month,
+    status,
+    total_cents: current.total_cents,
+    billed_cents: latest?.1.statement.total_cents else 0,
+    revisions: latest?.0 else 0,
+  }
 }

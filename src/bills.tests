@@ -94,3 +94,31 @@ test "late news leaves a bill as it was, and the next revision is for the differ
     expect operator().get("/airlines/kite/bills/2027-02?revision=1").body == first
   })
 }
+
+fn statuses(query: Str = "") -> Text {
+  listed = operator().get("/airlines/kite/bills{query}")
+  List.filled_by(listed.int_at("months.size"), i => listed.text_at("months.{i}.status")).join(" ")
+}
+
+test "the list of months says which need a check, a bill or a revision" {
+  with_airport(() => {
+    expect statuses() == ""
+    set_spaces("2027-01", 0)
+    _ = report("entry", "A", "01-31T23:00")
+    expect statuses() == "month_not_over doubtful_stays doubtful_stays"
+    _ = report("present", "A", "02-01T01:00")
+    expect statuses() == "month_not_over doubtful_stays ready"
+    _ = issue_bill("2027-01")
+    expect statuses("?through=2027-01") == "billed"
+
+    set_spaces("2027-01", 1)
+    expect statuses("?through=9999-12") == "month_not_over doubtful_stays outdated"
+    listed = operator().get("/airlines/kite/bills")
+    expect listed.int_at("months.2.billed_cents") == 120
+      and listed.int_at("months.2.total_cents") == 9_000
+
+    set_spaces("0000-01", 1)
+    expect operator().get("/airlines/kite/bills").int_at("months.size") == 12
+    expect statuses("?through=0000-02") == "ready ready"
+  })
+}

@@ -40,6 +40,10 @@ pub State is store.Tables
 
 pub const database = saved_state.Database<State>.new()
 
+pub fn State.has_contract_in(self, airline: Str, month: YearMonth) -> Bool {
+  @terms.all().under(airline).through((airline, month)).limit(1).count() > 0
+}
+
 // Fails if the airline's contract hadn't begun by then.
 pub fn State.terms_in(self, airline: Str, month: YearMonth) -> Terms {
   latest = @terms.all().under(airline).through((airline, month)).reversed().limit(1).values()
