@@ -1,0 +1,126 @@
+// Tests of the whole server: several callers at once, failures, and who may see what.
+import json
+import tasks
+import server/access_test { Customer }
+import server/request_search
+import server/scenarios { as_user }
+import ./scene { add_airline, issue_bill, key_for, operator, report, set_spaces, with_airport }
+
+with scenarios
+
+test "when events race, each is saved once and one car gets the last space" {
+  with_airport(() => {
+    set_spaces("2027-02", 1)
+    statuses = simulate(
+      only: [],
+      () => tasks.map_index(4, i => report("entry", "CAR{i / 2}", "02-01T08:00").status()),
+    )
+    expect statuses.sorted() == [200, 200, 201, 201]
+    now = operator().get("/airlines/kite/occupancy")
+    expect now.int_at("covered") == 1 and now.int_at("overflow") == 1
+    expect now.text_at("cars.0.plate") == "CAR0"
+  })
+}
+
+// Adds up what February's bills have asked for.
+fn february_due() -> Int {
+  revisions = operator().get("/airlines/kite/bills/2027-02").int_at("bill.revision")
+  List
+    .filled_by(revisions, i => {
+      operator().get("/airlines/kite/bills/2027-02?revision={i + 1}").int_at("bill.due_cents")
+    })
+    .sum()
+}
+
+test "when bills race with a late exit, each minute is charged once" {
+  with_airport(() => {
+    set_spaces("2027-02", 0)
+    _ = report("entry", "A", "02-01T08:00")
+    _ = report("exit", "A", "02-01T10:00")
+    _ = simulate(only: [], () => tasks.map_index(3, i => {
+      if i == 1 { report("exit", "A", "02-01T09:00") } else { issue_bill("2027-02") }
+    }))
+
+    expect issue_bill("2027-02").int_at("revision") <= 2
+    expect february_due() == 120
+  })
+}
+
+test "whatever fails, what was acknowledged is kept, and a retry charges nothing twice" {
+  with_airport(() => {
+    set_spaces("2027-02", 0)
+    _ = report("entry", "A", "02-01T08:00")
+    (left, billed) = simulate(() => (report("exit", "A", "02-01T09:00"), issue_bill("2027-02")))
+
+    left_again = report("exit", "A", "02-01T09:00")
+    billed_again = issue_bill("2027-02")
+    if left.end is :status(201) { expect left_again.status() == 200 }
+    if billed.end is :status(201) { expect billed_again.status() == 200 }
+    expect billed_again.int_at("revision") == 1 and february_due() == 120
+  })
+}
+
+// An airline with a car, a bill and two managers, one of whom loses their key.
+fn set_up_airline(name: Str) -> Customer {
+  add_airline(name)
+  terms = `{"spaces":1,"rent_cents_per_space":9,"near_cents_per_day":5,"remote_cents_per_day":3}`
+  _ = operator().put("/airlines/{name}/contract/2027-02", terms)
+  car = json.object().put("airline", name).put("plate", name)
+  _ = operator().post(
+    "/lots/north/events",
+    (copy car).put("direction", "entry").put("at", "2027-02-01T08:00:00Z").finish(),
+  )
+  mistake = operator().post("/lots/north/checks", (copy car).put("found", "absent").finish())
+  _ = operator().delete("/airlines/{name}/cars/{name}/reports/{mistake.text_at("id")}")
+  _ = operator().post("/lots/north/checks", car.put("found", "present").finish())
+  expect operator().post("/airlines/{name}/bills/2027-02", "").status() == 201
+
+  for role in ["gate", "attendant"] { _ = key_for(role, "north") }
+  manager = key_for("manager", name)
+  for path in ["cars/{name}", "statements/2027-02", "bills/2027-02", "bills?through=2027-02"] {
+    expect manager.get("/airlines/{name}/{path}").status() == 200
+  }
+
+  spare = operator().post(
+    "/keys",
+    json.object()
+      .put("holder", "{name} spare")
+      .object("grant", json.object().put("manager", name))
+      .finish(),
+  )
+  revoke = operator().new_request("DELETE", "/keys/{spare.text_at("id")}", "")
+  Customer {
+    people: [manager],
+    staff: [operator()],
+    staff_only: ["POST PUT DELETE /*", "/keys/*", "/lots/*"],
+    leavers: [(as_user("{name}-spare").with_login(spare), revoke)],
+  }
+}
+
+test "each route keeps airlines apart" {
+  set_time_limit(5m)
+  access_test.run(with_airport, set_up_airline)
+}
+
+test "no key but the airline's own manager's can read about it" {
+  with_airport(() => {
+    _ = set_up_airline("lark")
+    for outsider in [
+      key_for("manager", "kite"),
+      key_for("gate", "north"),
+      key_for("attendant", "north"),
+    ] {
+      for path in [
+        "", "/occupancy", "/cars/lark", "/statements/2027-02", "/bills", "/bills/2027-02",
+      ] {
+        expect outsider.get("/airlines/lark{path}").status() == 403
+      }
+
+      expect outsider.post("/airlines/lark/bills/2027-02", "").status() == 403
+    }
+  })
+}
+
+test "no sequence of requests breaks a rule" (seed: request_search.Seed) {
+  request_search.run(with_airport, seed, set_up_airline)
+}
