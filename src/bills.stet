@@ -15,7 +15,11 @@ pub fn add_routes(edit router: http.Router<Text>) {
   router.read("GET /airlines/:airline/statements/:month", show_statement)
   router.write("POST /airlines/:airline/bills/:month", issue)
   router.read("GET /airlines/:airline/bills/:month", show_bill)
-  router.read("GET /airlines/:airline/bills", list_months)
+
+  // This meters a whole year, which takes half a second for the largest airline.
+  router.with(http.Options { cpu: 3s }, group => {
+    group.read("GET /airlines/:airline/bills", list_months)
+  })
 }
 
 fn statement_for(state: State, airline: Str, month: YearMonth, now: Moment) -> Statement {

@@ -12,7 +12,9 @@ import ./stays { Sighting, Stay }
 const max_ahead = 5m
 const max_delay = 24h * 366
 
+// These keep the work of one request small enough to finish.
 const max_reports_per_car = 10_000
+const max_stays_per_month = 50_000  // for one airline
 
 pub data Car { airline: Text, plate: Plate }
 
@@ -87,6 +89,7 @@ pub fn Parking.find(self, car: Car, sighting: Sighting) -> Text? {
   none
 }
 
+// A failure may leave the report added, so let it fail the whole change.
 pub fn Parking.add(edit self, car: Car, id: Str, report: Report) {
   if report.sighting.at > report.received + max_ahead {
     fail error.new(422, "That time is in the future.", code: "in_the_future")
@@ -97,6 +100,7 @@ pub fn Parking.add(edit self, car: Car, id: Str, report: Report) {
   }
 
   was_parked = @is_parked(car)
+  stays_before = @stays.size()
   @reports.insert((car.airline, "{car.plate}", id), report)
   @rebuild(car)
 
@@ -104,6 +108,12 @@ pub fn Parking.add(edit self, car: Car, id: Str, report: Report) {
   ends_stay = was_parked and not @is_parked(car)
   if @reports.count_under(car.key()) > max_reports_per_car and not ends_stay {
     fail error.conflict("That car has too many reports.", code: "too_many_reports")
+  }
+
+  in_month = @stays.count_by(it => it.ended, (car.airline, month_of(report.sighting.at)))
+    + @stays.count_by(it => it.parked, car.airline)
+  if in_month > max_stays_per_month and @stays.size() > stays_before {
+    fail error.conflict("That airline has too many stays in that month.", code: "too_many_stays")
   }
 }
 
