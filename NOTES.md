@@ -25,3 +25,28 @@
 6. Nobody is charged twice: an issued bill never changes, and a month's bills add up to its latest
    total.
 7. An airline's manager sees only that airline's cars and bills, and can change nothing.
+
+## Other rules
+- An airline's spaces are shared by all lots. A car is covered for the same rent in any of them.
+- Seconds are dropped from both ends of a stay. Cars line up by their exact times, and then by plate.
+- When a contract shrinks, the covered cars that arrived last go back to the front of the line.
+- Overflow is priced by the minute from a daily rate, and rounded down to a cent for each stay in
+  each month. Rent is for the whole month, used or not.
+- Terms may be set for a past month. If it was billed, it's then outdated.
+- A stay with no entry begins when the car was first seen, so an exit alone costs nothing.
+- A car with no exit keeps its place in line until it's found gone or seen again. Its stay then ends
+  at its last sighting, and the cars behind it are covered as if it had left then.
+- A stay is doubtful while its car should be parked, and hasn't been seen in this month or for a
+  week. A stay that was ended by the car's return is flagged, but doesn't hold up a bill.
+- A check that finds a car absent only affects a stay in that lot.
+- Sightings of a car at the very same moment are read as present, exit, absent and then entry. But
+  an entry and an exit of a car that wasn't parked make a stay of no minutes.
+- A report with the same car, lot, kind and time as an earlier one is a repeat, and isn't saved
+  again, even if the first was withdrawn.
+- A report is refused if it's over 5 minutes ahead of the server's clock, or over 366 days old.
+- Plates ignore case, spaces, hyphens and dots, and have up to 16 letters and digits. The same plate
+  under two airlines is two cars.
+- A revision is issued only if the terms, or some stay's minutes or zone, have changed. Nothing is
+  issued until the operator asks.
+- A car may have 10,000 reports, and an airline 50,000 stays in a month. Past those limits, a report
+  that only ends a stay is still taken.

@@ -1,3 +1,84 @@
 # Shared Parking Allowance
 
-An HTTP service that meters an airline's cars against its contracted number of airport spaces.
+An HTTP service that meters each airline's cars against its contracted number of airport spaces.
+Gates report entries and exits, in any order. Cars beyond the contracted number pay a near or remote
+overflow rate until a space is freed. Attendants settle doubtful stays with lot checks, and managers
+get a monthly bill that explains each car's minutes. NOTES.md has the rules in full.
+
+## Running it
+
+    stet build
+    export OPERATOR_TOKEN=a-long-secret-of-your-own
+    tmp/main &
+
+It listens on `HOST` (127.0.0.1) and `PORT` (8080), and saves its data in `DATA` (data/). All of the
+data is also kept in memory. This bills two cars that shared one space last month:
+
+    api() { curl -s "127.0.0.1:8080$1" -H "Authorization: Bearer $OPERATOR_TOKEN" "${@:2}"; echo; }
+    month=$(date -u -d "$(date -u +%Y-%m-01) -1 day" +%Y-%m)
+    gate() {
+      api /lots/north/events --json \
+        '{"airline":"kite","plate":"'$1'","direction":"'$2'","at":"'$month-$3':00:00Z"}'
+    }
+
+    api /lots --json '{"lot":"north","zone":"near"}'
+    api /airlines --json '{"airline":"kite","title":"Kite Air"}'
+    api /airlines/kite/contract/$month -X PUT --json \
+      '{"spaces":1,"rent_cents_per_space":9000,"near_cents_per_day":2400,"remote_cents_per_day":1200}'
+    gate AB1 entry 01T08; gate CD2 entry 02T08; gate CD2 exit 05T08; gate AB1 exit 03T08
+    api /airlines/kite/bills/$month -X POST   # 11400 cents: the rent, and a day's overflow for CD2
+    api /airlines/kite/bills/$month
+    api /keys --json '{"holder":"Ann","grant":{"manager":"kite"}}'
+
+## Routes
+
+Callers send a bearer token. The operator may use every route, and gives out the other keys. A
+`gate` or `attendant` key is for one lot, and a `manager` key for one airline. Times are RFC 3339,
+months are like 2027-03, and money is in cents. A failure has an `error` code and a `message`.
+
+| Route | Who | What |
+|-|-|-|
+| `POST /lots` | operator | Adds `{lot, zone}`, where the zone is `near` or `remote` |
+| `POST /airlines` | operator | Adds `{airline, title}` |
+| `PUT /airlines/:airline/contract/:month` | operator | Sets the terms from that month on |
+| `POST /keys`, `GET /keys`, `DELETE /keys/:id` | operator | Issues, lists and revokes keys |
+| `POST /airlines/:airline/bills/:month` | operator | Issues the month's bill, or a revision |
+| `DELETE /airlines/:airline/cars/:plate/reports/:id` | operator | Withdraws a mistaken event or check |
+| `POST /lots/:lot/events` | gate | Reports `{airline, plate, direction, at}`: an `entry` or `exit` |
+| `GET /lots/:lot/doubtful-stays` | attendant | Lists the cars to look for |
+| `POST /lots/:lot/checks` | attendant | Reports `{airline, plate, found}`: `present` or `absent`, now or `at` |
+| `GET /airlines/:airline` | manager | The contract |
+| `GET /airlines/:airline/occupancy` | manager | The parked cars in line, now or `?at=` a time |
+| `GET /airlines/:airline/cars/:plate` | manager | A car's stays, and the reports behind them |
+| `GET /airlines/:airline/statements/:month` | manager | The month's charges on what's known now |
+| `GET /airlines/:airline/bills` | manager | The status of the last 12 months, or those `?through=` one |
+| `GET /airlines/:airline/bills/:month` | manager | The latest bill, or `?revision=` an earlier one |
+| `GET /healthz` | anyone | Whether the server is up |
+
+A stay's `ending` is `exited`, `still_parked`, `found_gone` or `seen_again`, and its `flags` may have
+`no_entry` and `no_exit`. A month's `status` is `month_not_over`, `doubtful_stays`, `ready`, `billed`
+or `outdated`.
+
+## What's proved, and what isn't
+
+**Proved** of a car's reports (src/stays.stet):
+- Each stay begins and ends with a sighting of the car in that lot, and is flagged `no_exit` unless
+  a gate saw it leave then. The same goes for `no_entry`.
+- A car's stays don't overlap, every sighting of it is in one, and none runs through a gate event, a
+  check that found it missing or a sighting in another lot.
+
+**Proved** of the stays and terms that a statement or a bill is given (src/cover.stet, meter.stet,
+statement.stet and bill.stet):
+- In every minute, covered cars never outnumber the spaces, and none overflows while a space is free.
+- No car is covered while one that arrived earlier is waiting.
+- Each stay appears once, and its covered and overflow minutes add up to its length in that period.
+- Only overflow minutes are charged, at their zone's rate. The total is those charges plus the rent.
+- A bill is only for a period that has ended, and has no minute after a car was last seen.
+
+**Checked on every change** (src/state.stet): an issued bill never changes, a month's bills add up to
+its latest total, a report is never edited or removed but only withdrawn, and a lot keeps its zone.
+
+**Only tested:** finding a month's bounds, stays, zones and terms in the stored data; laying out the
+replies; that the order in which reports arrive doesn't matter; which stays attendants are shown;
+when a bill needs revising; who may call what; and races and crashes. Statements are compared with a
+minute-by-minute model, and test/largest.stet runs a month of 50,000 stays on the built server.
