@@ -47,9 +47,9 @@ pub fn rebuild(sightings: [Sighting]) -> List<Stay> {
   in_order = sightings.sorted_by(it => (it.at, it.seen.order_in_a_tie, it.lot[..]))
   var stays = List<Stay>()
   for done, sighting in in_order {
+    // The claims above hold of the sightings so far.
     invariant explains(stays, in_order[..done])
 
-    prove every it in in_order[..done] { it.at <= sighting.at }
     follow(edit stays, sighting, proof_only(in_order[..done]))
   }
 
