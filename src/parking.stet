@@ -89,8 +89,10 @@ pub fn Parking.find(self, car: Car, sighting: Sighting) -> Text? {
   none
 }
 
-// A failure may leave the report added, so let it fail the whole change.
+// `id` has to be new. A failure may leave the report added, so let it fail the whole change.
 pub fn Parking.add(edit self, car: Car, id: Str, report: Report) {
+  require not @reports.has((car.airline, car.plate.text(), id))
+
   if report.sighting.at > report.received + max_ahead {
     fail error.new(422, "That time is in the future.", code: "in_the_future")
   }
