@@ -62,37 +62,45 @@ fn follow(edit stays: List<Stay>, sighting: Sighting, earlier: ProofOnly<List<Si
   claim explains(stays, earlier + [sighting])
 
   Sighting { at, lot, seen } = sighting
-  if edit stays.last() is some(last) {
-    is_same_lot = last.lot == lot
 
-    // An entry comes last in a tie, as suits a car that leaves and comes straight back. If the car
-    // wasn't there before, the entry belongs to the stay that the rest of the tie began.
-    if seen is :entry and is_same_lot and last.began == at {
-      last.has_entry = true
-      return
-    }
+  // An entry comes last in a tie, as suits a car that leaves and comes straight back. If the car
+  // wasn't there before, the entry belongs to the stay that the rest of the tie began.
+  if seen is :entry and begun_at(stays, lot, at) is some(position) {
+    stays[position].has_entry = true
+    return
+  }
 
-    if last.ending is :still_parked {
-      match (seen, is_same_lot) {
-        (:present, true) => {
-          last.last_seen = at
-          return
-        }
-        (:exit, true) => {
-          last.last_seen = at
-          last.ending = :exited
-          return
-        }
-        (:absent, true) => last.ending = :found_gone
-        (:absent, false) => {}
-        (:entry, _) | (:present | :exit, false) => last.ending = :seen_again
+  if edit stays.last() is some(last) and last.ending is :still_parked {
+    match (seen, last.lot == lot) {
+      (:present, true) => {
+        last.last_seen = at
+        return
       }
+      (:exit, true) => {
+        last.last_seen = at
+        last.ending = :exited
+        return
+      }
+      (:absent, true) => last.ending = :found_gone
+      (:absent, false) => {}
+      (:entry, _) | (:present | :exit, false) => last.ending = :seen_again
     }
   }
 
   if seen is :absent { return }
   ending: Ending = if seen is :exit { :exited } else { :still_parked }
   stays.push(Stay { lot, began: at, last_seen: at, has_entry: seen is :entry, ending })
+}
+
+// Finds the stay that an entry at the latest moment belongs to. It needn't be the last, since the
+// tie may include other lots. If it ended with no exit, the entry is the car coming back.
+fn begun_at(stays: [Stay], lot: Str, at: Moment) -> Size? {
+  for position, stay in reverse stays {
+    if stay.began != at { break }
+    if stay.lot == lot and stay.ending is :still_parked | :exited { return position }
+  }
+
+  none
 }
 
 spec fn explains(stays: [Stay], sightings: [Sighting]) -> Bool {

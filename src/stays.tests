@@ -1,4 +1,5 @@
 import random
+import ./stay_model { expected_stays }
 
 // Reads sightings such as "entry a 0, exit a 30", each with its lot and its minute.
 fn sightings_in(story: Str) -> List<Sighting> {
@@ -53,6 +54,20 @@ test "sightings at the same moment are read in the order that makes sense" {
   expect stays_in("entry a 0, entry a 5, exit a 5, exit a 9") == "a 0-5 exited [], a 5-9 exited []"
 }
 
+test "an entry finds its exit in a tie, whatever the lots are called" {
+  for (first, second) in [("a", "b"), ("b", "a")] {
+    expect stays_in("entry {first} 5, exit {first} 5, entry {second} 5")
+      == "{first} 5-5 exited [], {second} 5-5 still_parked [no_exit]"
+  }
+
+  expect stays_in("entry a 5, exit a 5, exit b 5") == "a 5-5 exited [], b 5-5 exited [no_entry]"
+}
+
+test "a car that enters as it's found gone is parked" {
+  expect stays_in("present a 5, absent a 5, entry a 5, exit a 9")
+    == "a 5-5 found_gone [no_entry, no_exit], a 5-9 exited []"
+}
+
 type FewMinutes = Int where 0 <= it <= 6
 
 test "the order of arrival doesn't matter" (drawn: List<(FewMinutes, Bool, Seen)>, seed: u32) {
@@ -64,4 +79,21 @@ test "the order of arrival doesn't matter" (drawn: List<(FewMinutes, Bool, Seen)
   var rng = random.new(seed)
   rng.shuffle(edit sightings)
   expect rebuild(sightings) == stays
+}
+
+test "stays match the model for every tie in two lots, whatever comes before it and after it" {
+  kinds = Seen.all.flat_map(seen => ["a", "b"].map(lot => "{seen} {lot}"))
+  for chosen in 0..1 << kinds.size {
+    var tie = ""
+    for bit, kind in kinds {
+      if ((chosen >> bit) & 1) == 1 { tie.add("{kind} 5, ") }
+    }
+
+    for before in ["absent a", "entry a", "entry b"] {
+      for after in kinds {
+        sightings = sightings_in("{before} 0, {tie}{after} 9")
+        expect rebuild(sightings) == expected_stays(sightings)
+      }
+    }
+  }
 }
