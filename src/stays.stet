@@ -44,22 +44,32 @@ pub fn rebuild(sightings: [Sighting]) -> List<Stay> {
   claim every sighting in sightings { is_accounted_for(sighting, result) }
   claim follow_each_other(result)
 
+  // Those allow stays that are too short, or that end for no reason. These don't.
+  claim keeps_trips_whole(result, sightings)
+  claim keeps_cars_parked(result, sightings)
+  claim every stay in result { ends_for_a_reason(stay, sightings) }
+
   in_order = sightings.sorted_by(it => (it.at, it.seen.order_in_a_tie, it.lot[..]))
   var stays = List<Stay>()
   for done, sighting in in_order {
     // The claims above hold of the sightings so far.
-    invariant explains(stays, in_order[..done])
+    invariant explains(stays, in_order[..done]) and loses_no_time(stays, in_order[..done])
 
     follow(edit stays, sighting, proof_only(in_order[..done]))
   }
 
+  proof loses_no_time_in_any_order(stays, in_order, sightings)
   stays
 }
 
 // Takes in the sighting that comes after `earlier`, which are those that the stays came from.
 fn follow(edit stays: List<Stay>, sighting: Sighting, earlier: ProofOnly<List<Sighting>>) {
   proved require explains(stays, earlier), every it in earlier { it.at <= sighting.at }
+  proved require loses_no_time(stays, earlier)
   claim explains(stays, earlier + [sighting])
+  claim keeps_trips_whole(stays, earlier + [sighting])
+  claim keeps_cars_parked(stays, earlier + [sighting])
+  claim every stay in stays { ends_for_a_reason(stay, earlier + [sighting]) }
 
   Sighting { at, lot, seen } = sighting
 
@@ -148,5 +158,102 @@ spec fn is_accounted_for(sighting: Sighting, stays: [Stay]) -> Bool {
 spec fn follow_each_other(stays: [Stay]) -> Bool {
   every i in 1..stays.size {
     stays[i - 1].ending is not :still_parked and stays[i - 1].last_seen <= stays[i].began
+  }
+}
+
+spec fn loses_no_time(stays: [Stay], sightings: [Sighting]) -> Bool {
+  keeps_trips_whole(stays, sightings)
+    and keeps_cars_parked(stays, sightings)
+    and (every stay in stays { ends_for_a_reason(stay, sightings) })
+}
+
+// One stay runs through both ends of each trip. So an entry and the exit after it are the ends of
+// one stay, which has no flags.
+spec fn keeps_trips_whole(stays: [Stay], sightings: [Sighting]) -> Bool {
+  every first in sightings {
+    every last in sightings {
+      if is_trip(first, last, sightings) {
+        any stay in stays { runs_from(stay, first) and runs_to(stay, last) }
+      }
+    }
+  }
+}
+
+// The car was in a lot, and later was still there or left it, and nothing between says otherwise.
+spec fn is_trip(first: Sighting, last: Sighting, sightings: [Sighting]) -> Bool {
+  first.seen is :entry | :present
+    and last.seen is :present | :exit
+    and first.lot == last.lot
+    and first.at < last.at
+    and every it in sightings {
+      if first.at <= it.at <= last.at { it == first or it == last or fits_lot(it, first.lot) }
+    }
+}
+
+// If nothing since a sighting says that the car has left, it's still parked.
+spec fn keeps_cars_parked(stays: [Stay], sightings: [Sighting]) -> Bool {
+  every first in sightings {
+    if is_unchallenged(first, sightings) {
+      stays.last() is some(stay) and runs_from(stay, first) and stay.ending is :still_parked
+    }
+  }
+}
+
+spec fn is_unchallenged(first: Sighting, sightings: [Sighting]) -> Bool {
+  first.seen is :entry | :present and every it in sightings {
+    if first.at <= it.at { it == first or fits_lot(it, first.lot) }
+  }
+}
+
+// The sighting is what you'd expect of a car that's parked in the lot.
+spec fn fits_lot(sighting: Sighting, lot: Str) -> Bool {
+  if sighting.lot == lot { sighting.seen is :present } else { sighting.seen is :absent }
+}
+
+spec fn runs_from(stay: Stay, first: Sighting) -> Bool {
+  stay.lot == first.lot
+    and if first.seen is :entry {
+      stay.began == first.at and stay.has_entry
+    } else {
+      stay.began <= first.at
+    }
+}
+
+spec fn runs_to(stay: Stay, last: Sighting) -> Bool {
+  if last.seen is :exit {
+    stay.last_seen == last.at and stay.ending is :exited
+  } else {
+    stay.last_seen >= last.at
+  }
+}
+
+// A stay with no exit is only over if a check missed the car, or it turned up again.
+spec fn ends_for_a_reason(stay: Stay, sightings: [Sighting]) -> Bool {
+  stay.ending is :exited | :still_parked or any it in sightings {
+    it.at >= stay.last_seen
+      and if stay.ending is :found_gone {
+        it.seen is :absent and it.lot == stay.lot
+      } else {
+        it.seen is :entry or (it.seen is not :absent and it.lot != stay.lot)
+      }
+  }
+}
+
+spec fn are_same_sightings(these: [Sighting], those: [Sighting]) -> Bool {
+  (every it in these { those.has(it) }) and (every it in those { these.has(it) })
+}
+
+proof fn loses_no_time_in_any_order(stays: [Stay], these: [Sighting], those: [Sighting]) {
+  require are_same_sightings(these, those), loses_no_time(stays, these)
+  claim loses_no_time(stays, those)
+
+  prove every first in those {
+    every last in those {
+      if is_trip(first, last, those) { is_trip(first, last, these) }
+    }
+  }
+
+  prove every first in those {
+    if is_unchallenged(first, those) { is_unchallenged(first, these) }
   }
 }
