@@ -34,7 +34,7 @@ pub fn Stay.flags(self) -> List<Flag> {
   flags
 }
 
-// Returns the stays, earliest first. The sightings may be in any order.
+// Returns the stays, earliest first. The sightings may be in any order, and may be repeated.
 pub fn rebuild(sightings: [Sighting]) -> List<Stay> {
   claim every stay in result { is_backed(stay, sightings) }
   claim every stay in result {
@@ -49,16 +49,48 @@ pub fn rebuild(sightings: [Sighting]) -> List<Stay> {
   claim keeps_cars_parked(result, sightings)
   claim every stay in result { ends_for_a_reason(stay, sightings) }
 
-  in_order = sightings.sorted_by(it => (it.at, it.seen.order_in_a_tie, it.lot[..]))
+  in_order = in_reading_order(sightings)
+  stays = follow_all(in_order)
+  proof loses_no_time_in_any_order(stays, in_order, sightings)
+  stays
+}
+
+// The same sightings give the same stays, however often and in whatever order each is listed.
+pub proof fn arrival_makes_no_difference(these: [Sighting], those: [Sighting]) {
+  require are_same_sightings(these, those)
+  claim rebuild(these) == rebuild(those)
+
+  same_members_sorted(
+    in_reading_order(these),
+    in_reading_order(those),
+    (a, b) => is_read_before(a, b),
+  )
+}
+
+fn in_reading_order(sightings: [Sighting]) -> List<Sighting> {
+  claim are_same_sightings(result, sightings)
+  claim result.strictly_sorted((a, b) => is_read_before(a, b))
+
+  var in_order = sightings.sorted_by(it => (it.at, it.seen.order_in_a_tie, it.lot[..]))
+  in_order.dedup()
+  in_order
+}
+
+spec fn is_read_before(a: Sighting, b: Sighting) -> Bool {
+  (a.at, a.seen.order_in_a_tie, a.lot[..]) < (b.at, b.seen.order_in_a_tie, b.lot[..])
+}
+
+fn follow_all(in_order: [Sighting]) -> List<Stay> {
+  proved require in_order.strictly_sorted((a, b) => is_read_before(a, b))
+  claim explains(result, in_order) and loses_no_time(result, in_order)
+
   var stays = List<Stay>()
   for done, sighting in in_order {
-    // The claims above hold of the sightings so far.
     invariant explains(stays, in_order[..done]) and loses_no_time(stays, in_order[..done])
 
     follow(edit stays, sighting, proof_only(in_order[..done]))
   }
 
-  proof loses_no_time_in_any_order(stays, in_order, sightings)
   stays
 }
 

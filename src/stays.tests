@@ -26,6 +26,10 @@ test "an entry and an exit make a stay, whichever arrives first" {
   expect stays_in(each("entry a 0, exit a 30", "exit a 30, entry a 0")) == "a 0-30 exited []"
 }
 
+test "an exit that's listed twice doesn't make a second stay" {
+  expect stays_in("entry a 0, exit a 30, exit a 30") == "a 0-30 exited []"
+}
+
 test "a stay with no exit is flagged, and ends when the car was last seen" {
   expect stays_in("entry a 0") == "a 0-0 still_parked [no_exit]"
   expect stays_in("entry a 0, present a 10, absent a 20") == "a 0-10 found_gone [no_exit]"
@@ -70,7 +74,10 @@ test "a car that enters as it's found gone is parked" {
 
 type FewMinutes = Int where 0 <= it <= 6
 
-test "the order of arrival doesn't matter" (drawn: List<(FewMinutes, Bool, Seen)>, seed: u32) {
+test "the order of arrival doesn't matter, and nor do repeats" (
+  drawn: List<(FewMinutes, Bool, Seen)>,
+  seed: u32,
+) {
   var sightings = drawn.map(((minute, is_first_lot, seen)) => {
     Sighting { at: Moment.epoch() + 1m * minute, lot: if is_first_lot { "a" } else { "b" }, seen }
   })
@@ -79,6 +86,10 @@ test "the order of arrival doesn't matter" (drawn: List<(FewMinutes, Bool, Seen)
   var rng = random.new(seed)
   rng.shuffle(edit sightings)
   expect rebuild(sightings) == stays
+
+  var repeated = sightings.flat_map(it => List.filled(1 + rng.below(3), it))
+  rng.shuffle(edit repeated)
+  expect rebuild(repeated) == stays and stays == expected_stays(repeated)
 }
 
 test "stays match the model for every tie in two lots, whatever comes before it and after it" {
