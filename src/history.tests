@@ -1,0 +1,192 @@
+// Plays drawn histories on the server and on the model in model.tests, and compares their replies.
+// Events go missing, come late and come again, lots are checked, and reports are withdrawn.
+import json { Json }
+import random { Rng }
+import server/scenarios { Reply, TestClient, kill, start }
+import ./contract { Terms }
+import ./model {
+  Airline, ParkedCar, Report, ShownStay, Statement, drop_seconds, month_count, month_start,
+}
+import ./scene { add_airline, key_for, operator, with_airport }
+import ./stays { Seen, Sighting }
+
+with scenarios
+
+const steps_per_history = 30
+
+// Some names begin with others, and both airlines have the same plates.
+const airline_names: [Str] = ["kite", "kite-2"]
+const plates: [Str] = ["A", "A1", "B"]
+const lots: [Str] = ["north", "field"]
+
+fn pick<T: Copy>(edit rng: Rng, choices: [T]) -> T { choices[rng.below(choices.size)] }
+
+// Most times are close to the end of January or February, so that many share a minute or tie.
+fn draw_time(edit rng: Rng) -> Moment {
+  midnight = month_start(1 + rng.below(2))
+  minutes = pick(edit rng, [-20_000, -2, -1, -1, 0, 0, 1])
+  midnight + 1m * minutes + pick(edit rng, [0s, 0s, 20s, 59_999ms])
+}
+
+fn set_terms(edit airline: Airline, month: Int, edit rng: Rng) {
+  terms = Terms {
+    spaces: pick<contract.Spaces>(edit rng, [0, 1, 1, 2, 3]),
+    rent_cents_per_space: 9_000,
+    near_cents_per_day: pick<contract.Price>(edit rng, [2_500, 3_100]),
+    remote_cents_per_day: 1_000,
+  }
+
+  path = "/airlines/{airline.name}/contract/2027-0{month + 1}"
+  expect operator().put(path, json.encode(terms)).status() == 200
+  airline.terms[month] = terms
+}
+
+fn send(edit airline: Airline, plate: Str, sighting: Sighting) {
+  is_event = sighting.seen is :entry | :exit
+  body = json.object()
+    .put("airline", airline.name)
+    .put("plate", plate)
+    .put("at", "{sighting.at}")
+    .put(if is_event { "direction" } else { "found" }, sighting.seen.name)
+  route = if is_event { "events" } else { "checks" }
+  reply = operator().post("/lots/{sighting.lot}/{route}", body.finish())
+  if airline.reports.first_where(it => it.plate == plate and it.sighting == sighting)
+      is some(first) {
+    expect reply.status() == 200 and reply.text_at("id") == first.id
+    return
+  }
+
+  expect reply.status() == 201
+  airline.reports.push(Report { id: reply.text_at("id"), plate, sighting })
+}
+
+type Step = trip | sighting | repeat | withdrawal | new_terms
+
+const step_mix: [Step] = [
+  :trip,
+  :trip,
+  :sighting,
+  :sighting,
+  :sighting,
+  :sighting,
+  :repeat,
+  :repeat,
+  :withdrawal,
+  :withdrawal,
+  :new_terms,
+]
+
+fn take_step(edit airline: Airline, edit rng: Rng) {
+  (plate, lot) = (pick(edit rng, plates), pick(edit rng, lots))
+  match pick(edit rng, step_mix) {
+    :trip => {
+      (one_end, other_end) = (draw_time(edit rng), draw_time(edit rng))
+      var events = [
+        Sighting { at: min(one_end, other_end), lot, seen: :entry },
+        Sighting { at: max(one_end, other_end), lot, seen: :exit },
+      ]
+
+      rng.shuffle(edit events)
+      for event in events { send(edit airline, plate, event) }
+    }
+    :sighting => {
+      seen = pick(edit rng, Seen.all)
+      send(edit airline, plate, Sighting { at: draw_time(edit rng), lot, seen })
+    }
+    :repeat => if not airline.reports.is_empty() {
+      earlier = pick(edit rng, airline.reports)
+      send(edit airline, earlier.plate, earlier.sighting)
+    }
+    :withdrawal => if not airline.reports.is_empty() {
+      cars = "/airlines/{airline.name}/cars"
+      edit mistake = airline.reports[rng.below(airline.reports.size)]
+      expect operator().delete("{cars}/{mistake.plate}/reports/{mistake.id}").status() == 204
+      mistake.is_withdrawn = true
+    }
+    :new_terms => set_terms(edit airline, rng.below(month_count), edit rng)
+  }
+}
+
+fn compare_statement(airline: Airline, manager: TestClient, month: Int) {
+  asked = Clock.now()
+  reply = manager.get("/airlines/{airline.name}/statements/2027-0{month + 1}")
+  shown = json.decode_strict<Statement>(reply.body)
+  end = month_start(month + 1)
+  expect min(drop_seconds(asked), end) <= shown.end <= min(Clock.now(), end)
+  expect shown == airline.statement(month, shown.end)
+}
+
+data Occupancy is Json { covered: Int, overflow: Int, cars: List<ParkedCar> }
+
+fn compare_occupancy(airline: Airline, manager: TestClient, at: Moment) {
+  shown = json.decode<Occupancy>(manager.get("/airlines/{airline.name}/occupancy?at={at}").body)
+  cars = airline.line_at(at)
+  covered = cars.count(it => it.is_covered)
+  expect shown == Occupancy { covered, overflow: cars.size - covered, cars }
+}
+
+data ShownReport is Json { id: Text, withdrawn: Moment? }
+data ShownCar is Json { stays: List<ShownStay>, reports: List<ShownReport> }
+
+fn compare_car(airline: Airline, manager: TestClient, plate: Str) {
+  reply = manager.get("/airlines/{airline.name}/cars/{plate}")
+  reports = airline.reports.filter(it => it.plate == plate).sorted_by(it => it.sighting.at)
+  expect reply.status() == if reports.is_empty() { 404 } else { 200 }
+  if reports.is_empty() { return }
+
+  shown = json.decode<ShownCar>(reply.body)
+  expect shown.stays == airline.stays_of(plate).map(it => ShownStay.of(it))
+  expect shown.reports.map(it => (it.id, it.withdrawn is not none))
+    == reports.map(it => (it.id, it.is_withdrawn))
+}
+
+data Doubtful is Json { airline: Text, plate: Text, stay: ShownStay }
+data Doubts is Json { stays: List<Doubtful> }
+
+// It's the first of March, so a car is in doubt if it should be parked, and wasn't seen today.
+fn compare_doubts(airlines: [Airline], lot: Str) {
+  var stays = List<Doubtful>()
+  for airline in airlines {
+    for (plate, stay) in airline.arrivals() {
+      if stay.lot == lot and stay.ending is :still_parked and stay.last_seen < month_start(2) {
+        stays.push(Doubtful { airline: airline.name, plate, stay: ShownStay.of(stay) })
+      }
+    }
+  }
+
+  stays.sort_by(it => (it.stay.last_seen, it.airline[..], it.plate[..]))
+  expect json.decode<Doubts>(operator().get("/lots/{lot}/doubtful-stays").body).stays == stays
+}
+
+test "the server agrees with the model through any history" (seed: u32) {
+  set_time_limit(240s)
+  with_airport(() => {
+    var rng = random.new(seed)
+    add_airline("kite-2")
+    managers = airline_names.map(name => key_for("manager", name))
+    var airlines = airline_names.map(name => Airline { name, terms: Map() })
+    for edit airline in airlines { set_terms(edit airline, 0, edit rng) }
+
+    for _ in 0..steps_per_history {
+      which = pick(edit rng, [0, 0, 0, 1])
+      take_step(edit airlines[which], edit rng)
+      compare_statement(airlines[which], managers[which], rng.below(month_count))
+    }
+
+    // The indexes are built again from the saved rows.
+    if rng.below(2) == 0 {
+      kill()
+      start([])
+    }
+
+    for which, airline in airlines {
+      for month in 0..month_count { compare_statement(airline, managers[which], month) }
+      for plate in plates { compare_car(airline, managers[which], plate) }
+      for _ in 0..3 {
+        compare_occupancy(airline, managers[which], draw_time(edit rng))
+      }
+    }
+
+    for lot in lots { compare_doubts(airlines, lot) }
+  })
+}
