@@ -95,6 +95,20 @@ test "late news leaves a bill as it was, and the next revision is for the differ
   })
 }
 
+test "late news that only reorders the line needs no revision" {
+  with_airport(() => {
+    set_spaces("2027-01", 2)
+    park("A", "01-15T08:00", "02-02T08:00")
+    _ = report("present", "B", "01-20T08:00")
+    _ = report("exit", "B", "02-03T08:00")
+    expect issue_bill("2027-02").status() == 201
+
+    _ = report("entry", "B", "01-10T08:00")
+    expect statuses("?through=2027-02") == "billed ready"
+    expect issue_bill("2027-02").status() == 200
+  })
+}
+
 fn statuses(query: Str = "") -> Text {
   listed = operator().get("/airlines/kite/bills{query}")
   List.filled_by(listed.int_at("months.size"), i => listed.text_at("months.{i}.status")).join(" ")

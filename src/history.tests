@@ -1,5 +1,6 @@
 // Plays drawn histories on the server and on the model in model.tests, and compares their replies.
-// Events go missing, come late and come again, lots are checked, and reports are withdrawn.
+// Events go missing, come late and come again, lots are checked, reports are withdrawn, and months
+// are billed in between.
 import json { Json }
 import random { Rng }
 import server/scenarios { Reply, TestClient, kill, start }
@@ -12,7 +13,7 @@ import ./stays { Seen, Sighting }
 
 with scenarios
 
-const steps_per_history = 30
+const steps_per_history = 40
 
 // Some names begin with others, and both airlines have the same plates.
 const airline_names: [Str] = ["kite", "kite-2"]
@@ -60,7 +61,7 @@ fn send(edit airline: Airline, plate: Str, sighting: Sighting) {
   airline.reports.push(Report { id: reply.text_at("id"), plate, sighting })
 }
 
-type Step = trip | sighting | repeat | withdrawal | new_terms
+type Step = trip | sighting | repeat | withdrawal | new_terms | billing
 
 const step_mix: [Step] = [
   :trip,
@@ -74,6 +75,9 @@ const step_mix: [Step] = [
   :withdrawal,
   :withdrawal,
   :new_terms,
+  :billing,
+  :billing,
+  :billing,
 ]
 
 fn take_step(edit airline: Airline, edit rng: Rng) {
@@ -104,7 +108,81 @@ fn take_step(edit airline: Airline, edit rng: Rng) {
       mistake.is_withdrawn = true
     }
     :new_terms => set_terms(edit airline, rng.below(month_count), edit rng)
+    :billing => {
+      month = pick(edit rng, [0, 0, 1, 1, 2])
+      if airline.status(month) == "doubtful_stays" and rng.below(4) > 0 {
+        expect request_bill(airline, month).text_at("error") == "doubtful_stays"
+        check_lots(edit airline, edit rng)
+      }
+
+      bill(edit airline, month)
+    }
   }
+}
+
+// Looks for each car that should be parked, which has to settle every doubt.
+fn check_lots(edit airline: Airline, edit rng: Rng) {
+  for (plate, stay) in airline.arrivals() {
+    if stay.ending is not :still_parked { continue }
+    at = month_start(2) + 1h + 1s * airline.reports.size
+    seen = pick<Seen>(edit rng, [:present, :absent])
+    send(edit airline, plate, Sighting { at, lot: stay.lot, seen })
+  }
+
+  expect [0, 1].all(month => airline.status(month) != "doubtful_stays")
+}
+
+fn request_bill(airline: Airline, month: Int) -> Reply {
+  operator().post("/airlines/{airline.name}/bills/2027-0{month + 1}", "")
+}
+
+fn bill(edit airline: Airline, month: Int) {
+  status = airline.status(month)
+  reply = request_bill(airline, month)
+  if status is "month_not_over" | "doubtful_stays" {
+    expect reply.status() == 409 and reply.text_at("error") == status
+    return
+  }
+
+  expect reply.status() == if status == "billed" { 200 } else { 201 }
+  if status != "billed" {
+    airline.bills.push(model.Bill {
+      month,
+      statement: airline.statement(month, month_start(month + 1)),
+    })
+  }
+
+  expect reply.int_at("revision") == airline.bills_for(month).size
+}
+
+data BillSummary is Json { total_cents: Int, due_cents: Int }
+data ShownBill is Json { bill: BillSummary, statement: Statement }
+
+// Each bill still says what it did when it was issued, and asks for what the earlier ones didn't.
+fn compare_bills(airline: Airline, manager: TestClient, month: Int) {
+  path = "/airlines/{airline.name}/bills/2027-0{month + 1}"
+  bills = airline.bills_for(month)
+  var asked_cents = 0
+  for earlier, statement in bills {
+    shown = json.decode<ShownBill>(manager.get("{path}?revision={earlier + 1}").body)
+    asked_cents += shown.bill.due_cents
+    expect shown.statement == statement
+    expect asked_cents == statement.total_cents and shown.bill.total_cents == asked_cents
+  }
+
+  expect manager.get("{path}?revision={bills.size + 1}").status() == 404
+}
+
+data ShownMonth is Json { status: Text, billed_cents: Int, revisions: Int }
+data ShownMonths is Json { months: List<ShownMonth> }
+
+fn compare_months(airline: Airline, manager: TestClient) {
+  shown = json.decode<ShownMonths>(manager.get("/airlines/{airline.name}/bills").body)
+  expect shown.months.reversed() == List.filled_by(month_count, month => {
+    bills = airline.bills_for(month)
+    billed_cents = bills.last()?.total_cents else 0
+    ShownMonth { status: airline.status(month), billed_cents, revisions: bills.size }
+  })
 }
 
 fn compare_statement(airline: Airline, manager: TestClient, month: Int) {
@@ -171,6 +249,7 @@ test "the server agrees with the model through any history" (seed: u32) {
       which = pick(edit rng, [0, 0, 0, 1])
       take_step(edit airlines[which], edit rng)
       compare_statement(airlines[which], managers[which], rng.below(month_count))
+      compare_months(airlines[which], managers[which])
     }
 
     // The indexes are built again from the saved rows.
@@ -180,7 +259,11 @@ test "the server agrees with the model through any history" (seed: u32) {
     }
 
     for which, airline in airlines {
-      for month in 0..month_count { compare_statement(airline, managers[which], month) }
+      for month in 0..month_count {
+        compare_statement(airline, managers[which], month)
+        compare_bills(airline, managers[which], month)
+      }
+
       for plate in plates { compare_car(airline, managers[which], plate) }
       for _ in 0..3 {
         compare_occupancy(airline, managers[which], draw_time(edit rng))

@@ -18,7 +18,15 @@ pub fn drop_seconds(at: Moment) -> Moment { Moment.from_seconds(at.seconds() / 6
 pub data Report { id: Text, plate: Text, sighting: Sighting, is_withdrawn: Bool = false }
 
 // `terms` are by their first month, and always include January's.
-pub data Airline { name: Text, terms: Map<Int, Terms>, reports: List<Report> = [] }
+pub data Airline {
+  name: Text,
+  terms: Map<Int, Terms>,
+  reports: List<Report> = [],
+  bills: List<Bill> = [],
+}
+
+// `statement` is what the month's statement said when the bill was issued.
+pub data Bill { month: Int, statement: Statement }
 
 // These have the shapes of the server's replies.
 pub data ShownStay is Json {
@@ -177,4 +185,29 @@ pub fn Airline.line_at(self, at: Moment) -> List<ParkedCar> {
     is_covered = spell.covered.has(car)
     ParkedCar { plate, zone: zone_of(stay), is_covered, stay: ShownStay.of(stay) }
   })
+}
+
+pub fn Airline.bills_for(self, month: Int) -> List<Statement> {
+  @bills.filter(it => it.month == month).map(it => it.statement)
+}
+
+// All that a bill has to be revised for, besides the terms.
+fn Statement.minutes(self) -> List<(Text, Zone, Minutes?, Minutes?)> {
+  @cars
+    .flat_map(car => car.stays.map(it => (copy car.plate, it.zone, it.overflow, it.covered)))
+    .filter(((_, _, overflow, covered)) => overflow is not none or covered is not none)
+}
+
+// The status of a month on the first of March.
+pub fn Airline.status(self, month: Int) -> Text {
+  if month == 2 { return "month_not_over" }
+  end = month_start(month + 1)
+  if @arrivals().any(((_, stay)) => stay.ending is :still_parked and stay.last_seen < end) {
+    return "doubtful_stays"
+  }
+
+  billed = @bills_for(month).pop() else return "ready"
+  current = @statement(month, end)
+  is_unchanged = billed.terms == current.terms and billed.minutes() == current.minutes()
+  if is_unchanged { "billed" } else { "outdated" }
 }

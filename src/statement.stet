@@ -35,16 +35,23 @@ pub fn draw_up(cars: [CarStay], period: Span, terms: Terms) -> Statement {
 }
 
 // Whether the two have the same minutes at the same prices. A stay's other details don't count,
-// such as that the car has left since.
+// such as that the car has left since, or where it stands in the line.
 pub fn Statement.has_same_charges(self, other: Statement) -> Bool {
-  @period == other.period and @terms == other.terms and @charges() == other.charges()
+  if @period != other.period or @terms != other.terms { return false }
+  (ours, theirs) = (@charges(), other.charges())
+  ours == theirs or by_plate(ours) == by_plate(theirs)
 }
 
-fn Statement.charges(self) -> List<(Text, Split, Zone)> {
+type Charge = (Text, Split, Zone)
+
+fn Statement.charges(self) -> List<Charge> {
   @lines
     .map(it => (it.usage.car.plate, it.usage.split, it.usage.car.zone))
     .filter(((_, split, _)) => split.start < split.end)
 }
+
+// A car's own stays are already in order.
+fn by_plate(charges: [Charge]) -> List<Charge> { charges.sorted_by(it => it.0[..]) }
 
 fn price(split: Split, cents_per_day: Price) -> Int {
   split.overflow_minutes() * cents_per_day / minutes_per_day
