@@ -20,6 +20,12 @@ pub type Refusal = month_not_over | doubtful_stays
 
 // `cars` are the stays that are at least partly in the month.
 pub fn refusal(cars: [CarStay], month: Span, now: Moment) -> Refusal? {
+  claim (result == :month_not_over) == (now.ms() < month.end * 60_000)
+  claim (result is none)
+    == (month.end * 60_000 <= now.ms() and every car in cars {
+      car.stay.ending is not :still_parked or month.end * 60_000 <= car.stay.last_seen.ms()
+    })
+
   if minute_of(now) < month.end { return :month_not_over }
   has_doubt =
     cars.any(it => it.stay.ending is :still_parked and minute_of(it.stay.last_seen) < month.end)

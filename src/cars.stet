@@ -27,8 +27,16 @@ pub data StayReply is Json {
 }
 
 pub fn StayReply.of(stay: Stay) -> StayReply {
+  claim result.shows(stay)
+
   Stay { lot, began, last_seen, ending, .. } = stay
   StayReply { lot, began, last_seen, ending, flags: stay.flags() }
+}
+
+pub spec fn StayReply.shows(self, stay: Stay) -> Bool {
+  (@lot, @began, @last_seen, @ending) == (stay.lot, stay.began, stay.last_seen, stay.ending)
+    and @flags.has(:no_entry) == not stay.has_entry
+    and @flags.has(:no_exit) == (stay.ending is not :exited)
 }
 
 data ReportReply is Json {

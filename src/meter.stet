@@ -27,8 +27,13 @@ fn part_in(window: Span, stay: Stay) -> Span {
 
 pub spec fn is_metered(line: [Metered], window: Span, spaces: Int) -> Bool {
   cover.is_fair(line.map(it => it.split), spaces)
-    and (every i in 1..line.size { line[i - 1].car.stay.began <= line[i].car.stay.began })
+    and (every i in 1..line.size { may_be_ahead_of(line[i - 1].car, line[i].car) })
     and (every it in line { matches_stay(it.split, it.car.stay, window) })
+}
+
+spec fn may_be_ahead_of(ahead: CarStay, behind: CarStay) -> Bool {
+  ahead.stay.began < behind.stay.began
+    or (ahead.stay.began == behind.stay.began and ahead.plate <= behind.plate)
 }
 
 // The split has just those minutes of the stay that are in the window.

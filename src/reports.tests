@@ -1,4 +1,4 @@
-import server/scenarios
+import server/scenarios { day, kill, move_clock, start }
 import ./scene { key_for, operator, report, with_airport }
 
 with scenarios
@@ -25,6 +25,23 @@ test "an event that's sent again, however its plate is spelled, is saved once" {
     again = report("entry", "AB 1", "02-01T08:00")
     expect again.status() == 200 and again.text_at("id") == first.text_at("id")
     expect operator().get("/airlines/kite/cars/Ab1").int_at("reports.size") == 1
+  })
+}
+
+test "a repeat is known after a restart, in another time zone, and however late it is" {
+  with_airport(() => {
+    event =
+      `{"airline":"kite","plate":"AB1","direction":"exit","at":"2027-02-01T08:00:00.123456789Z"}`
+    first = operator().post("/lots/north/events", event)
+    kill()
+    start([])
+    for delay in [0s, day * 400] {
+      move_clock(delay)
+      for repeat in [copy event, event.replace("T08", "T10").replace("Z", "+02:00")] {
+        again = operator().post("/lots/north/events", repeat)
+        expect again.status() == 200 and again.text_at("id") == first.text_at("id")
+      }
+    }
   })
 }
 
