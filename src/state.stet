@@ -78,9 +78,27 @@ pub State is saved_state.Stored {
     State { lots, airlines: _, terms: _, keys: _, parking, bills } = after
 
     // A lot's zone sets the price of every stay that was ever in it.
-    tx.guard_rule("a lot never changes", lots.all_old_rows(before.lots, _ => false))
-    tx.guard_rule("a report can only be withdrawn", parking.keeps_reports_of(before.parking))
-    tx.guard_rule("an issued bill never changes", bills.all_old_rows(before.bills, _ => false))
+    kept_lots = tx.keeps_rule("a lot never changes", lots.all_old_rows(before.lots, _ => false))
+    proved require kept_lots
+
+    kept_reports =
+      tx.keeps_rule("a report can only be withdrawn", parking.keeps_reports_of(before.parking))
+    proved require kept_reports
+
+    kept_bills =
+      tx.keeps_rule("an issued bill never changes", bills.all_old_rows(before.bills, _ => false))
+    proved require kept_bills
+
+    bills_follow_on = bills.all_changes(before.bills, ((airline, month, revision), _, new_bill) => {
+      issued = new_bill else return true
+      if revision == 1 { return issued.due_cents == issued.statement.total_cents }
+      previous = bills.get((airline, month, revision - 1)) else return false
+      revision > 1
+        and issued.due_cents == issued.statement.total_cents - previous.statement.total_cents
+    })
+
+    kept_bills_follow_on = tx.keeps_rule("a bill asks only for the difference", bills_follow_on)
+    proved require kept_bills_follow_on
 
     bills_add_up = bills.all_changes(before.bills, ((airline, month, _), _, _) => {
       revisions = bills.all().under((airline, month)).values()
@@ -88,5 +106,55 @@ pub State is saved_state.Stored {
     })
 
     tx.guard_rule("a month's bills add up to its latest total", bills_add_up)
+    if not tx.skips_proof {
+      proved require if before.has_sound_bills() { after.has_sound_bills() }
+    }
   }
+}
+
+// A month's revisions have no gaps, and each asks for the change in the total. A new server starts
+// that way, and `rules` shows that every change keeps it so.
+spec fn State.has_sound_bills(self) -> Bool {
+  every airline: Text {
+    every month: YearMonth {
+      every revision: Int {
+        if @bills.row((airline, month, revision)) is some(issued) {
+          if revision == 1 {
+            issued.due_cents == issued.statement.total_cents
+          } else {
+            revision > 1
+              and @bills.row((airline, month, revision - 1)) is some(previous)
+              and issued.due_cents == issued.statement.total_cents - previous.statement.total_cents
+          }
+        }
+      }
+    }
+  }
+}
+
+pub proof fn a_new_server_has_sound_bills() { claim State {}.has_sound_bills() }
+
+// Nobody is charged twice: any bill and those before it in its month add up to its total.
+pub proof fn nothing_is_charged_twice(
+  state: State,
+  airline: Text,
+  month: YearMonth,
+  revision: Int,
+) {
+  require state.has_sound_bills()
+  claim if state.bills.row((airline, month, revision)) is some(issued) {
+    state.due_through(airline, month, revision) == issued.statement.total_cents
+  }
+
+  if revision > 1 {
+    nothing_is_charged_twice(state, airline, month, revision - 1)
+  }
+}
+
+spec fn State.due_through(self, airline: Text, month: YearMonth, revision: Int) -> Int {
+  decreases revision
+
+  if not (1 <= revision <= Int.max_value()) { return 0 }
+  due_cents = @bills.row((airline, month, revision))?.due_cents else 0
+  due_cents + @due_through(airline, month, revision - 1)
 }

@@ -1,6 +1,9 @@
 // These tests break each rule in `State.rules` on purpose. The routes never do, so nothing else
 // would notice if a rule were weakened or removed.
 import ./cover { Span }
+import ./names { Plate }
+import ./parking { Car, Report }
+import ./stays { Sighting }
 
 const february = YearMonth { year: 2027, month: 2 }
 
@@ -18,10 +21,16 @@ fn bill_for(rent: contract.Price, billed_cents: Int) -> Bill {
   }
 }
 
-// Starts from a State with one lot, and one bill for 100 cents.
+fn car() -> Car {
+  Car { airline: "kite", plate: Plate.read("AB1") else panic("that's a plate") }
+}
+
+// Starts from a State with one lot, one report, and one bill for 100 cents.
 fn is_allowed(make_edit: fn(edit State)) -> Bool {
   var before = State {}
   before.lots.insert("north", Lot { zone: :near })
+  sighting = Sighting { at: Moment.epoch(), lot: "north", seen: :entry }
+  before.parking.add(car(), "1", Report { sighting, by: "gate", received: Moment.epoch() })
   before.bills.insert(("kite", february, 1), bill_for(100, 0))
   var after = copy before, tx = saved_state.fake_tx("operator", Moment.epoch())
   make_edit(edit after)
@@ -35,6 +44,14 @@ test "a lot never changes" {
   expect not is_allowed(state => state.lots.remove("north"))
 }
 
+test "a report is never removed" {
+  expect is_allowed(state => state.parking.withdraw(car(), "1", Moment.epoch()) catch _ {
+    panic("it has that report")
+  })
+
+  expect not is_allowed(state => state.parking = Parking())
+}
+
 test "an issued bill never changes" {
   expect not is_allowed(state => state.bills.put(("kite", february, 1), bill_for(120, 0)))
   expect not is_allowed(state => state.bills.remove(("kite", february, 1)))
@@ -43,4 +60,9 @@ test "an issued bill never changes" {
 test "a month's second bill asks only for the difference" {
   expect is_allowed(state => state.bills.put(("kite", february, 2), bill_for(120, 100)))
   expect not is_allowed(state => state.bills.put(("kite", february, 2), bill_for(120, 0)))
+}
+
+test "a month's revisions are numbered from 1, with no gaps" {
+  expect not is_allowed(state => state.bills.put(("kite", february, 3), bill_for(120, 100)))
+  expect not is_allowed(state => state.bills.put(("lark", february, each(0, 2)), bill_for(120, 0)))
 }
