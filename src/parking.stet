@@ -4,6 +4,7 @@ import error
 import time { YearMonth }
 import server/store
 import ./calendar { month_of }
+import ./lookups
 import ./names { Plate }
 import ./stays { Sighting, Stay }
 
@@ -22,7 +23,8 @@ pub data Car { airline: Text, plate: Plate }
 // bill can still be explained, and so that it doesn't count again if its gate repeats it.
 pub data Report { sighting: Sighting, by: Text, received: Moment, withdrawn: Moment? = none }
 
-type StayKey = (Text, Text, Int)  // the airline, the plate, and the position among the car's stays
+// the airline, the plate, and the position among the car's stays
+pub type StayKey = (Text, Text, Int)
 
 data StayIndexes {
   parked: store.Index<Text>,              // by airline
@@ -32,13 +34,30 @@ data StayIndexes {
 
 StayIndexes is store.Indexes<StayKey, Stay> {
   fn add_keys(edit self, key: StayKey, stay: Stay) {
+    claim every airline: Text {
+      @parked.has(airline)
+        == ((old @parked).has(airline) or (airline == key.0 and stay.ending is :still_parked))
+    }
+
+    claim every entry: (Text, YearMonth) {
+      @ended.has(entry)
+        == ((old @ended).has(entry)
+          or (entry.0 == key.0 and stay.ending is not :still_parked and touches(stay, entry.1)))
+    }
+
     if stay.ending is :still_parked {
       @parked.add(key.0)
       @parked_in.add(stay.lot)
       return
     }
 
-    for month in month_of(stay.began).through(month_of(stay.last_seen)) {
+    months = calendar.months_between(month_of(stay.began), month_of(stay.last_seen))
+    for done, month in months {
+      invariant every entry: (Text, YearMonth) {
+        @ended.has(entry)
+          == ((old @ended).has(entry) or (entry.0 == key.0 and months[..done].has(entry.1)))
+      }
+
       @ended.add((key.0, month))
     }
   }
@@ -64,12 +83,56 @@ pub fn Parking.stays_of(self, car: Car) -> List<Stay> { @stays.all().under(car.k
 
 // Returns the airline's stays that are at least partly in the month, each with its plate.
 pub fn Parking.stays_in(self, airline: Str, month: YearMonth) -> List<(Text, Stay)> {
+  // The indexes find what a search of the whole table would: each stay once, and no other
+  // airline's.
+  claim is_permutation(result, @search(airline, month).map(row => (row.0.1, row.1)))
+
   ended = @stays.all_with_key(it => it.ended, (airline, month)).to_list()
   parked = @stays
     .all_with_key(it => it.parked, airline)
     .to_list()
     .filter(((_, stay)) => month_of(stay.began) <= month)
+
+  prove every (key, stay) in @stays.entries() {
+    if is_wanted((key, stay), airline, month) {
+      if stay.ending is :still_parked {
+        @stays.rows_with(it => it.parked, airline).has(key) and parked.has((key, stay))
+      } else {
+        @stays.rows_with(it => it.ended, (airline, month)).has(key) and ended.has((key, stay))
+      }
+    }
+  }
+
+  prove every row in ended {
+    @stays.entries().has(row)
+      and is_wanted(row, airline, month)
+      and row.1.ending is not :still_parked
+  }
+
+  prove every row in parked {
+    @stays.entries().has(row) and is_wanted(row, airline, month) and row.1.ending is :still_parked
+  }
+
+  proof lookups.finds_each_once(
+    ended + parked,
+    @stays.entries(),
+    row => is_wanted(row, airline, month),
+  )
+
   (ended + parked).map((((_, plate, _), stay)) => (plate, stay))
+}
+
+pub spec fn Parking.search(self, airline: Str, month: YearMonth) -> [(StayKey, Stay)] {
+  @stays.entries().filter(row => is_wanted(row, airline, month))
+}
+
+spec fn is_wanted(row: (StayKey, Stay), airline: Str, month: YearMonth) -> Bool {
+  row.0.0 == airline and touches(row.1, month)
+}
+
+spec fn touches(stay: Stay, month: YearMonth) -> Bool {
+  month_of(stay.began) <= month
+    and (stay.ending is :still_parked or month <= month_of(stay.last_seen))
 }
 
 // Returns the stays of the cars that should be in the lot, each with its airline and plate.

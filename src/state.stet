@@ -53,6 +53,12 @@ pub fn State.terms_in(self, airline: Str, month: YearMonth) -> Terms {
 
 // The airline's stays that are at least partly in the month.
 pub fn State.stays_in(self, airline: Str, month: YearMonth) -> List<CarStay> {
+  claim is_permutation(
+    result.map(it => (it.plate, it.stay)),
+    @parking.search(airline, month).map(row => (row.0.1, row.1)),
+  )
+  claim every car in result { @lots.row(car.stay.lot)?.zone == car.zone }
+
   @parking.stays_in(airline, month).map(((plate, stay)) => {
     lot = @lots.get(stay.lot) else panic("a lot is never removed")
     CarStay { plate, zone: lot.zone, stay }
