@@ -145,6 +145,14 @@ pub fn Parking.parked_in(self, lot: Str) -> List<(Text, Text, Stay)> {
 
 // Returns the id of the report of this very sighting, if there has been one.
 pub fn Parking.find(self, car: Car, sighting: Sighting) -> Text? {
+  claim if result is some(id) {
+    @reports.row((car.airline, "{car.plate}", id))?.sighting == sighting
+  } else {
+    every (key, report) in @reports.entries() {
+      (key.0, key.1) != car.key() or report.sighting != sighting
+    }
+  }
+
   for row in @reports.all().under(car.key()) {
     if row.value().sighting == sighting { return row.key().2 }
   }
@@ -155,6 +163,14 @@ pub fn Parking.find(self, car: Car, sighting: Sighting) -> Text? {
 // `id` has to be new. A failure may leave the report added, so let it fail the whole change.
 pub fn Parking.add(edit self, car: Car, id: Str, report: Report) {
   require not @reports.has((car.airline, car.plate.text(), id))
+  claim if succeeds { @reports.row((car.airline, "{car.plate}", id)) == report }
+  claim if succeeds {
+    @reports.differs_only_at(old @reports, (car.airline, "{car.plate}", id))
+  }
+
+  claim if succeeds {
+    @has_stays_from(old self, car.key(), stays.rebuild(@standing(car)))
+  }
 
   if report.sighting.at > report.received + max_ahead {
     fail error.new(422, "That time is in the future.", code: "in_the_future")
@@ -184,6 +200,19 @@ pub fn Parking.add(edit self, car: Car, id: Str, report: Report) {
 
 // Fails with 404 if the car has no such report.
 pub fn Parking.withdraw(edit self, car: Car, id: Str, now: Moment) {
+  claim fails == ((old @reports).row((car.airline, "{car.plate}", id)) is none)
+  claim if succeeds {
+    @reports.differs_only_at(old @reports, (car.airline, "{car.plate}", id))
+  }
+
+  claim if succeeds {
+    @reports.row((car.airline, "{car.plate}", id))?.withdrawn is not none
+  }
+
+  claim if succeeds {
+    @has_stays_from(old self, car.key(), stays.rebuild(@standing(car)))
+  }
+
   is_found = @reports.update((car.airline, "{car.plate}", id), report => {
     report.withdrawn = report.withdrawn else now
   })
@@ -203,14 +232,61 @@ fn Parking.is_parked(self, car: Car) -> Bool {
   @stays.all().under(car.key()).reversed().limit(1).values().any(it => it.ending is :still_parked)
 }
 
-fn Parking.rebuild(edit self, car: Car) {
-  (airline, plate) = car.key()
-  was = @stays_of(car)
-  standing = @reports.all().under(car.key()).values().filter(it => it.withdrawn is none)
-  rebuilt = stays.rebuild(standing.map(it => it.sighting))
-  for position, stay in rebuilt {
-    if was.get(position) != stay { @stays.put((airline, plate, position), stay) }
+// The sightings of the car that haven't been withdrawn.
+fn Parking.standing(self, car: Car) -> List<Sighting> {
+  claim every sighting in result {
+    any (key, report) in @reports.entries() {
+      (key.0, key.1) == car.key() and report.withdrawn is none and report.sighting == sighting
+    }
   }
 
-  for position in rebuilt.size..was.size { @stays.remove((airline, plate, position)) }
+  claim every (key, report) in @reports.entries() {
+    if (key.0, key.1) == car.key() and report.withdrawn is none { result.has(report.sighting) }
+  }
+
+  reports = @reports.all().under(car.key()).values()
+  reports.filter(it => it.withdrawn is none).map(it => it.sighting)
+}
+
+fn Parking.rebuild(edit self, car: Car) { @replace_stays(car.key(), stays.rebuild(@standing(car))) }
+
+// Only writes the rows that differ.
+fn Parking.replace_stays(edit self, car: (Text, Text), rebuilt: [Stay]) {
+  claim identical(@reports, old @reports) and @has_stays_from(old self, car, rebuilt)
+
+  spare = @stays.all().under(car).keys().filter(key => not (0 <= key.2 < rebuilt.size))
+  prove every key: StayKey {
+    if @stays.row(key) is not none and (key.0, key.1) == car and not (0 <= key.2 < rebuilt.size) {
+      spare.has(key)
+    }
+  }
+
+  for done, extra in spare {
+    invariant every key: StayKey {
+      @stays.row(key) == if spare[..done].has(key) { none } else { (old @stays).row(key) }
+    }
+
+    @stays.remove(extra)
+  }
+
+  for position, stay in rebuilt {
+    invariant every key: StayKey {
+      if (key.0, key.1) != car {
+        @stays.row(key) == (old @stays).row(key)
+      } else if not (position <= key.2 < rebuilt.size) {
+        @stays.row(key) == rebuilt.get(key.2)
+      }
+    }
+
+    place = (car.0, car.1, position)
+    if @stays.get(place) != stay { @stays.put(place, stay) }
+  }
+}
+
+// The car's stored stays are just these, and every other car's are as they were.
+spec fn Parking.has_stays_from(self, before: Parking, car: (Text, Text), rebuilt: [Stay]) -> Bool {
+  every key: StayKey {
+    @stays.row(key)
+      == if (key.0, key.1) == car { rebuilt.get(key.2) } else { before.stays.row(key) }
+  }
 }
