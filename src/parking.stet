@@ -191,9 +191,8 @@ pub fn Parking.add(edit self, car: Car, id: Str, report: Report) {
     fail error.conflict("That car has too many reports.", code: "too_many_reports")
   }
 
-  in_month = @stays.count_by(it => it.ended, (car.airline, month_of(report.sighting.at)))
-    + @stays.count_by(it => it.parked, car.airline)
-  if in_month > max_stays_per_month and @stays.size() > stays_before {
+  month = month_of(report.sighting.at)
+  if @stays.size() > stays_before and @has_too_many_stays(car.airline, month) {
     fail error.conflict("That airline has too many stays in that month.", code: "too_many_stays")
   }
 }
@@ -230,6 +229,16 @@ pub fn Parking.keeps_reports_of(self, before: Parking) -> Bool {
 
 fn Parking.is_parked(self, car: Car) -> Bool {
   @stays.all().under(car.key()).reversed().limit(1).values().any(it => it.ending is :still_parked)
+}
+
+fn Parking.has_too_many_stays(self, airline: Str, month: YearMonth) -> Bool {
+  room = max_stays_per_month - @stays.count_by(it => it.ended, (airline, month))
+  if @stays.count_by(it => it.parked, airline) <= room { return false }
+
+  // Some of the parked cars may have come after that month. This is slower, so it's left until
+  // last.
+  parked = @stays.all_with_key(it => it.parked, airline).values()
+  parked.count(it => month_of(it.began) <= month) > room
 }
 
 // The sightings of the car that haven't been withdrawn.

@@ -3,8 +3,12 @@ fn report_at(minute: Int, seen: stays.Seen) -> Report {
   Report { sighting: Sighting { at, lot: "north", seen }, by: "gate", received: at }
 }
 
+fn kites(plate: Str) -> Car {
+  Car { airline: "kite", plate: Plate.read(plate) else panic("that's a plate") }
+}
+
 test "a car at its limit of reports can still leave" {
-  car = Car { airline: "kite", plate: Plate.read("AB1") else panic("that's a plate") }
+  car = kites("AB1")
   var parking = Parking {}
   for minute in 1..max_reports_per_car {
     parking.reports.insert(("kite", "AB1", "{minute}"), report_at(minute, :present))
@@ -15,6 +19,35 @@ test "a car at its limit of reports can still leave" {
   expect parking.add(car, "returns", report_at(20_002, :entry)) fails error.Error {
     status: 409,
     ..,
+  }
+}
+
+test "a month's limit of stays leaves out the cars that came after it" {
+  set_time_limit(120s)
+  var parking = Parking {}
+  [short_stay] = stays.rebuild([report_at(0, :exit).sighting]) else panic("that's one stay")
+  for car in 0..49_998 { parking.stays.put(("kite", "{car}", 0), short_stay) }
+  parking.add(kites("FEB"), "1", report_at(31 * 1_440, :entry))
+
+  for plate in ["A", "B"] { parking.add(kites(plate), "1", report_at(5, :entry)) }
+  parking.add(kites("A"), "2", report_at(9, :exit))
+  expect parking.add(kites("C"), "1", report_at(5, :entry)) fails error.Error { status: 409, .. }
+}
+
+test "a report may be five minutes early or 366 days late, and no more" {
+  for (delay, is_taken) in [
+    (-5m, true),
+    (-5m - 1ms, false),
+    (24h * 366, true),
+    (24h * 366 + 1ms, false),
+  ] {
+    var parking = Parking {}
+    report = Report { ..report_at(0, :entry), received: Moment.epoch() + delay }
+    if is_taken {
+      expect parking.add(kites("A"), "1", report) succeeds
+    } else {
+      expect parking.add(kites("A"), "1", report) fails error.Error { status: 422, .. }
+    }
   }
 }
 
