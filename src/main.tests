@@ -3,7 +3,8 @@ import json
 import tasks
 import server/access_test { Customer }
 import server/request_search
-import server/scenarios { as_user }
+import server/scenarios { anonymous, as_user }
+import server/two_worlds
 import ./scene { add_airline, issue_bill, key_for, operator, report, set_spaces, with_airport }
 
 with scenarios
@@ -118,6 +119,30 @@ test "no key but the airline's own manager's can read about it" {
 
       expect outsider.post("/airlines/lark/bills/2027-02", "").status() == 403
     }
+  })
+}
+
+// Both airlines use the same lot, and have a car with the same plate.
+test "nothing that a manager is sent depends on another airline, or on whether there is one" {
+  set_time_limit(5m)
+  two_worlds.run(with_airport, worlds => {
+    set_spaces("2027-02", 1)
+    manager = key_for("manager", "kite")
+    _ = report("entry", "AB1", "02-01T09:00")
+    _ = worlds.secretly(owner: operator(), outsiders: [manager], () => {
+      add_airline("lark")
+      terms =
+        `{"spaces":0,"rent_cents_per_space":9,"near_cents_per_day":5,"remote_cents_per_day":3}`
+      _ = operator().put("/airlines/lark/contract/2027-02", terms)
+      event = `{"airline":"lark","plate":"AB1","direction":"exit","at":"2027-02-01T09:00:00Z"}`
+      _ = operator().post("/lots/north/events", event)
+      billed = operator().post("/airlines/lark/bills/2027-02", "")
+      expect billed.status() == 201
+      billed
+    })
+
+    _ = report("present", "AB1", "03-01T00:00")
+    expect issue_bill("2027-02").status() == 201
   })
 }
 

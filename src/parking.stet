@@ -76,10 +76,18 @@ fn Car.key(self) -> (Text, Text) { (@airline, "{@plate}") }
 
 // Returns each report with its id, in the order that they arrived.
 pub fn Parking.reports_of(self, car: Car) -> List<(Text, Report)> {
+  claim every (id, report) in result { @reports.row((car.airline, "{car.plate}", id)) == report }
+
   @reports.all().under(car.key()).to_list().map((((_, _, id), report)) => (id, report))
 }
 
-pub fn Parking.stays_of(self, car: Car) -> List<Stay> { @stays.all().under(car.key()).values() }
+pub fn Parking.stays_of(self, car: Car) -> List<Stay> {
+  claim every stay in result {
+    any (key, stored) in @stays.entries() { (key.0, key.1) == car.key() and stored == stay }
+  }
+
+  @stays.all().under(car.key()).values()
+}
 
 // Returns the airline's stays that are at least partly in the month, each with its plate.
 pub fn Parking.stays_in(self, airline: Str, month: YearMonth) -> List<(Text, Stay)> {

@@ -83,6 +83,9 @@ pub State is saved_state.Stored {
     // A new table won't compile until it's listed here.
     State { lots, airlines: _, terms: _, keys: _, parking, bills } = after
 
+    is_by_manager = before.keys.get(tx.user_id)?.grant is some(:manager(_))
+    tx.guard_rule("a manager changes nothing", not is_by_manager)
+
     // A lot's zone sets the price of every stay that was ever in it.
     kept_lots = tx.keeps_rule("a lot never changes", lots.all_old_rows(before.lots, _ => false))
     proved require kept_lots

@@ -38,6 +38,17 @@ fn is_allowed(make_edit: fn(edit State)) -> Bool {
   tx.broken_rule is none
 }
 
+test "a manager changes nothing, whichever route lets them in" {
+  for (grant, may_write) in [(Grant.manager("kite"), false), (Grant.gate("north"), true)] {
+    var before = State {}
+    before.keys.insert("key", AccessKey { hash: "", holder: "Ann", grant })
+    var after = copy before, tx = saved_state.fake_tx("key", Moment.epoch())
+    after.airlines.insert("kite", Airline { title: "Kite Air" })
+    saved_state.run_rules(before, after, edit tx)
+    expect (tx.broken_rule is none) == may_write
+  }
+}
+
 test "a lot never changes" {
   expect is_allowed(state => state.lots.put("field", Lot { zone: :remote }))
   expect not is_allowed(state => state.lots.put("north", Lot { zone: :remote }))
