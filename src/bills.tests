@@ -109,6 +109,20 @@ test "late news that only reorders the line needs no revision" {
   })
 }
 
+test "a stay that turns out to have been in another zone needs a revision" {
+  with_airport(() => {
+    set_spaces("2027-02", 0)
+    mistakes = [report("entry", "A", "02-01T08:00"), report("exit", "A", "02-01T09:00")]
+    expect issue_bill("2027-02").int_at("due_cents") == 120
+    for mistake in mistakes {
+      _ = operator().delete("/airlines/kite/cars/A/reports/{mistake.text_at("id")}")
+    }
+
+    park("A", "02-01T08:00", "02-01T09:00", lot: "field")
+    expect issue_bill("2027-02").int_at("due_cents") == -60
+  })
+}
+
 fn statuses(query: Str = "") -> Text {
   listed = operator().get("/airlines/kite/bills{query}")
   List.filled_by(listed.int_at("months.size"), i => listed.text_at("months.{i}.status")).join(" ")
