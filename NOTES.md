@@ -39,14 +39,17 @@
 - A stay is doubtful while its car should be parked, and hasn't been seen in this month or for a
   week. A stay that was ended by the car's return is flagged, but doesn't hold up a bill.
 - A check that finds a car absent only affects a stay in that lot.
-- Sightings of a car at the very same moment are read as present, exit, absent and then entry. But
-  an entry and an exit of a car that wasn't parked make a stay of no minutes.
+- Sightings of a car at the very same moment are read as present, exit, absent and then entry, and
+  those of one kind by their lots' names. But an entry and an exit of a car that wasn't parked in
+  that lot make a stay of no minutes, and an entry that ties with the first check to find the car is
+  that stay's entry.
 - A report with the same car, lot, kind and time as an earlier one is a repeat, and isn't saved
-  again, even if the first was withdrawn.
+  again, even if the first was withdrawn. A lot check with no time is made now, so it's a new check
+  each time that it's sent.
 - A report is refused if it's over 5 minutes ahead of the server's clock, or over 366 days old.
 - Plates ignore case, spaces, hyphens and dots, and have up to 16 letters and digits. The same plate
   under two airlines is two cars.
 - A revision is issued only if the terms, or some stay's minutes or zone, have changed. Nothing is
   issued until the operator asks.
 - A car may have 10,000 reports, and an airline 50,000 stays in a month. Past those limits, a report
-  that only ends a stay is still taken.
+  that only ends a stay is still taken. A report is only held to the limit of the month that it's in.

@@ -61,24 +61,58 @@ or `outdated`.
 
 ## What's proved, and what isn't
 
-**Proved** of a car's reports (src/stays.stet):
+**Proved** of a car's sightings (src/stays.stet):
+- The same sightings give the same stays, in whatever order and however often each is listed.
 - Each stay begins and ends with a sighting of the car in that lot, and is flagged `no_exit` unless
   a gate saw it leave then. The same goes for `no_entry`.
 - A car's stays don't overlap, every sighting of it is in one, and none runs through a gate event, a
   check that found it missing or a sighting in another lot.
+- An entry and a later exit from that lot are the ends of one unflagged stay, if nothing from the one
+  to the other says that the car was elsewhere or passed a gate. A check that finds the car may take
+  the place of either, and the stay then reaches at least that far.
+- A car stays parked until something says that it left, and each ending has a sighting of its kind.
+
+These leave open how sightings at the very same moment are read, which is only tested.
+
+**Proved** of the stored reports and stays (src/parking.stet, state.stet and calendar.stet):
+- A report is only taken for a repeat if the car already has that very sighting.
+- Once a report is added or withdrawn, the car's stays are just those that follow from its standing
+  reports. No other report changes, and nor do any other car's stays.
+- Looking up a month finds each of the airline's stays in it once, with its lot's zone, and no other
+  stay. A month's minutes are those of its own moments, taking Stet's calendar as right.
+- Looking up a car finds no other car's reports or stays.
 
 **Proved** of the stays and terms that a statement or a bill is given (src/cover.stet, meter.stet,
-statement.stet and bill.stet):
+statement.stet, bill.stet and explanation.stet):
 - In every minute, covered cars never outnumber the spaces, and none overflows while a space is free.
-- No car is covered while one that arrived earlier is waiting.
+- No car is covered while one that arrived earlier is waiting. Cars that tie go by their plates.
 - Each stay appears once, and its covered and overflow minutes add up to its length in that period.
 - Only overflow minutes are charged, at their zone's rate. The total is those charges plus the rent.
-- A bill is only for a period that has ended, and has no minute after a car was last seen.
+- A bill is refused just when its period isn't over, or a car that should be parked hasn't been seen
+  since it ended. A bill has no minute after a car was last seen.
+- The explanation has each stay under its car, with its own flags, minutes and cents, and the cars'
+  cents add up to the stays'. The proof stops before that's written as JSON.
 
-**Checked on every change** (src/state.stet): an issued bill never changes, a month's bills add up to
-its latest total, a report is never edited or removed but only withdrawn, and a lot keeps its zone.
+**Proved** of every route, and checked again on every change (src/state.stet): an issued bill never
+changes, each bill asks only for the change in its month's total, a report is never edited or removed
+but only withdrawn, and a lot keeps its zone. It's also proved that a month's bills therefore add up
+to its latest total, on a server that has always had these rules.
 
-**Only tested:** finding a month's bounds, stays, zones and terms in the stored data; laying out the
-replies; that the order in which reports arrive doesn't matter; which stays attendants are shown;
-when a bill needs revising; who may call what; and races and crashes. Statements are compared with a
-minute-by-minute model, and test/largest.stet runs a month of 50,000 stays on the built server.
+The proofs about stored data take the store's word for what its tables and indexes do. They're about
+calls that return, and don't rule out a panic, which would fail that request and save nothing.
+
+**Checked on every change,** and not proved: a manager's key changes nothing.
+
+**Only tested:**
+- That each route passes the right airline, car, month and time to the proved code, and sends back its
+  answer. That a valid report is accepted, and the limits on reports.
+- Finding a month's terms, how much of this month has passed, the occupancy reply, which stays
+  attendants are shown, and when a bill needs revising.
+- Who may call what, and that nothing a manager is sent depends on another airline. One scene is run
+  with and without a second airline, and the manager's replies have to be the same.
+- Races and crashes.
+
+src/history.tests compares the server with a plain model through drawn histories, in which events go
+missing, come late and come again, lots are checked, reports are withdrawn and months are billed.
+src/stays.tests tries every tie in two lots, and test/largest.stet runs a month of 50,000 stays on the
+built server.
