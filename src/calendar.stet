@@ -52,7 +52,4 @@ pub proof fn months_match_minutes(at: Moment, month: YearMonth) {
   require -62_167_219_200_000 <= at.ms() < 253_402_300_800_000
   claim (month_of(at) < month) == (minute_of(at) < span_of(month).start)
   claim (month_of(at) <= month) == (minute_of(at) < span_of(month).end)
-
-  time.epoch_day_is_monotonic(time.date(at), month.first_day())
-  time.epoch_day_is_monotonic(month.last_day(), time.date(at))
 }

@@ -23,6 +23,5 @@ pub proof fn finds_each_once<T: Exact>(found: [T], rows: [T], is_wanted: fn(T) -
     found.count_of(row) == rows.filter(is_wanted).count_of(row)
   } by {
     counts_once(found, row)
-    counts_once(rows, row)
   }
 }

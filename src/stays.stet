@@ -44,7 +44,7 @@ pub fn rebuild(sightings: [Sighting]) -> List<Stay> {
   claim every sighting in sightings { is_accounted_for(sighting, result) }
   claim follow_each_other(result)
 
-  // Those allow stays that are too short, or that end for no reason. These don't.
+  // Those would allow a stay that's too short, or that ends for no reason. These rule that out.
   claim keeps_trips_whole(result, sightings)
   claim keeps_cars_parked(result, sightings)
   claim every stay in result { ends_for_a_reason(stay, sightings) }
@@ -86,6 +86,7 @@ fn follow_all(in_order: [Sighting]) -> List<Stay> {
 
   var stays = List<Stay>()
   for done, sighting in in_order {
+    // The claim above holds of the sightings so far.
     invariant explains(stays, in_order[..done]) and loses_no_time(stays, in_order[..done])
 
     follow(edit stays, sighting, proof_only(in_order[..done]))
@@ -278,14 +279,4 @@ spec fn are_same_sightings(these: [Sighting], those: [Sighting]) -> Bool {
 proof fn loses_no_time_in_any_order(stays: [Stay], these: [Sighting], those: [Sighting]) {
   require are_same_sightings(these, those), loses_no_time(stays, these)
   claim loses_no_time(stays, those)
-
-  prove every first in those {
-    every last in those {
-      if is_trip(first, last, those) { is_trip(first, last, these) }
-    }
-  }
-
-  prove every first in those {
-    if is_unchallenged(first, those) { is_unchallenged(first, these) }
-  }
 }
