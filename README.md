@@ -68,8 +68,8 @@ or `outdated`.
 - A car's stays don't overlap, every sighting of it is in one, and none runs through a gate event, a
   check that found it missing or a sighting in another lot.
 - An entry and a later exit from that lot are the ends of one unflagged stay, if nothing from the one
-  to the other says that the car was elsewhere or passed a gate. A check that finds the car may take
-  the place of either, and the stay then reaches at least that far.
+  to the other says that the car was missing, was elsewhere or passed a gate. A check that finds the
+  car may take the place of either, and the stay then reaches at least that far.
 - A car stays parked until something says that it left, and each ending has a sighting of its kind.
 
 These leave open how sightings at the very same moment are read, which is only tested.
@@ -96,7 +96,7 @@ statement.stet, bill.stet and explanation.stet):
 **Proved** of every route, and checked again on every change (src/state.stet): an issued bill never
 changes, each bill asks only for the change in its month's total, a report is never edited or removed
 but only withdrawn, and a lot keeps its zone. It's also proved that a month's bills therefore add up
-to its latest total, on a server that has always had these rules.
+to its latest total, starting from an empty store. Bills that were saved earlier aren't checked again.
 
 The proofs about stored data take the store's word for what its tables and indexes do. They're about
 calls that return, and don't rule out a panic, which would fail that request and save nothing.
