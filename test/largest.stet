@@ -12,6 +12,7 @@ const cars = 5_000
 const trips_per_car = 10
 const spaces = 3_000
 const trip_minutes = 2_880
+const revisions = 40
 
 data CarCharge is Json { covered_minutes: Int, overflow_minutes: Int, cents: Int }
 data Statement is Json { total_cents: Int, cars: List<CarCharge> }
@@ -49,24 +50,28 @@ fn event(car: Int, direction: Str, at: Moment) -> Text {
     .finish()
 }
 
+fn set_rent(api: web.Client, month: time.YearMonth, cents: Int) {
+  terms = json.object()
+    .put("spaces", spaces)
+    .put("rent_cents_per_space", cents)
+    .put("near_cents_per_day", 1_440)
+    .put("remote_cents_per_day", 0)
+    .finish()
+  _ = api.request("/airlines/kite/contract/{month}", web.Request {
+    method: "PUT",
+    body: :json(terms),
+  })
+}
+
 fn main() {
   url = settings.url("URL") else panic("URL isn't set")
   api = web.Client { site: web.site(url), auth: web.bearer_from_secret(token, url) }
   var server = start()
   month = time.date(Clock.now()).year_month().plus_months(-1) else panic("last month exists")
   first = month.first_day().start_of_day()
-  terms = json.object()
-    .put("spaces", spaces)
-    .put("rent_cents_per_space", 0)
-    .put("near_cents_per_day", 1_440)
-    .put("remote_cents_per_day", 0)
-    .finish()
   _ = api.post("/lots", :json(`{"lot":"north","zone":"near"}`))
   _ = api.post("/airlines", :json(`{"airline":"kite","title":"Kite Air"}`))
-  _ = api.request("/airlines/kite/contract/{month}", web.Request {
-    method: "PUT",
-    body: :json(terms),
-  })
+  set_rent(api, month, 0)
 
   // In each trip, all of the cars arrive within a minute, and leave two days later.
   began = Clock.monotonic()
@@ -92,6 +97,13 @@ fn main() {
   _ = timed(api, "GET", "/airlines/kite/statements/{month}")
   for _ in 0..2 { _ = timed(api, "POST", "/airlines/kite/bills/{month}") }
   _ = timed(api, "GET", "/airlines/kite/bills")
+
+  // The last revision puts the rent back to nothing.
+  for cents in reverse 0..revisions {
+    set_rent(api, month, cents)
+    revised = api.send("/airlines/kite/bills/{month}", web.Request { method: "POST" })
+    if revised.status() != 201 { panic("a revision wasn't issued") }
+  }
 
   _ = exec.stop(server, :kill, 0s)
   server = start()
