@@ -110,8 +110,11 @@ pub State is saved_state.Stored {
     proved require kept_bills_follow_on
 
     bills_add_up = bills.all_changes(before.bills, ((airline, month, _), _, _) => {
-      revisions = bills.all().under((airline, month)).values()
-      revisions.sum(it => it.due_cents) == revisions.last()?.statement.total_cents
+      // A bill has every stay of its month, so it's read in place and not copied.
+      amounts = bills.all()
+        .under((airline, month))
+        .map(row => row.read(it => (it.due_cents, it.statement.total_cents)))
+      amounts.last() is some((_, total)) and amounts.sum(((due, _)) => due) == total
     })
 
     tx.guard_rule("a month's bills add up to its latest total", bills_add_up)
