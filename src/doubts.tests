@@ -1,6 +1,6 @@
 import json
 import server/scenarios { day, move_clock }
-import ./scene { key_for, operator, report, set_spaces, with_airport }
+import ./scene { issue_bill, key_for, operator, report, set_spaces, with_airport }
 
 with scenarios
 
@@ -44,5 +44,15 @@ test "a lot check settles a doubt either way, and a car that's gone frees its sp
     expect operator().get("/airlines/kite/cars/GONE").text_at("stays.0.ending") == "found_gone"
     now = operator().get("/airlines/kite/occupancy")
     expect now.text_at("cars.0.plate") == "HERE" and now.int_at("overflow") == 0
+  })
+}
+
+test "a doubt is settled by the plate that the attendant was shown" {
+  with_airport(() => {
+    set_spaces("2027-02", 1)
+    expect report("entry", "12 ㄱ ㅏ 3456", "02-01T08:00").status() == 201
+    shown = operator().get("/lots/north/doubtful-stays").text_at("stays.0.plate")
+    expect report("absent", shown, "03-01T08:00").status() == 201
+    expect doubts_in("north") == "" and issue_bill("2027-02").status() == 201
   })
 }
