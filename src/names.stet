@@ -28,6 +28,8 @@ pub Plate is FromText {
       letters.push_char(unicode.upper_char(c))
     }
 
+    // Letters that a space kept apart may now join, as the parts of a Korean syllable do.
+    letters = unicode.nfkc(letters)
     if 1 <= letters.char_count() <= max_plate_chars { Plate { letters } } else { none }
   }
 }
