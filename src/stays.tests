@@ -108,3 +108,9 @@ test "stays match the model for every tie in two lots, whatever comes before it 
     }
   }
 }
+
+test "a sighting in another lot, just as a car leaves, doesn't cut its stay short" {
+  expect stays_in("entry b 0, exit b 5, exit a 5") == "b 0-5 exited [], a 5-5 exited [no_entry]"
+  expect stays_in("entry a 0, exit a 5, present b 5")
+    == "a 0-5 exited [], b 5-5 still_parked [no_entry, no_exit]"
+}
