@@ -114,3 +114,23 @@ test "a sighting in another lot, just as a car leaves, doesn't cut its stay shor
   expect stays_in("entry a 0, exit a 5, present b 5")
     == "a 0-5 exited [], b 5-5 still_parked [no_entry, no_exit]"
 }
+
+// This doesn't use the model, which could share a mistake in the order that a tie is read.
+test "whatever else ties with it, a parked car's stay reaches a sighting in its own lot" {
+  lots = ["a", "b", "c"]
+  possible = Seen.all.flat_map(seen => lots.flat_map(lot => sightings_in("{seen} {lot} 5")))
+  for chosen in 0..1 << possible.size {
+    var tie = List<Sighting>()
+    for bit, sighting in possible {
+      if ((chosen >> bit) & 1) == 1 { tie.push(sighting) }
+    }
+
+    for lot in lots {
+      stay = rebuild(sightings_in("entry {lot} 0") + tie)[0]
+      for own in tie.filter(it => it.lot == lot) {
+        if own.seen is :present | :exit { expect stay.last_seen == own.at }
+        if own.seen is :exit { expect stay.flags().is_empty() }
+      }
+    }
+  }
+}
