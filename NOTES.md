@@ -40,9 +40,9 @@
   week. A stay that was ended by the car's return is flagged, but doesn't hold up a bill.
 - A check that finds a car absent only affects a stay in that lot.
 - Sightings of a car at the very same moment are read as present, exit, absent and then entry, and
-  those of one kind by their lots' names. But an entry and an exit of a car that wasn't parked in
-  that lot make a stay of no minutes, and an entry that ties with the first check to find the car is
-  that stay's entry.
+  those of one kind by their lots' names. But a parked car's present and exit in its own lot come
+  first, an entry and an exit of a car that wasn't parked in that lot make a stay of no minutes, and
+  an entry that ties with the first check to find the car is that stay's entry.
 - A report with the same car, lot, kind and time as an earlier one is a repeat, and isn't saved
   again, even if the first was withdrawn. A lot check with no time is made now, so it's a new check
   each time that it's sent.

@@ -28,7 +28,14 @@ fn stay_from(first: Sighting, edit unread: List<Sighting>) -> Stay {
     ending: if first.seen is :exit { :exited } else { :still_parked },
   }
 
-  while stay.ending is :still_parked and unread.first() is some(next) {
+  while stay.ending is :still_parked and unread.first() is some(earliest) {
+    // Of the sightings at that moment, those that show the car in its own lot come first.
+    own = unread.find_where(it => {
+      it.at == earliest.at and it.lot == stay.lot and it.seen is :present | :exit
+    })
+
+    position = own else 0
+    next = unread[position]
     if next == its_entry {
       stay.has_entry = true
     } else if next.seen is :absent {
@@ -41,7 +48,7 @@ fn stay_from(first: Sighting, edit unread: List<Sighting>) -> Stay {
       if next.seen is :exit { stay.ending = :exited }
     }
 
-    _ = unread.remove(0)
+    _ = unread.remove(position)
   }
 
   // An entry and an exit at the very same moment make a stay of no minutes.

@@ -84,15 +84,49 @@ fn follow_all(in_order: [Sighting]) -> List<Stay> {
   proved require in_order.strictly_sorted((a, b) => is_read_before(a, b))
   claim explains(result, in_order) and loses_no_time(result, in_order)
 
-  var stays = List<Stay>()
-  for done, sighting in in_order {
-    // The claim above holds of the sightings so far.
-    invariant explains(stays, in_order[..done]) and loses_no_time(stays, in_order[..done])
+  var stays = List<Stay>(), queue = copy in_order
+  for done in 0..in_order.size {
+    invariant is_permutation(queue, in_order) and has_same_times(queue, in_order)
 
-    follow(edit stays, sighting, proof_only(in_order[..done]))
+    // The claim above holds of the sightings so far.
+    invariant explains(stays, queue[..done]) and loses_no_time(stays, queue[..done])
+
+    if stays.last() is some(last) and last.ending is :still_parked {
+      put_own_lot_first(edit queue, done, last.lot)
+    }
+
+    follow(edit stays, queue[done], proof_only(queue[..done]))
   }
 
+  proof loses_no_time_in_any_order(stays, queue, in_order)
   stays
+}
+
+// In a tie, a parked car's own lot is heard first. Another lot would end the stay where the car was
+// last seen, which may be days earlier.
+fn put_own_lot_first(edit queue: List<Sighting>, next: Size, lot: Str) {
+  require next < queue.size
+  claim is_permutation(queue, old queue) and has_same_times(queue, old queue)
+  claim queue[..next] == (old queue)[..next]
+
+  for own in next..queue.size {
+    invariant queue == old queue and every i in next..own { queue[i].at == queue[next].at }
+
+    if queue[own].at != queue[next].at { return }
+    if queue[own].lot != lot or queue[own].seen is :entry | :absent { continue }
+    for position in reverse next..own {
+      invariant is_permutation(queue, old queue) and has_same_times(queue, old queue)
+      invariant queue[..next] == (old queue)[..next]
+
+      queue.swap(position, position + 1)
+    }
+
+    return
+  }
+}
+
+spec fn has_same_times(these: [Sighting], those: [Sighting]) -> Bool {
+  these.size == those.size and every i, it in these { it.at == those[i].at }
 }
 
 // Takes in the sighting that comes after `earlier`, which are those that the stays came from.
