@@ -1,3 +1,9 @@
+import server/rules
+import server/saved_state
+import server/scenarios { kill, main_host, start }
+import ./scene { issue_bill, set_spaces, with_airport }
+import ./state { database }
+
 fn report_at(minute: Int, seen: stays.Seen) -> Report {
   at = Moment.epoch() + 1m * minute
   Report { sighting: Sighting { at, lot: "north", seen }, by: "gate", received: at }
@@ -61,4 +67,32 @@ test "a report can be withdrawn, and not edited, restored or removed" {
   removed.reports.remove(key)
   expect withdrawn.keeps_reports_of(before) and not before.keeps_reports_of(withdrawn)
   expect not edited.keeps_reports_of(before) and not removed.keeps_reports_of(before)
+}
+
+// Restarts the server on stays that an older build might have saved for one of Kite's cars.
+fn restart_with_stays(plate: Str, saved: [Stay]) {
+  kill()
+  main_host().run_function(() => {
+    with saved_state.Store = database.open() {
+      database.change(rules.no_caller(), (state, _) => {
+        state.parking.replace_stays(("kite", plate), saved)
+      })
+
+      database.close()
+    }
+  })
+
+  start([])
+}
+
+test "a stay that an older build cut short is billed in full" with scenarios {
+  with_airport(() => {
+    set_spaces("2027-02", 0)
+    _ = scene.report("entry", "A", "02-01T08:00")
+    _ = scene.report("exit", "A", "02-01T09:00")
+    began = time.parse("2027-02-01T08:00:00Z") else panic("that's a time")
+    short = Stay { lot: "north", began, last_seen: began, has_entry: true, ending: :seen_again }
+    restart_with_stays("A", [short])
+    expect issue_bill("2027-02").int_at("due_cents") == 120
+  })
 }
