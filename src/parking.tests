@@ -1,7 +1,7 @@
 import server/rules
 import server/saved_state
 import server/scenarios { kill, main_host, start }
-import ./scene { issue_bill, set_spaces, with_airport }
+import ./scene { issue_bill, operator, set_spaces, with_airport }
 import ./state { database }
 
 fn report_at(minute: Int, seen: stays.Seen) -> Report {
@@ -94,5 +94,32 @@ test "a stay that an older build cut short is billed in full" with scenarios {
     short = Stay { lot: "north", began, last_seen: began, has_entry: true, ending: :seen_again }
     restart_with_stays("A", [short])
     expect issue_bill("2027-02").int_at("due_cents") == 120
+  })
+}
+
+type FewWeeks = Int where 0 <= it <= 8
+
+test "whatever stays were saved, a restart leaves those that follow from the reports" (
+  drawn: List<(FewWeeks, FewWeeks, Bool, stays.Ending)>,
+) with scenarios {
+  set_time_limit(120s)
+  new_year = time.parse("2027-01-01T00:00:00Z") else panic("that's a time")
+  saved = drawn.map(((one_end, other_end, has_entry, ending)) => Stay {
+    lot: "north",
+    began: new_year + 168h * min(one_end, other_end),
+    last_seen: new_year + 168h * max(one_end, other_end),
+    has_entry,
+    ending,
+  })
+
+  with_airport(() => {
+    set_spaces("2027-02", 1)
+    for plate in ["A", "B"] { _ = scene.report("entry", plate, "01-08T00:00") }
+    paths = [
+      "/airlines/kite/cars/B", "/airlines/kite/statements/2027-02", "/lots/north/doubtful-stays",
+    ]
+    before = paths.map(path => operator().get(path).body)
+    restart_with_stays("B", saved)
+    expect paths.map(path => operator().get(path).body) == before
   })
 }
