@@ -49,6 +49,8 @@
 - A report is refused if it's over 5 minutes ahead of the server's clock, or over 366 days old.
 - Plates ignore case, spaces, hyphens and dots, and have up to 16 letters and digits. The same plate
   under two airlines is two cars.
+- Stays are rebuilt from the reports when the server starts, so an upgrade can make a billed month
+  outdated.
 - A revision is issued only if the terms, or some stay's minutes or zone, have changed. Nothing is
   issued until the operator asks.
 - A car may have 10,000 reports, and an airline 50,000 stays in a month. Past those limits, a report

@@ -6,6 +6,7 @@ import settings
 import system
 import server/config
 import server/http
+import server/rules
 import server/saved_state
 import ./access
 import ./access_keys
@@ -26,6 +27,13 @@ fn add_routes(edit router: http.Router<Text>) {
   router.health("/healthz", () => true)
 }
 
+// So a change to how stays are rebuilt also reaches the cars that aren't reported again.
+fn rebuild_stale_cars() {
+  for car in database.state().parking.stale_cars() {
+    database.change(rules.no_caller(), (state, _) => state.parking.rebuild(car))
+  }
+}
+
 pub fn main() {
   system.private_file_modes()  // so that this machine's other users can't read what it saves
   host = settings.host("HOST") else "127.0.0.1"
@@ -36,6 +44,7 @@ pub fn main() {
   // Check the settings first, since opening the data may upgrade it, and that can't be undone.
   http_config.validate(host)
   with saved_state.Store = database.open() {
+    rebuild_stale_cars()
     cores.each(config.core_count(port), _ => {
       http.serve(
         host,

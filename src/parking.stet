@@ -23,6 +23,9 @@ pub data Car { airline: Text, plate: Plate }
 // bill can still be explained, and so that it doesn't count again if its gate repeats it.
 pub data Report { sighting: Sighting, by: Text, received: Moment, withdrawn: Moment? = none }
 
+// the airline and the plate
+pub type CarKey = (Text, Text)
+
 // the airline, the plate, and the position among the car's stays
 pub type StayKey = (Text, Text, Int)
 
@@ -72,7 +75,7 @@ pub Parking is store.Tables
 
 pub fn Parking.new() -> Parking { Parking {} }
 
-fn Car.key(self) -> (Text, Text) { (@airline, "{@plate}") }
+fn Car.key(self) -> CarKey { (@airline, "{@plate}") }
 
 // Returns each report with its id, in the order that they arrived.
 pub fn Parking.reports_of(self, car: Car) -> List<(Text, Report)> {
@@ -177,7 +180,7 @@ pub fn Parking.add(edit self, car: Car, id: Str, report: Report) {
   }
 
   claim if succeeds {
-    @has_stays_from(old self, car.key(), stays.rebuild(@standing(car)))
+    @has_stays_from(old self, car.key(), stays.rebuild(@standing(car.key())))
   }
 
   if report.sighting.at > report.received + max_ahead {
@@ -191,7 +194,7 @@ pub fn Parking.add(edit self, car: Car, id: Str, report: Report) {
   was_parked = @is_parked(car)
   stays_before = @stays.size()
   @reports.insert((car.airline, "{car.plate}", id), report)
-  @rebuild(car)
+  @rebuild(car.key())
 
   // A stay can always be ended, or a car at its limit would stay parked for ever.
   ends_stay = was_parked and not @is_parked(car)
@@ -217,7 +220,7 @@ pub fn Parking.withdraw(edit self, car: Car, id: Str, now: Moment) {
   }
 
   claim if succeeds {
-    @has_stays_from(old self, car.key(), stays.rebuild(@standing(car)))
+    @has_stays_from(old self, car.key(), stays.rebuild(@standing(car.key())))
   }
 
   is_found = @reports.update((car.airline, "{car.plate}", id), report => {
@@ -225,7 +228,18 @@ pub fn Parking.withdraw(edit self, car: Car, id: Str, now: Moment) {
   })
 
   if not is_found { fail error.not_found() }
-  @rebuild(car)
+  @rebuild(car.key())
+}
+
+// Returns the cars whose stays were saved by a build that read their reports differently.
+pub fn Parking.stale_cars(self) -> List<CarKey> {
+  var cars = Set<CarKey>()
+  for row in @reports.all() {
+    (airline, plate, _) = row.key()
+    cars.add((airline, plate))
+  }
+
+  cars.keys().filter(car => @stays.all().under(car).values() != stays.rebuild(@standing(car)))
 }
 
 pub fn Parking.keeps_reports_of(self, before: Parking) -> Bool {
@@ -250,25 +264,27 @@ fn Parking.has_too_many_stays(self, airline: Str, month: YearMonth) -> Bool {
 }
 
 // The sightings of the car that haven't been withdrawn.
-fn Parking.standing(self, car: Car) -> List<Sighting> {
+fn Parking.standing(self, car: CarKey) -> List<Sighting> {
   claim every sighting in result {
     any (key, report) in @reports.entries() {
-      (key.0, key.1) == car.key() and report.withdrawn is none and report.sighting == sighting
+      (key.0, key.1) == car and report.withdrawn is none and report.sighting == sighting
     }
   }
 
   claim every (key, report) in @reports.entries() {
-    if (key.0, key.1) == car.key() and report.withdrawn is none { result.has(report.sighting) }
+    if (key.0, key.1) == car and report.withdrawn is none { result.has(report.sighting) }
   }
 
-  reports = @reports.all().under(car.key()).values()
+  reports = @reports.all().under(car).values()
   reports.filter(it => it.withdrawn is none).map(it => it.sighting)
 }
 
-fn Parking.rebuild(edit self, car: Car) { @replace_stays(car.key(), stays.rebuild(@standing(car))) }
+pub fn Parking.rebuild(edit self, car: CarKey) {
+  @replace_stays(car, stays.rebuild(@standing(car)))
+}
 
 // Only writes the rows that differ.
-fn Parking.replace_stays(edit self, car: (Text, Text), rebuilt: [Stay]) {
+fn Parking.replace_stays(edit self, car: CarKey, rebuilt: [Stay]) {
   claim identical(@reports, old @reports) and @has_stays_from(old self, car, rebuilt)
 
   spare = @stays.all().under(car).keys().filter(key => not (0 <= key.2 < rebuilt.size))
@@ -301,7 +317,7 @@ fn Parking.replace_stays(edit self, car: (Text, Text), rebuilt: [Stay]) {
 }
 
 // The car's stored stays are just these, and every other car's are as they were.
-spec fn Parking.has_stays_from(self, before: Parking, car: (Text, Text), rebuilt: [Stay]) -> Bool {
+spec fn Parking.has_stays_from(self, before: Parking, car: CarKey, rebuilt: [Stay]) -> Bool {
   every key: StayKey {
     @stays.row(key)
       == if (key.0, key.1) == car { rebuilt.get(key.2) } else { before.stays.row(key) }
