@@ -28,6 +28,17 @@ test "a car at its limit of reports can still leave" {
   }
 }
 
+test "a car at its limit of reports can still be checked for a bill, or get a late exit" {
+  var parking = Parking {}
+  for minute in 1..max_reports_per_car {
+    parking.reports.insert(("kite", "AB1", "{minute}"), report_at(minute, :present))
+  }
+
+  parking.add(kites("AB1"), "last", report_at(20_000, :entry))
+  needed = each(report_at(31 * 1_440, :present), report_at(15_000, :exit))
+  expect parking.add(kites("AB1"), "needed", needed) succeeds
+}
+
 test "a month's limit of stays leaves out the cars that came after it" {
   set_time_limit(120s)
   var parking = Parking {}
