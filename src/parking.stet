@@ -14,8 +14,10 @@ const max_ahead = 5m
 const max_delay = 24h * 366
 
 // These keep the work of one request small enough to finish.
-const max_reports_per_car = 10_000
-const max_stays_per_month = 50_000  // for one airline
+pub data Limits {
+  reports_per_car: Size = 10_000,
+  stays_per_month: Size = 50_000,  // for one airline
+}
 
 pub data Car { airline: Text, plate: Plate }
 
@@ -172,7 +174,7 @@ pub fn Parking.find(self, car: Car, sighting: Sighting) -> Text? {
 }
 
 // `id` has to be new. A failure may leave the report added, so let it fail the whole change.
-pub fn Parking.add(edit self, car: Car, id: Str, report: Report) {
+pub fn Parking.add(edit self, car: Car, id: Str, report: Report, limits: Limits = Limits {}) {
   require not @reports.has((car.airline, car.plate.text(), id))
   claim if succeeds { @reports.row((car.airline, "{car.plate}", id)) == report }
   claim if succeeds {
@@ -198,12 +200,12 @@ pub fn Parking.add(edit self, car: Car, id: Str, report: Report) {
 
   // A stay can always be ended, or a car at its limit would stay parked for ever.
   ends_stay = was_parked and not @is_parked(car)
-  if @reports.count_under(car.key()) > max_reports_per_car and not ends_stay {
+  if @reports.count_under(car.key()) > limits.reports_per_car and not ends_stay {
     fail error.conflict("That car has too many reports.", code: "too_many_reports")
   }
 
   month = month_of(report.sighting.at)
-  if @stays.size() > stays_before and @has_too_many_stays(car.airline, month) {
+  if @stays.size() > stays_before and @has_too_many_stays(car.airline, month, limits) {
     fail error.conflict("That airline has too many stays in that month.", code: "too_many_stays")
   }
 }
@@ -253,8 +255,8 @@ fn Parking.is_parked(self, car: Car) -> Bool {
   @stays.all().under(car.key()).reversed().limit(1).values().any(it => it.ending is :still_parked)
 }
 
-fn Parking.has_too_many_stays(self, airline: Str, month: YearMonth) -> Bool {
-  room = max_stays_per_month - @stays.count_by(it => it.ended, (airline, month))
+fn Parking.has_too_many_stays(self, airline: Str, month: YearMonth, limits: Limits) -> Bool {
+  room = limits.stays_per_month - @stays.count_by(it => it.ended, (airline, month))
   if @stays.count_by(it => it.parked, airline) <= room { return false }
 
   // Some of the parked cars may have come after that month. This is slower, so it's left until

@@ -3,6 +3,7 @@ import server/saved_state
 import server/scenarios { kill, main_host, start }
 import ./scene { issue_bill, operator, set_spaces, with_airport }
 import ./state { database }
+import ./stay_model { expected_stays }
 
 fn report_at(minute: Int, seen: stays.Seen) -> Report {
   at = Moment.epoch() + 1m * minute
@@ -16,7 +17,7 @@ fn kites(plate: Str) -> Car {
 test "a car at its limit of reports can still leave" {
   car = kites("AB1")
   var parking = Parking {}
-  for minute in 1..max_reports_per_car {
+  for minute in 1..10_000 {
     parking.reports.insert(("kite", "AB1", "{minute}"), report_at(minute, :present))
   }
 
@@ -30,13 +31,62 @@ test "a car at its limit of reports can still leave" {
 
 test "a car at its limit of reports can still be checked for a bill, or get a late exit" {
   var parking = Parking {}
-  for minute in 1..max_reports_per_car {
+  for minute in 1..10_000 {
     parking.reports.insert(("kite", "AB1", "{minute}"), report_at(minute, :present))
   }
 
   parking.add(kites("AB1"), "last", report_at(20_000, :entry))
   needed = each(report_at(31 * 1_440, :present), report_at(15_000, :exit))
   expect parking.add(kites("AB1"), "needed", needed) succeeds
+}
+
+type FewFortnights = Int where 0 <= it <= 7
+data Drawn { fortnight: FewFortnights, is_north: Bool, seen: stays.Seen }
+
+fn Drawn.sighting(self) -> Sighting {
+  lot = if @is_north { "north" } else { "field" }
+  Sighting { at: Moment.epoch() + 24h * 14 * @fortnight, lot, seen: @seen }
+}
+
+// Every drawn sighting is before this.
+const first_of_may = Moment.epoch() + 24h * 120
+
+// Returns the parking with the sighting added, or none if a limit refuses it.
+fn Parking.given(self, car: Car, sighting: Sighting, limits: Limits) -> Parking? {
+  var after = copy self
+  report = Report { sighting, by: "gate", received: first_of_may }
+  after.add(car, "{@reports.size()}", report, limits) catch error.Error { status: 409, .. } {
+    return none
+  }
+
+  after
+}
+
+test "the limit of reports never keeps a stay from being settled, and refuses the rest" (
+  history: List<Drawn>,
+) {
+  (car, no_room) = (kites("AB1"), Limits { reports_per_car: 0 })
+  sightings = history.map(it => it.sighting())
+  var parking = Parking {}
+  for sighting in sightings {
+    parking = parking.given(car, sighting, Limits {}) else panic("there's room")
+  }
+
+  for stay in parking.stays_of(car) {
+    exit = Sighting { at: stay.last_seen + 1h, lot: stay.lot, seen: :exit }
+    if expected_stays(sightings + [exit]).size == expected_stays(sightings).size {
+      expect parking.given(car, exit, no_room) is not none
+    }
+
+    for seen in [stays.Seen.entry, stays.Seen.present] {
+      expect parking.given(car, Sighting { ..exit, seen }, no_room) is none
+    }
+
+    for seen in [stays.Seen.present, stays.Seen.absent] {
+      checked = parking.given(car, Sighting { at: first_of_may, lot: stay.lot, seen }, no_room)
+      if stay.ending is :still_parked { expect checked is not none }
+    }
+  }
 }
 
 test "a month's limit of stays leaves out the cars that came after it" {
