@@ -53,5 +53,7 @@
   outdated.
 - A revision is issued only if the terms, or some stay's minutes or zone, have changed. Nothing is
   issued until the operator asks.
-- A car may have 10,000 reports, and an airline 50,000 stays in a month. Past those limits, a report
-  that only ends a stay is still taken. A report is only held to the limit of the month that it's in.
+- A car may have 10,000 reports. Past that, a report is only taken if it supplies a missing exit, ends
+  a parked car's stay, or finds a doubtful car present.
+- An airline may have 50,000 stays in a month. Past that, a report that only ends a stay is still
+  taken. A report is only held to the limit of the month that it's in.

@@ -4,6 +4,7 @@ import error
 import time { YearMonth }
 import server/store
 import ./calendar { month_of }
+import ./doubts
 import ./lookups
 import ./names { Plate }
 import ./stays { Sighting, Stay }
@@ -193,19 +194,19 @@ pub fn Parking.add(edit self, car: Car, id: Str, report: Report, limits: Limits 
     fail error.new(422, "That time is over a year ago.", code: "too_old")
   }
 
-  was_parked = @is_parked(car)
-  stays_before = @stays.size()
+  before = @stays_of(car)
   @reports.insert((car.airline, "{car.plate}", id), report)
   @rebuild(car.key())
+  after = @stays_of(car)
 
-  // A stay can always be ended, or a car at its limit would stay parked for ever.
-  ends_stay = was_parked and not @is_parked(car)
-  if @reports.count_under(car.key()) > limits.reports_per_car and not ends_stay {
+  // A stay can always be settled, or a car at its limit would hold up its airline's bills.
+  if @reports.count_under(car.key()) > limits.reports_per_car
+      and not doubts.settles_a_stay(report.sighting.seen, before, after) {
     fail error.conflict("That car has too many reports.", code: "too_many_reports")
   }
 
   month = month_of(report.sighting.at)
-  if @stays.size() > stays_before and @has_too_many_stays(car.airline, month, limits) {
+  if after.size > before.size and @has_too_many_stays(car.airline, month, limits) {
     fail error.conflict("That airline has too many stays in that month.", code: "too_many_stays")
   }
 }
@@ -249,10 +250,6 @@ pub fn Parking.keeps_reports_of(self, before: Parking) -> Bool {
     was = old_report else return true
     was.withdrawn is none and new_report == Report { ..was, withdrawn: new_report?.withdrawn }
   })
-}
-
-fn Parking.is_parked(self, car: Car) -> Bool {
-  @stays.all().under(car.key()).reversed().limit(1).values().any(it => it.ending is :still_parked)
 }
 
 fn Parking.has_too_many_stays(self, airline: Str, month: YearMonth, limits: Limits) -> Bool {

@@ -89,6 +89,17 @@ test "the limit of reports never keeps a stay from being settled, and refuses th
   }
 }
 
+test "an entry is held to the limit of reports, even if it changes how a tie is read" {
+  car = kites("AB1")
+  var parking = Parking {}
+  for (fortnight, is_north) in [(1, false), (1, true), (2, false)] {
+    check = Drawn { fortnight, is_north, seen: :present }.sighting()
+    parking = parking.given(car, check, Limits {}) else panic("there's room")
+  }
+
+  expect parking.given(car, report_at(60, :entry).sighting, Limits { reports_per_car: 0 }) is none
+}
+
 test "a month's limit of stays leaves out the cars that came after it" {
   set_time_limit(120s)
   var parking = Parking {}
