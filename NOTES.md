@@ -12,11 +12,25 @@
   A contract's spaces and rates change only as a month begins.
 - **How is a car tied to an airline?** We assume that the gate reads the crew's pass, and reports
   the airline with the plate.
+- **Who has waited longest after a contract shrinks?** We count from arrival, so a car that lost its
+  cover gets the next space ahead of one that has paid overflow for longer. Counting from the loss
+  of cover would make each month depend on all of those before it.
+- **Should one stray sighting outweigh both gates?** We say yes. A mistaken "absent", or a misread
+  plate in another lot, splits a stay into flagged parts that may cost nothing, until the operator
+  withdraws it. Of two entries at the very same moment, the lot whose name is last keeps the car.
+  We could instead trust a matching entry and exit, or hold up the bill.
+- **Must a lot check have a time?** We say no. But one that's retried with neither a time nor an
+  `Idempotency-Key` is a new check, and can park a car that has just left, until the next check.
+- **Should a car's limit of reports start again each year?** It's for life, and counts withdrawn
+  reports, so a car that reaches it parks for nothing from then on.
+- **How far are gate and attendant keys trusted?** They have no quota. One could use up an airline's
+  stays for a month, or fill the store with "absent" checks of made-up plates.
+- **Who pays for a car before its airline's contract begins?** Nobody: that month can't be billed.
 
 ## Rules that must always hold
 1. Covered cars never outnumber the contracted spaces.
-2. A freed space goes to the overflow car that has waited longest, and no car pays overflow while
-   a space is free.
+2. A freed space goes to the overflow car that has waited longest since it arrived, and no car pays
+   overflow while a space is free.
 3. Each stay's covered and overflow minutes add up to its length.
 4. A stay with no exit is flagged before it's billed, and is billed only for as long as the car was
    seen.

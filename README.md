@@ -35,6 +35,7 @@ data is also kept in memory. This bills two cars that shared one space last mont
 Callers send a bearer token. The operator may use every route, and gives out the other keys. A
 `gate` or `attendant` key is for one lot, and a `manager` key for one airline. Times are RFC 3339,
 months are like 2027-03, and money is in cents. A failure has an `error` code and a `message`.
+To retry a lot check safely, give it an `at` or an `Idempotency-Key` header.
 
 | Route | Who | What |
 |-|-|-|
@@ -91,7 +92,8 @@ statement.stet, bill.stet and explanation.stet):
 - A bill is refused just when its period isn't over, or a car that should be parked hasn't been seen
   since it ended. A bill has no minute after a car was last seen.
 - The explanation has each stay under its car, with its own flags, minutes and cents, and the cars'
-  cents add up to the stays'. The proof stops before that's written as JSON.
+  cents add up to the stays'. The proof stops before that's written as JSON. That a car with no
+  charge is listed only once, and the period's dates, are only tested.
 
 **Proved** of every route, and checked again on every change (src/state.stet): an issued bill never
 changes, each bill asks only for the change in its month's total, a report is never edited or removed
@@ -110,6 +112,7 @@ calls that return, and don't rule out a panic, which would fail that request and
   attendants are shown, and when a bill needs revising.
 - Who may call what, and that nothing a manager is sent depends on another airline. One scene is run
   with and without a second airline, and the manager's replies have to be the same.
+- That stays which an older build saved are rebuilt when the server starts.
 - Races and crashes.
 
 src/history.tests compares the server with a plain model through drawn histories, in which events go
