@@ -112,6 +112,13 @@ test "a month's limit of stays leaves out the cars that came after it" {
   expect parking.add(kites("C"), "1", report_at(5, :entry)) fails error.Error { status: 409, .. }
 }
 
+test "a late entry can't take a later month past its limit of stays" {
+  limits = Limits { stays_per_month: 1 }
+  parking = Parking().given(kites("FEB"), report_at(31 * 1_440, :exit).sighting, limits)
+    else panic("there's room")
+  expect parking.given(kites("JAN"), report_at(0, :entry).sighting, limits) is none
+}
+
 test "a report may be five minutes early or 366 days late, and no more" {
   for (delay, is_taken) in [
     (-5m, true),
