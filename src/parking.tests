@@ -119,6 +119,34 @@ test "a late entry can't take a later month past its limit of stays" {
   expect parking.given(kites("JAN"), report_at(0, :entry).sighting, limits) is none
 }
 
+type FewCars = Int where 0 <= it <= 2
+
+fn stays_in_fullest_month(sightings_by_car: [List<Sighting>]) -> Int {
+  found = sightings_by_car.flat_map(sightings => expected_stays(sightings))
+  var most = 0
+  for month in month_of(Moment.epoch()).through(month_of(first_of_may)) {
+    begun = found.count(it => month_of(it.began) <= month)
+    gone = found.count(it => it.ending is not :still_parked and month_of(it.last_seen) < month)
+    most = max(most, begun - gone)
+  }
+
+  most
+}
+
+test "a report is refused just when it would take some month past its limit of stays" (
+  history: List<(FewCars, Drawn)>,
+) {
+  var parking = Parking {}, taken = List.filled(3, List<Sighting>())
+  for (car, drawn) in history {
+    var wanted = copy taken
+    wanted[car].push(drawn.sighting())
+    after = parking.given(kites("{car}"), drawn.sighting(), Limits { stays_per_month: 2 })
+    expect (after is none) == (stays_in_fullest_month(wanted) > 2)
+    parking = after else continue
+    taken = wanted
+  }
+}
+
 test "a report may be five minutes early or 366 days late, and no more" {
   for (delay, is_taken) in [
     (-5m, true),
