@@ -69,5 +69,5 @@
   issued until the operator asks.
 - A car may have 10,000 reports. Past that, a report is only taken if it supplies a missing exit, ends
   a parked car's stay, or finds a doubtful car present.
-- An airline may have 50,000 stays in a month. Past that, a report that only ends a stay is still
-  taken. A report is only held to the limit of the month that it's in.
+- An airline may have 50,000 stays in a month. A report is refused if it would add a stay to any full
+  month, even by making one longer. A withdrawal isn't held to that limit.

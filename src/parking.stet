@@ -33,9 +33,10 @@ pub type CarKey = (Text, Text)
 pub type StayKey = (Text, Text, Int)
 
 data StayIndexes {
-  parked: store.Index<Text>,              // by airline
-  parked_in: store.Index<Text>,           // by lot
-  ended: store.Index<(Text, YearMonth)>,  // by airline, and each month that the stay touches
+  parked: store.Index<Text>,                     // by airline
+  parked_in: store.Index<Text>,                  // by lot
+  ended: store.Index<(Text, YearMonth)>,         // by airline, and each month that the stay touches
+  parked_since: store.Index<(Text, YearMonth)>,  // by airline and first month
 }
 
 StayIndexes is store.Indexes<StayKey, Stay> {
@@ -54,6 +55,7 @@ StayIndexes is store.Indexes<StayKey, Stay> {
     if stay.ending is :still_parked {
       @parked.add(key.0)
       @parked_in.add(stay.lot)
+      @parked_since.add((key.0, month_of(stay.began)))
       return
     }
 
@@ -205,9 +207,9 @@ pub fn Parking.add(edit self, car: Car, id: Str, report: Report, limits: Limits 
     fail error.conflict("That car has too many reports.", code: "too_many_reports")
   }
 
-  month = month_of(report.sighting.at)
-  if after.size > before.size and @has_too_many_stays(car.airline, month, limits) {
-    fail error.conflict("That airline has too many stays in that month.", code: "too_many_stays")
+  fuller = months_with_more(before, after, month_of(report.received + max_ahead))
+  if fuller.any(month => @count_stays_in(car.airline, month) > limits.stays_per_month) {
+    fail error.conflict("That airline has too many stays in a month.", code: "too_many_stays")
   }
 }
 
@@ -252,14 +254,26 @@ pub fn Parking.keeps_reports_of(self, before: Parking) -> Bool {
   })
 }
 
-fn Parking.has_too_many_stays(self, airline: Str, month: YearMonth, limits: Limits) -> Bool {
-  room = limits.stays_per_month - @stays.count_by(it => it.ended, (airline, month))
-  if @stays.count_by(it => it.parked, airline) <= room { return false }
+// The months in which a car has more stays than it had. A parked car's stay runs through `latest`.
+fn months_with_more(before: [Stay], after: [Stay], latest: YearMonth) -> List<YearMonth> {
+  var same = 0
+  while same < before.size and after.get(same) == before[same] { same += 1 }
+  had = before[same..].flat_map(stay => months_of(stay, latest))
+  now_has = after[same..].flat_map(stay => months_of(stay, latest))
+  Set.of(now_has)
+    .keys()
+    .filter(month => now_has.count(it => it == month) > had.count(it => it == month))
+}
 
-  // Some of the parked cars may have come after that month. This is slower, so it's left until
-  // last.
-  parked = @stays.all_with_key(it => it.parked, airline).values()
-  parked.count(it => month_of(it.began) <= month) > room
+fn months_of(stay: Stay, latest: YearMonth) -> List<YearMonth> {
+  last = if stay.ending is :still_parked { latest } else { month_of(stay.last_seen) }
+  calendar.months_between(month_of(stay.began), last)
+}
+
+// This reads no rows, since every other writer waits for it.
+fn Parking.count_stays_in(self, airline: Str, month: YearMonth) -> Int {
+  parked = @stays.all_by(it => it.parked_since).under(airline).through((airline, month)).count()
+  parked + @stays.count_by(it => it.ended, (airline, month))
 }
 
 // The sightings of the car that haven't been withdrawn.
