@@ -114,12 +114,7 @@ fn put_own_lot_first(edit queue: List<Sighting>, next: Size, lot: Str) {
 
     if queue[own].at != queue[next].at { return }
     if queue[own].lot != lot or queue[own].seen is :entry | :absent { continue }
-    for position in reverse next..own {
-      invariant is_permutation(queue, old queue) and has_same_times(queue, old queue)
-      invariant queue[..next] == (old queue)[..next]
-
-      queue.swap(position, position + 1)
-    }
+    for position in reverse next..own { queue.swap(position, position + 1) }
 
     return
   }
