@@ -1,5 +1,5 @@
 import server/scenarios { day, kill, move_clock, start }
-import ./scene { key_for, operator, report, with_airport }
+import ./scene { key_for, operator, report, set_no_spaces, total_cents, with_airport }
 
 with scenarios
 
@@ -81,5 +81,29 @@ test "a withdrawn report stops counting, even if it's sent again" {
     car = operator().get("/airlines/kite/cars/AB1")
     expect car.int_at("stays.size") == 1 and car.json_at("stays.0.flags") == "[]"
     expect car.text_at("reports.1.withdrawn").starts_with("2027-03-01")
+  })
+}
+
+test "a lot check that's sent again doesn't park a car that has left" {
+  with_airport(() => {
+    set_no_spaces()
+    _ = report("entry", "B1", "02-01T08:00")
+    first = report("present", "B1", "02-02T08:00")
+    _ = report("exit", "B1", "02-03T08:00")
+    again = report("present", "B1", "02-02T08:00")
+    expect again.status() == 200 and again.text_at("id") == first.text_at("id")
+
+    for untimed in [
+      `{"airline":"kite","plate":"B1","found":"present"}`,
+      `{"airline":"kite","plate":"B1","found":"present","at":null}`,
+    ] {
+      refused = operator().post("/lots/north/checks", untimed)
+      expect refused.status() == 400 and refused.text_at("error") == "bad_request"
+    }
+
+    car = operator().get("/airlines/kite/cars/B1")
+    expect car.int_at("reports.size") == 3
+    expect car.int_at("stays.size") == 1 and car.json_at("stays.0.flags") == "[]"
+    expect total_cents("2027-02") == 4_800
   })
 }

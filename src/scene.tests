@@ -58,4 +58,15 @@ pub fn set_spaces(from_month: Str, spaces: Int) {
   expect operator().put("/airlines/kite/contract/{from_month}", terms.finish()).status() == 200
 }
 
+// From January, Kite has no spaces and no rent, and pays $24 a day if near, or $12 if remote.
+pub fn set_no_spaces() {
+  terms =
+    `{"spaces":0,"rent_cents_per_space":0,"near_cents_per_day":2400,"remote_cents_per_day":1200}`
+  expect operator().put("/airlines/kite/contract/2027-01", terms).status() == 200
+}
+
+pub fn total_cents(month: Str) -> Int {
+  operator().get("/airlines/kite/statements/{month}").int_at("total_cents")
+}
+
 pub fn issue_bill(month: Str) -> Reply { operator().post("/airlines/kite/bills/{month}", "") }
