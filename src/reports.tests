@@ -1,3 +1,4 @@
+import json
 import server/scenarios { day, kill, move_clock, start }
 import ./scene { key_for, operator, report, set_no_spaces, total_cents, with_airport }
 
@@ -105,5 +106,42 @@ test "a lot check that's sent again doesn't park a car that has left" {
     expect car.int_at("reports.size") == 3
     expect car.int_at("stays.size") == 1 and car.json_at("stays.0.flags") == "[]"
     expect total_cents("2027-02") == 4_800
+  })
+}
+
+type FewDays = Int where 1 <= it <= 4
+type Field = airline | plate | kind | at
+
+// A gate event or a lot check, which may lack a field.
+data Draft { seen: stays.Seen, day: FewDays, is_north: Bool, left_out: Field? }
+type Drafts = List<Draft> where it.size <= 12
+
+fn Draft.send(self) -> scenarios.Reply {
+  (route, kind) = if @seen is :entry | :exit {
+    ("events", "direction")
+  } else {
+    ("checks", "found")
+  }
+
+  var body = json.object()
+  if @left_out != :airline { body = body.put("airline", "kite") }
+  if @left_out != :plate { body = body.put("plate", "AB1") }
+  if @left_out != :kind { body = body.put(kind, @seen.name) }
+  if @left_out != :at { body = body.put("at", "2027-02-0{@day}T08:00:00Z") }
+  lot = if @is_north { "north" } else { "field" }
+  operator().post("/lots/{lot}/{route}", body.finish())
+}
+
+test "whatever a gate or an attendant sent, sending it again later changes nothing" (
+  drafts: Drafts,
+) {
+  with_airport(() => {
+    replies = drafts.map(it => it.send())
+    before = operator().get("/airlines/kite/cars/AB1").body
+    move_clock(1h)
+    for i, draft in drafts {
+      expect draft.send().body == replies[i].body
+      expect operator().get("/airlines/kite/cars/AB1").body == before
+    }
   })
 }
