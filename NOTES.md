@@ -1,8 +1,7 @@
 # Notes
 
 ## Open questions about the spec
-- **Must a lot check have a time?** We say no. But one that's retried with neither a time nor an
-  `Idempotency-Key` is a new check, and can park a car that has just left, until the next check.
+None.
 
 ## Rules that must always hold
 1. Covered cars never outnumber the contracted spaces.
@@ -12,7 +11,7 @@
 4. A stay with no exit is flagged before it's billed, and is billed only for as long as the car was
    seen.
 5. The same gate events and lot checks give the same stays, however late, often or out of order they
-   arrive.
+   arrive. Sending any of them again never changes a stay.
 6. Nobody is charged twice: an issued bill never changes, and a month's bills add up to its latest
    total.
 7. An airline's manager sees only that airline's cars and bills, and can change nothing.
@@ -51,8 +50,7 @@
   first, an entry and an exit of a car that wasn't parked in that lot make a stay of no minutes, and
   an entry that ties with the first check to find the car is that stay's entry.
 - A report with the same car, lot, kind and time as an earlier one is a repeat, and isn't saved
-  again, even if the first was withdrawn. A lot check with no time is made now, so it's a new check
-  each time that it's sent.
+  again, even if the first was withdrawn.
 - A report is refused if it's over 5 minutes ahead of the server's clock, or over 366 days old.
 - Plates ignore case, spaces, hyphens and dots, and have up to 16 letters and digits. The same plate
   under two airlines is two cars.

@@ -35,7 +35,7 @@ data is also kept in memory. This bills two cars that shared one space last mont
 Callers send a bearer token. The operator may use every route, and gives out the other keys. A
 `gate` or `attendant` key is for one lot, and a `manager` key for one airline. Times are RFC 3339,
 months are like 2027-03, and money is in cents. A failure has an `error` code and a `message`.
-To retry a lot check safely, give it an `at` or an `Idempotency-Key` header.
+Every gate event and lot check needs its `at`, so it's safe to send one again.
 
 | Route | Who | What |
 |-|-|-|
@@ -47,7 +47,7 @@ To retry a lot check safely, give it an `at` or an `Idempotency-Key` header.
 | `DELETE /airlines/:airline/cars/:plate/reports/:id` | operator | Withdraws a mistaken event or check |
 | `POST /lots/:lot/events` | gate | Reports `{airline, plate, direction, at}`: an `entry` or `exit` |
 | `GET /lots/:lot/doubtful-stays` | attendant | Lists the cars to look for |
-| `POST /lots/:lot/checks` | attendant | Reports `{airline, plate, found}`: `present` or `absent`, now or `at` |
+| `POST /lots/:lot/checks` | attendant | Reports `{airline, plate, found, at}`: `present` or `absent` |
 | `GET /airlines/:airline` | manager | The contract |
 | `GET /airlines/:airline/occupancy` | manager | The parked cars in line, now or `?at=` a time |
 | `GET /airlines/:airline/cars/:plate` | manager | A car's stays, and the reports behind them |

@@ -34,7 +34,12 @@ test "a lot check settles a doubt either way, and a car that's gone frees its sp
     _ = report("entry", "HERE", "02-02T08:00")
     attendant = key_for("attendant", "north")
     for (plate, found) in [("GONE", "absent"), ("HERE", "present")] {
-      check = json.object().put("airline", "kite").put("plate", plate).put("found", found).finish()
+      check = json.object()
+        .put("airline", "kite")
+        .put("plate", plate)
+        .put("found", found)
+        .put("at", "2027-03-01T09:00:00Z")
+        .finish()
       expect key_for("gate", "north").post("/lots/north/checks", check).status() == 403
       expect attendant.post("/lots/field/checks", check).status() == 403
       expect attendant.post("/lots/north/checks", check).status() == 201

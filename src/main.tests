@@ -71,9 +71,10 @@ fn set_up_airline(name: Str) -> Customer {
     "/lots/north/events",
     (copy car).put("direction", "entry").put("at", "2027-02-01T08:00:00Z").finish(),
   )
-  mistake = operator().post("/lots/north/checks", (copy car).put("found", "absent").finish())
+  check = car.put("at", "2027-03-01T09:00:00Z")
+  mistake = operator().post("/lots/north/checks", (copy check).put("found", "absent").finish())
   _ = operator().delete("/airlines/{name}/cars/{name}/reports/{mistake.text_at("id")}")
-  _ = operator().post("/lots/north/checks", car.put("found", "present").finish())
+  _ = operator().post("/lots/north/checks", check.put("found", "present").finish())
   expect operator().post("/airlines/{name}/bills/2027-02", "").status() == 201
 
   for role in ["gate", "attendant"] { _ = key_for(role, "north") }

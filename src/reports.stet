@@ -34,8 +34,8 @@ fn add_event(gate: Gate, request: Request, event: GateEvent) -> Response {
 
 type Finding = present | absent
 
-// `at` is for a check that was made earlier and written down.
-data LotCheck is Json { airline: Name, plate: Plate, found: Finding, at: Moment? = none }
+// `at` can't default to now, or a check that's sent again would be a new sighting.
+data LotCheck is Json { airline: Name, plate: Plate, found: Finding, at: Moment }
 
 fn add_check(attendant: Attendant, request: Request, check: LotCheck) -> Response {
   seen: stays.Seen = match check.found {
@@ -44,11 +44,7 @@ fn add_check(attendant: Attendant, request: Request, check: LotCheck) -> Respons
   }
 
   car = Car { airline: check.airline, plate: check.plate }
-  save(attendant.by, request, car, Sighting {
-    at: check.at else Clock.now(),
-    lot: attendant.lot,
-    seen,
-  })
+  save(attendant.by, request, car, Sighting { at: check.at, lot: attendant.lot, seen })
 }
 
 data Saved is Json { id: Text }
