@@ -29,6 +29,20 @@ test "an event that's sent again, however its plate is spelled, is saved once" {
   })
 }
 
+test "a car that enters with a small ß and leaves with a capital one is one car" {
+  with_airport(() => {
+    set_no_spaces()
+    _ = report("entry", "aß1", "02-01T08:00")
+    _ = report("exit", "Aẞ1", "02-03T08:00")
+    shown = operator().get("/airlines/kite/statements/2027-02")
+    expect shown.int_at("cars.size") == 1 and shown.text_at("cars.0.plate") == "Aß1"
+    expect shown.int_at("cars.0.stays.size") == 1
+    expect shown.json_at("cars.0.stays.0.stay.flags") == "[]"
+    expect shown.int_at("total_cents") == 4_800
+    expect operator().get("/airlines/kite/bills").text_at("months.1.status") == "ready"
+  })
+}
+
 test "a repeat is known after a restart, in another time zone, and however late it is" {
   with_airport(() => {
     event =
