@@ -29,3 +29,17 @@ test "a plate has one spelling, which reads back as itself" {
     }
   }
 }
+
+test "every letter spells the same plate in each of its cases" {
+  for pair in unicode.case_pairs().chunks(2) {
+    [one, other] = pair.filter_map(code => Char.of(u32(code))) else panic("those are characters")
+
+    // One accent folds to the Greek letter iota, and an accent alone isn't a plate.
+    if not (unicode.is_letter(one) and unicode.is_letter(other)) { continue }
+    expect Plate.read("{one}") is some(plate) and Plate.read("{other}") == plate
+  }
+}
+
+test "letters that differ by more than case spell different plates" {
+  expect Plate.read("İ") != Plate.read("I") and Plate.read("ß") != Plate.read("SS")
+}
