@@ -53,7 +53,7 @@ None.
   again, even if the first was withdrawn.
 - A report is refused if it's over 5 minutes ahead of the server's clock, or over 366 days old.
 - Plates ignore case, spaces, hyphens and dots, and have up to 16 letters and digits. The same plate
-  under two airlines is two cars.
+  under two airlines is two cars. Plates are shown in upper case, but ß and ẞ are both shown as ß.
 - Stays are rebuilt from the reports when the server starts, so an upgrade can make a billed month
   outdated.
 - A revision is issued only if the terms, or some stay's minutes or zone, have changed. Nothing is

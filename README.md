@@ -30,6 +30,12 @@ data is also kept in memory. This bills two cars that shared one space last mont
     api /airlines/kite/bills/$month
     api /keys --json '{"holder":"Ann","grant":{"manager":"kite"}}'
 
+## Upgrading
+
+Settle any car saved with `ẞ` in its plate before upgrading. That letter is read as `ß`, and saved
+plates aren't renamed, so no event, check or withdrawal can reach such a car afterwards. One of its
+reports that's sent again would count for the plate with `ß`.
+
 ## Routes
 
 Callers send a bearer token. The operator may use every route, and gives out the other keys. A

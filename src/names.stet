@@ -25,7 +25,9 @@ pub Plate is FromText {
     for c in unicode.nfkc(text).chars {
       if c is ' ' | '-' | '.' { continue }
       if not (unicode.is_letter(c) or c.is_digit()) { return none }
-      letters.push_char(unicode.upper_char(c))
+
+      // Upper case alone would keep ß and ẞ apart. Folding makes both ß.
+      letters.push_char(unicode.upper_char(unicode.fold_char(c)))
     }
 
     // Letters that a space kept apart may now join, as the parts of a Korean syllable do.

@@ -36,7 +36,11 @@ test "every letter spells the same plate in each of its cases" {
 
     // One accent folds to the Greek letter iota, and an accent alone isn't a plate.
     if not (unicode.is_letter(one) and unicode.is_letter(other)) { continue }
-    expect Plate.read("{one}") is some(plate) and Plate.read("{other}") == plate
+    plate = Plate.read("{one}")
+    expect Plate.read("{other}") == plate
+
+    // Ŀ is an L and a middle dot, which no plate may have.
+    expect (plate is none) == (one is 'Ŀ' | 'ŀ')
   }
 }
 
