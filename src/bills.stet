@@ -111,6 +111,7 @@ data MonthReply is Json {
   total_cents: Int,
   billed_cents: Int,
   revisions: Int,
+  disputed_trips: Int,
 }
 
 data MonthsReply is Json { months: List<MonthReply> }
@@ -153,5 +154,6 @@ fn describe_month(state: State, airline: Str, month: YearMonth, now: Moment) -> 
     total_cents: current.total_cents,
     billed_cents: latest?.1.statement.total_cents else 0,
     revisions: latest?.0 else 0,
+    disputed_trips: state.parking.count_disputed_in(airline, month),
   }
 }

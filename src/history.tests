@@ -173,7 +173,7 @@ fn compare_bills(airline: Airline, manager: TestClient, month: Int) {
   expect manager.get("{path}?revision={bills.size + 1}").status() == 404
 }
 
-data ShownMonth is Json { status: Text, billed_cents: Int, revisions: Int }
+data ShownMonth is Json { status: Text, billed_cents: Int, revisions: Int, disputed_trips: Int }
 data ShownMonths is Json { months: List<ShownMonth> }
 
 fn compare_months(airline: Airline, manager: TestClient) {
@@ -181,7 +181,12 @@ fn compare_months(airline: Airline, manager: TestClient) {
   expect shown.months.reversed() == List.filled_by(month_count, month => {
     bills = airline.bills_for(month)
     billed_cents = bills.last()?.total_cents else 0
-    ShownMonth { status: airline.status(month), billed_cents, revisions: bills.size }
+    ShownMonth {
+      status: airline.status(month),
+      billed_cents,
+      revisions: bills.size,
+      disputed_trips: airline.disputed_trips(month).size,
+    }
   })
 }
 

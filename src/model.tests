@@ -5,6 +5,7 @@ import time
 import ./contract { Terms, Zone }
 import ./stay_model { expected_stays }
 import ./stays { Sighting, Stay }
+import ./trip_model { disputes, expected_disputed }
 
 // The model knows January, February and March of 2027, as months 0 to 2.
 pub const month_count = 3
@@ -68,6 +69,16 @@ pub data Statement is Json {
 
 pub data ParkedCar is Json { plate: Text, zone: Zone, is_covered: Bool, stay: ShownStay }
 
+pub data DisputingReport is Json { id: Text, at: Moment, lot: Text, seen: Text }
+
+pub data DisputedTrip is Json {
+  plate: Text,
+  lot: Text,
+  entry: Moment,
+  exit: Moment,
+  reports: List<DisputingReport>,
+}
+
 pub fn ShownStay.of(stay: Stay) -> ShownStay {
   var flags = List<Text>()
   if not stay.has_entry { flags.push("no_entry") }
@@ -93,6 +104,24 @@ pub fn Airline.arrivals(self) -> List<(Text, Stay)> {
   plates
     .flat_map(plate => @stays_of(plate).map(stay => (copy plate, stay)))
     .sorted_by(((plate, stay)) => (stay.began, plate[..]))
+}
+
+pub fn Airline.disputed_trips(self, month: Int) -> List<DisputedTrip> {
+  var found = List<DisputedTrip>()
+  for plate, standing in @reports.filter(it => not it.is_withdrawn).group_by(it => it.plate) {
+    for trip in expected_disputed(standing.map(it => it.sighting)) {
+      if trip.entry >= month_start(month + 1) or trip.exit < month_start(month) { continue }
+      var reports = standing.filter(it => disputes(it.sighting, trip)).map(report => {
+        Sighting { at, lot, seen } = report.sighting
+        DisputingReport { id: report.id, at, lot, seen: seen.name }
+      })
+
+      reports.sort_by(it => (it.at, it.lot[..], it.seen[..]))
+      found.push(DisputedTrip { plate, lot: trip.lot, entry: trip.entry, exit: trip.exit, reports })
+    }
+  }
+
+  found.sorted_by(it => (it.entry, it.plate[..], it.lot[..]))
 }
 
 // A time in which nobody comes or goes. The cars are positions in `arrivals`.

@@ -1,5 +1,5 @@
-// What has been reported about each car, and the stays that follow from it. The tables are private,
-// so a car's stays are rebuilt whenever its reports change.
+// What has been reported about each car, and the stays and disputed trips that follow from it. The
+// tables are private, so those are rebuilt whenever a car's reports change.
 import error
 import time { YearMonth }
 import server/store
@@ -8,6 +8,7 @@ import ./doubts
 import ./lookups
 import ./names { Plate }
 import ./stays { Sighting, Stay }
+import ./trips { Trip }
 
 // How far a gate's clock may run ahead, and how late it may report. A time outside these comes from
 // a wrong clock, and could bill a car for years.
@@ -29,8 +30,8 @@ pub data Report { sighting: Sighting, by: Text, received: Moment, withdrawn: Mom
 // the airline and the plate
 pub type CarKey = (Text, Text)
 
-// the airline, the plate, and the position among the car's stays
-pub type StayKey = (Text, Text, Int)
+// the airline, the plate, and the position among the car's stays or disputed trips
+pub type RowKey = (Text, Text, Int)
 
 data StayIndexes {
   parked: store.Index<Text>,                     // by airline
@@ -39,8 +40,8 @@ data StayIndexes {
   parked_since: store.Index<(Text, YearMonth)>,  // by airline and first month
 }
 
-StayIndexes is store.Indexes<StayKey, Stay> {
-  fn add_keys(edit self, key: StayKey, stay: Stay) {
+StayIndexes is store.Indexes<RowKey, Stay> {
+  fn add_keys(edit self, key: RowKey, stay: Stay) {
     claim every airline: Text {
       @parked.has(airline)
         == ((old @parked).has(airline) or (airline == key.0 and stay.ending is :still_parked))
@@ -71,9 +72,24 @@ StayIndexes is store.Indexes<StayKey, Stay> {
   }
 }
 
+data TripIndexes {
+  month: store.Index<(Text, YearMonth)>,  // by airline, and each month that the trip touches
+}
+
+TripIndexes is store.Indexes<RowKey, Trip> {
+  fn add_keys(edit self, key: RowKey, trip: Trip) {
+    for month in calendar.months_between(month_of(trip.entry), month_of(trip.exit)) {
+      @month.add((key.0, month))
+    }
+  }
+}
+
 pub type Parking {
   reports: store.Table<(Text, Text, Text), Report> = store.Table(),  // by airline, plate and id
-  stays: store.Table<StayKey, Stay, store.InMemory, StayIndexes> = store.Table(),
+  stays: store.Table<RowKey, Stay, store.InMemory, StayIndexes> = store.Table(),
+
+  // These are kept so that listing a month needn't read every report that its airline ever had.
+  disputed_trips: store.Table<RowKey, Trip, store.InMemory, TripIndexes> = store.Table(),
 }
 
 pub Parking is store.Tables
@@ -138,11 +154,11 @@ pub fn Parking.stays_in(self, airline: Str, month: YearMonth) -> List<(Text, Sta
   (ended + parked).map((((_, plate, _), stay)) => (plate, stay))
 }
 
-pub spec fn Parking.search(self, airline: Str, month: YearMonth) -> [(StayKey, Stay)] {
+pub spec fn Parking.search(self, airline: Str, month: YearMonth) -> [(RowKey, Stay)] {
   @stays.entries().filter(row => is_wanted(row, airline, month))
 }
 
-spec fn is_wanted(row: (StayKey, Stay), airline: Str, month: YearMonth) -> Bool {
+spec fn is_wanted(row: (RowKey, Stay), airline: Str, month: YearMonth) -> Bool {
   row.0.0 == airline and touches(row.1, month)
 }
 
@@ -157,6 +173,11 @@ pub fn Parking.parked_in(self, lot: Str) -> List<(Text, Text, Stay)> {
     .all_with_key(it => it.parked_in, lot)
     .to_list()
     .map((((airline, plate, _), stay)) => (airline, plate, stay))
+}
+
+// Counts the airline's disputed trips that are at least partly in the month.
+pub fn Parking.count_disputed_in(self, airline: Str, month: YearMonth) -> Int {
+  @disputed_trips.count_by(it => it.month, (airline, month))
 }
 
 // Returns the id of the report of this very sighting, if there has been one.
@@ -236,7 +257,7 @@ pub fn Parking.withdraw(edit self, car: Car, id: Str, now: Moment) {
   @rebuild(car.key())
 }
 
-// Returns the cars whose stays were saved by a build that read their reports differently.
+// Returns the cars that were last rebuilt by a build that read their reports differently.
 pub fn Parking.stale_cars(self) -> List<CarKey> {
   var cars = Set<CarKey>()
   for row in @reports.all() {
@@ -244,7 +265,11 @@ pub fn Parking.stale_cars(self) -> List<CarKey> {
     cars.add((airline, plate))
   }
 
-  cars.keys().filter(car => @stays.all().under(car).values() != stays.rebuild(@standing(car)))
+  cars.keys().filter(car => {
+    sightings = @standing(car)
+    @stays.all().under(car).values() != stays.rebuild(sightings)
+      or @disputed_trips.all().under(car).values() != trips.disputed(sightings)
+  })
 }
 
 pub fn Parking.keeps_reports_of(self, before: Parking) -> Bool {
@@ -293,45 +318,53 @@ fn Parking.standing(self, car: CarKey) -> List<Sighting> {
 }
 
 pub fn Parking.rebuild(edit self, car: CarKey) {
-  @replace_stays(car, stays.rebuild(@standing(car)))
+  sightings = @standing(car)
+  replace_rows(edit @stays, car, stays.rebuild(sightings))
+  replace_rows(edit @disputed_trips, car, trips.disputed(sightings))
 }
 
 // Only writes the rows that differ.
-fn Parking.replace_stays(edit self, car: CarKey, rebuilt: [Stay]) {
-  claim identical(@reports, old @reports) and @has_stays_from(old self, car, rebuilt)
+fn replace_rows<T: Copy + Owned + Equal, By: store.Indexes<RowKey, T>>(
+  edit rows: store.Table<RowKey, T, store.InMemory, By>,
+  car: CarKey,
+  rebuilt: [T],
+) {
+  claim every key: RowKey {
+    rows.row(key) == if (key.0, key.1) == car { rebuilt.get(key.2) } else { (old rows).row(key) }
+  }
 
-  spare = @stays.all().under(car).keys().filter(key => not (0 <= key.2 < rebuilt.size))
-  prove every key: StayKey {
-    if @stays.row(key) is not none and (key.0, key.1) == car and not (0 <= key.2 < rebuilt.size) {
+  spare = rows.all().under(car).keys().filter(key => not (0 <= key.2 < rebuilt.size))
+  prove every key: RowKey {
+    if rows.row(key) is not none and (key.0, key.1) == car and not (0 <= key.2 < rebuilt.size) {
       spare.has(key)
     }
   }
 
   for done, extra in spare {
-    invariant every key: StayKey {
-      @stays.row(key) == if spare[..done].has(key) { none } else { (old @stays).row(key) }
+    invariant every key: RowKey {
+      rows.row(key) == if spare[..done].has(key) { none } else { (old rows).row(key) }
     }
 
-    @stays.remove(extra)
+    rows.remove(extra)
   }
 
-  for position, stay in rebuilt {
-    invariant every key: StayKey {
+  for position, row in rebuilt {
+    invariant every key: RowKey {
       if (key.0, key.1) != car {
-        @stays.row(key) == (old @stays).row(key)
+        rows.row(key) == (old rows).row(key)
       } else if not (position <= key.2 < rebuilt.size) {
-        @stays.row(key) == rebuilt.get(key.2)
+        rows.row(key) == rebuilt.get(key.2)
       }
     }
 
     place = (car.0, car.1, position)
-    if @stays.get(place) != stay { @stays.put(place, stay) }
+    if rows.get(place) != row { rows.put(place, row) }
   }
 }
 
 // The car's stored stays are just these, and every other car's are as they were.
 spec fn Parking.has_stays_from(self, before: Parking, car: CarKey, rebuilt: [Stay]) -> Bool {
-  every key: StayKey {
+  every key: RowKey {
     @stays.row(key)
       == if (key.0, key.1) == car { rebuilt.get(key.2) } else { before.stays.row(key) }
   }

@@ -176,13 +176,15 @@ test "a report can be withdrawn, and not edited, restored or removed" {
   expect not edited.keeps_reports_of(before) and not removed.keeps_reports_of(before)
 }
 
-// Restarts the server on stays that an older build might have saved for one of Kite's cars.
+// Restarts the server on stays that an older build might have saved for one of Kite's cars. That
+// build kept no disputed trips.
 fn restart_with_stays(plate: Str, saved: [Stay]) {
   kill()
   main_host().run_function(() => {
     with saved_state.Store = database.open() {
       database.change(rules.no_caller(), (state, _) => {
-        state.parking.replace_stays(("kite", plate), saved)
+        replace_rows(edit state.parking.stays, ("kite", plate), saved)
+        state.parking.disputed_trips.clear()
       })
 
       database.close()
@@ -201,6 +203,21 @@ test "a stay that an older build cut short is billed in full" with scenarios {
     short = Stay { lot: "north", began, last_seen: began, has_entry: true, ending: :seen_again }
     restart_with_stays("A", [short])
     expect issue_bill("2027-02").int_at("due_cents") == 120
+  })
+}
+
+test "a trip that was disputed under an older build is found at startup" with scenarios {
+  with_airport(() => {
+    set_spaces("2027-02", 0)
+    var sightings = List<Sighting>()
+    for day, seen in [stays.Seen.entry, :absent, :exit] {
+      _ = scene.report(seen.name, "A", "02-1{day}T08:00")
+      at = time.parse("2027-02-1{day}T08:00:00Z") else panic("that's a time")
+      sightings.push(Sighting { at, lot: "north", seen })
+    }
+
+    restart_with_stays("A", expected_stays(sightings))
+    expect operator().get("/airlines/kite/bills").int_at("months.1.disputed_trips") == 1
   })
 }
 
