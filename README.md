@@ -58,6 +58,7 @@ Every gate event and lot check needs its `at`, so it's safe to send one again.
 | `GET /airlines/:airline/occupancy` | manager | The parked cars in line, now or `?at=` a time |
 | `GET /airlines/:airline/cars/:plate` | manager | A car's stays, and the reports behind them |
 | `GET /airlines/:airline/statements/:month` | manager | The month's charges on what's known now |
+| `GET /airlines/:airline/disputed-trips/:month` | manager | The month's trips that another report disputes |
 | `GET /airlines/:airline/bills` | manager | The status of the last 12 months, or those `?through=` one |
 | `GET /airlines/:airline/bills/:month` | manager | The latest bill, or `?revision=` an earlier one |
 | `GET /healthz` | anyone | Whether the server is up |
@@ -65,6 +66,17 @@ Every gate event and lot check needs its `at`, so it's safe to send one again.
 A stay's `ending` is `exited`, `still_parked`, `found_gone` or `seen_again`, and its `flags` may have
 `no_entry` and `no_exit`. A month's `status` is `month_not_over`, `doubtful_stays`, `ready`, `billed`
 or `outdated`.
+
+## Disputed trips
+
+**One stray report can make a trip free.** A mistaken `absent`, or a plate that's misread in another
+lot, outweighs both of the trip's gates, since the reports can't settle who is right. That doesn't
+hold up the bill. So before billing a month, look at its `disputed_trips` in the list of months, which
+is the length of its list of disputed trips, and withdraw the reports that are wrong.
+
+That list is `{"trips": [...]}`, with each disputed trip that entered in or before the month and left
+in or after it. A trip is `{plate, lot, entry, exit, reports}`, and they go by entry, plate and lot.
+`reports` has each `{id, at, lot, seen}` that disputes it, in any month, by time, lot and `seen`.
 
 ## What's proved, and what isn't
 

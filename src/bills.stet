@@ -7,6 +7,8 @@ import server/verbs { Verbs }
 import ./access { Manager, Operator }
 import ./bill { Bill }
 import ./calendar
+import ./contract { Terms }
+import ./cover { Span }
 import ./explanation { Explanation, explain }
 import ./state { database, State }
 import ./statement { Statement }
@@ -22,10 +24,21 @@ pub fn add_routes(edit router: http.Router<Text>) {
   })
 }
 
-fn statement_for(state: State, airline: Str, month: YearMonth, now: Moment) -> Statement {
+// Fails if the month has no statement.
+pub fn period_and_terms(
+  state: State,
+  airline: Str,
+  month: YearMonth,
+  now: Moment,
+) -> (Span, Terms) {
   period = calendar.passed_of(month, now)
     else fail error.new(422, "That month hasn't begun.", code: "in_the_future")
-  statement.draw_up(state.stays_in(airline, month), period, state.terms_in(airline, month))
+  (period, state.terms_in(airline, month))
+}
+
+fn statement_for(state: State, airline: Str, month: YearMonth, now: Moment) -> Statement {
+  (period, terms) = period_and_terms(state, airline, month, now)
+  statement.draw_up(state.stays_in(airline, month), period, terms)
 }
 
 fn show_statement(manager: Manager, request: Request, month: YearMonth) -> Explanation {

@@ -13,6 +13,7 @@ import ./access_keys
 import ./airlines
 import ./bills
 import ./cars
+import ./disputes
 import ./lots
 import ./reports
 import ./state { database }
@@ -24,6 +25,7 @@ fn add_routes(edit router: http.Router<Text>) {
   reports.add_routes(edit router)
   cars.add_routes(edit router)
   bills.add_routes(edit router)
+  disputes.add_routes(edit router)
   router.health("/healthz", () => true)
 }
 

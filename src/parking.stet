@@ -175,7 +175,12 @@ pub fn Parking.parked_in(self, lot: Str) -> List<(Text, Text, Stay)> {
     .map((((airline, plate, _), stay)) => (airline, plate, stay))
 }
 
-// Counts the airline's disputed trips that are at least partly in the month.
+// Returns the airline's disputed trips that are at least partly in the month, each with its plate.
+pub fn Parking.disputed_in(self, airline: Str, month: YearMonth) -> List<(Text, Trip)> {
+  rows = @disputed_trips.all_with_key(it => it.month, (airline, month)).to_list()
+  rows.map((((_, plate, _), trip)) => (plate, trip))
+}
+
 pub fn Parking.count_disputed_in(self, airline: Str, month: YearMonth) -> Int {
   @disputed_trips.count_by(it => it.month, (airline, month))
 }
@@ -315,6 +320,12 @@ fn Parking.standing(self, car: CarKey) -> List<Sighting> {
 
   reports = @reports.all().under(car).values()
   reports.filter(it => it.withdrawn is none).map(it => it.sighting)
+}
+
+// The same sightings, each with the id of its report.
+pub fn Parking.standing_reports(self, car: CarKey) -> List<(Text, Sighting)> {
+  rows = @reports.all().under(car).to_list().filter(((_, report)) => report.withdrawn is none)
+  rows.map((((_, _, id), report)) => (id, report.sighting))
 }
 
 pub fn Parking.rebuild(edit self, car: CarKey) {

@@ -1,0 +1,55 @@
+// The route that lists a month's disputed trips, so that mistaken reports can be withdrawn.
+import json { Json }
+import time { YearMonth }
+import server/http { Request }
+import server/verbs { Verbs }
+import ./access { Manager }
+import ./bills
+import ./state { database }
+import ./stays { Seen, Sighting }
+import ./trips { Trip }
+
+pub fn add_routes(edit router: http.Router<Text>) {
+  // Every trip of the largest month may be disputed.
+  router.with(http.Options { cpu: 3s }, group => {
+    group.read("GET /airlines/:airline/disputed-trips/:month", list)
+  })
+}
+
+data ReportReply is Json { id: Text, at: Moment, lot: Text, seen: Seen }
+
+data TripReply is Json {
+  plate: Text,
+  lot: Text,
+  entry: Moment,
+  exit: Moment,
+  reports: List<ReportReply>,
+}
+
+data TripsReply is Json { trips: List<TripReply> }
+
+fn list(manager: Manager, request: Request, month: YearMonth) -> TripsReply {
+  now = Clock.now()
+  database.read(request, state => {
+    _ = bills.period_and_terms(state, manager.airline, month, now)  // to fail as a statement does
+
+    var found = List<TripReply>()
+    for plate, rows in state.parking.disputed_in(manager.airline, month).group_by(it => it.0) {
+      var reports = state.parking.standing_reports((manager.airline, plate))
+      reports.sort_by(((_, it)) => (it.at, it.lot[..], it.seen.name))
+      for (_, trip) in rows { found.push(describe(plate, trip, reports)) }
+    }
+
+    found.sort_by(it => (it.entry, it.plate[..], it.lot[..]))
+    TripsReply { trips: found }
+  })
+}
+
+// `by_time` has the car's standing reports with their ids, in the order that they're shown.
+fn describe(plate: Str, trip: Trip, by_time: [(Text, Sighting)]) -> TripReply {
+  reports = trip
+    .part_of(by_time, ((_, it)) => it.at)
+    .filter(((_, it)) => trip.is_disputed_by(it))
+    .map(((id, it)) => ReportReply { id, at: it.at, lot: it.lot, seen: it.seen })
+  TripReply { plate, lot: trip.lot, entry: trip.entry, exit: trip.exit, reports }
+}
