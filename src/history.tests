@@ -199,6 +199,13 @@ fn compare_statement(airline: Airline, manager: TestClient, month: Int) {
   expect shown == airline.statement(month, shown.end)
 }
 
+data DisputedTrips is Json { trips: List<model.DisputedTrip> }
+
+fn compare_disputed_trips(airline: Airline, manager: TestClient, month: Int) {
+  reply = manager.get("/airlines/{airline.name}/disputed-trips/2027-0{month + 1}")
+  expect json.decode_strict<DisputedTrips>(reply.body).trips == airline.disputed_trips(month)
+}
+
 data Occupancy is Json { covered: Int, overflow: Int, cars: List<ParkedCar> }
 
 fn compare_occupancy(airline: Airline, manager: TestClient, at: Moment) {
@@ -267,6 +274,7 @@ test "the server agrees with the model through any history" (seed: u32) {
       for month in 0..month_count {
         compare_statement(airline, managers[which], month)
         compare_bills(airline, managers[which], month)
+        compare_disputed_trips(airline, managers[which], month)
       }
 
       for plate in plates { compare_car(airline, managers[which], plate) }

@@ -23,6 +23,23 @@ test "when events race, each is saved once and one car gets the last space" {
   })
 }
 
+test "when a trip's reports race with a withdrawal, it's listed once, with the one that stands" {
+  with_airport(() => {
+    set_spaces("2027-02", 0)
+    mistake = report("absent", "A", "02-02T08:00").text_at("id")
+    replies = simulate(only: [], () => tasks.map_index(4, i => match i {
+      0 => report("absent", "A", "02-03T08:00")
+      1 => report("entry", "A", "02-01T08:00")
+      2 => report("exit", "A", "02-04T08:00")
+      else => operator().delete("/airlines/kite/cars/A/reports/{mistake}")
+    }))
+
+    listed = operator().get("/airlines/kite/disputed-trips/2027-02")
+    expect listed.int_at("trips.size") == 1 and listed.int_at("trips.0.reports.size") == 1
+    expect listed.text_at("trips.0.reports.0.id") == replies[0].text_at("id")
+  })
+}
+
 // Adds up what February's bills have asked for.
 fn february_due() -> Int {
   revisions = operator().get("/airlines/kite/bills/2027-02").int_at("bill.revision")
@@ -61,11 +78,24 @@ test "whatever fails, what was acknowledged is kept, and a retry charges nothing
   })
 }
 
+fn add_disputed_trip(airline: Str, plate: Str) {
+  car = json.object().put("airline", airline).put("plate", plate)
+  for hour, (route, field, seen) in [
+    ("events", "direction", "entry"),
+    ("checks", "found", "absent"),
+    ("events", "direction", "exit"),
+  ] {
+    body = (copy car).put(field, seen).put("at", "2027-02-01T0{hour}:00:00Z")
+    expect operator().post("/lots/north/{route}", body.finish()).status() == 201
+  }
+}
+
 // An airline with a car, a bill and two managers, one of whom loses their key.
 fn set_up_airline(name: Str) -> Customer {
   add_airline(name)
   terms = `{"spaces":1,"rent_cents_per_space":9,"near_cents_per_day":5,"remote_cents_per_day":3}`
   _ = operator().put("/airlines/{name}/contract/2027-02", terms)
+  add_disputed_trip(name, name)
   car = json.object().put("airline", name).put("plate", name)
   _ = operator().post(
     "/lots/north/events",
@@ -79,7 +109,13 @@ fn set_up_airline(name: Str) -> Customer {
 
   for role in ["gate", "attendant"] { _ = key_for(role, "north") }
   manager = key_for("manager", name)
-  for path in ["cars/{name}", "statements/2027-02", "bills/2027-02", "bills?through=2027-02"] {
+  for path in [
+    "cars/{name}",
+    "statements/2027-02",
+    "bills/2027-02",
+    "bills?through=2027-02",
+    "disputed-trips/2027-02",
+  ] {
     expect manager.get("/airlines/{name}/{path}").status() == 200
   }
 
@@ -114,6 +150,7 @@ test "no key but the airline's own manager's can read about it" {
     ] {
       for path in [
         "", "/occupancy", "/cars/lark", "/statements/2027-02", "/bills", "/bills/2027-02",
+        "/disputed-trips/2027-02",
       ] {
         expect outsider.get("/airlines/lark{path}").status() == 403
       }
@@ -144,6 +181,19 @@ test "nothing that a manager is sent depends on another airline, or on whether t
 
     _ = report("present", "AB1", "03-01T00:00")
     expect issue_bill("2027-02").status() == 201
+  })
+}
+
+test "another airline's car with the same plate neither adds a disputed trip nor disputes one" {
+  with_airport(() => {
+    set_spaces("2027-02", 1)
+    _ = report("entry", "AB1", "02-01T00:00")
+    _ = report("exit", "AB1", "02-01T09:00")
+    paths = ["/airlines/kite/disputed-trips/2027-02", "/airlines/kite/bills"]
+    before = paths.map(path => operator().get(path).body)
+    add_airline("kite-2")
+    add_disputed_trip("kite-2", "AB1")
+    expect paths.map(path => operator().get(path).body) == before
   })
 }
 
