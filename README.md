@@ -36,6 +36,9 @@ Settle any car saved with `ẞ` in its plate before upgrading. That letter is re
 plates aren't renamed, so no event, check or withdrawal can reach such a car afterwards. One of its
 reports that's sent again would count for the plate with `ß`.
 
+Disputed trips are found in older data when the server starts. Once any is saved, a build that
+doesn't list them refuses that data, so take a backup first.
+
 ## Routes
 
 Callers send a bearer token. The operator may use every route, and gives out the other keys. A
@@ -101,6 +104,13 @@ These leave open how sightings at the very same moment are read, which is only t
   stay. A month's minutes are those of its own moments, taking Stet's calendar as right.
 - Looking up a car finds no other car's reports or stays.
 
+**Proved** of disputed trips (src/trips.stet and parking.stet):
+- Each trip of a car that some sighting disputes is found once, and nothing else is, in whatever order
+  the sightings are listed. The rule for whether one sighting disputes a trip is only tested.
+- Once a report is added or withdrawn, the car's stored disputed trips are just those that follow from
+  its standing reports, and no other car's change.
+- Looking up a month finds each of the airline's stored disputed trips in it once, and no other.
+
 **Proved** of the stays and terms that a statement or a bill is given (src/cover.stet, meter.stet,
 statement.stet, bill.stet and explanation.stet):
 - In every minute, covered cars never outnumber the spaces, and none overflows while a space is free.
@@ -130,10 +140,12 @@ calls that return, and don't rule out a panic, which would fail that request and
   attendants are shown, and when a bill needs revising.
 - Who may call what, and that nothing a manager is sent depends on another airline. One scene is run
   with and without a second airline, and the manager's replies have to be the same.
-- That stays which an older build saved are rebuilt when the server starts.
+- That a plate has one spelling, and that sending a report again changes nothing.
+- The reports that are listed with a disputed trip, the list's order, and each month's count.
+- That an older build's stays are rebuilt, and its disputed trips found, when the server starts.
 - Races and crashes.
 
 src/history.tests compares the server with a plain model through drawn histories, in which events go
 missing, come late and come again, lots are checked, reports are withdrawn and months are billed.
 src/stays.tests tries every tie in two lots, and test/largest.stet runs a month of 50,000 stays on the
-built server.
+built server. test/most_disputed.stet does so with 25,000 disputed trips.

@@ -78,7 +78,17 @@ data TripIndexes {
 
 TripIndexes is store.Indexes<RowKey, Trip> {
   fn add_keys(edit self, key: RowKey, trip: Trip) {
-    for month in calendar.months_between(month_of(trip.entry), month_of(trip.exit)) {
+    claim every entry: (Text, YearMonth) {
+      @month.has(entry) == ((old @month).has(entry) or is_listed((key, trip), entry.0, entry.1))
+    }
+
+    months = calendar.months_between(month_of(trip.entry), month_of(trip.exit))
+    for done, month in months {
+      invariant every entry: (Text, YearMonth) {
+        @month.has(entry)
+          == ((old @month).has(entry) or (entry.0 == key.0 and months[..done].has(entry.1)))
+      }
+
       @month.add((key.0, month))
     }
   }
@@ -177,8 +187,30 @@ pub fn Parking.parked_in(self, lot: Str) -> List<(Text, Text, Stay)> {
 
 // Returns the airline's disputed trips that are at least partly in the month, each with its plate.
 pub fn Parking.disputed_in(self, airline: Str, month: YearMonth) -> List<(Text, Trip)> {
+  claim is_permutation(
+    result,
+    @disputed_trips.entries()
+      .filter(row => is_listed(row, airline, month))
+      .map(row => (row.0.1, row.1)),
+  )
+
   rows = @disputed_trips.all_with_key(it => it.month, (airline, month)).to_list()
+  prove every (key, trip) in @disputed_trips.entries() {
+    if is_listed((key, trip), airline, month) {
+      @disputed_trips.rows_with(it => it.month, (airline, month)).has(key) and rows.has((key, trip))
+    }
+  }
+
+  proof lookups.finds_each_once(
+    rows,
+    @disputed_trips.entries(),
+    row => is_listed(row, airline, month),
+  )
   rows.map((((_, plate, _), trip)) => (plate, trip))
+}
+
+spec fn is_listed(row: (RowKey, Trip), airline: Str, month: YearMonth) -> Bool {
+  row.0.0 == airline and month_of(row.1.entry) <= month <= month_of(row.1.exit)
 }
 
 pub fn Parking.count_disputed_in(self, airline: Str, month: YearMonth) -> Int {
@@ -212,6 +244,10 @@ pub fn Parking.add(edit self, car: Car, id: Str, report: Report, limits: Limits 
 
   claim if succeeds {
     @has_stays_from(old self, car.key(), stays.rebuild(@standing(car.key())))
+  }
+
+  claim if succeeds {
+    @has_trips_from(old self, car.key(), trips.disputed(@standing(car.key())))
   }
 
   if report.sighting.at > report.received + max_ahead {
@@ -252,6 +288,10 @@ pub fn Parking.withdraw(edit self, car: Car, id: Str, now: Moment) {
 
   claim if succeeds {
     @has_stays_from(old self, car.key(), stays.rebuild(@standing(car.key())))
+  }
+
+  claim if succeeds {
+    @has_trips_from(old self, car.key(), trips.disputed(@standing(car.key())))
   }
 
   is_found = @reports.update((car.airline, "{car.plate}", id), report => {
@@ -378,5 +418,13 @@ spec fn Parking.has_stays_from(self, before: Parking, car: CarKey, rebuilt: [Sta
   every key: RowKey {
     @stays.row(key)
       == if (key.0, key.1) == car { rebuilt.get(key.2) } else { before.stays.row(key) }
+  }
+}
+
+// The same, for its disputed trips.
+spec fn Parking.has_trips_from(self, before: Parking, car: CarKey, rebuilt: [Trip]) -> Bool {
+  every key: RowKey {
+    @disputed_trips.row(key)
+      == if (key.0, key.1) == car { rebuilt.get(key.2) } else { before.disputed_trips.row(key) }
   }
 }

@@ -17,6 +17,13 @@ pub fn Trip.is_disputed_by(self, sighting: Sighting) -> Bool {
 
 // The sightings may be in any order, and may be repeated.
 pub fn disputed(sightings: [Sighting]) -> List<Trip> {
+  claim every trip: Trip {
+    result.has(trip)
+      == (is_trip(trip, sightings) and any it in sightings { trip.is_disputed_by(it) })
+  }
+
+  claim result.strictly_sorted((a, b) => is_listed_before(a, b))
+
   by_time = sightings.sorted_by(it => it.at)
   trips_in(sightings).filter(trip => {
     trip.part_of(by_time, it => it.at).any(it => trip.is_disputed_by(it))
@@ -31,17 +38,71 @@ pub fn Trip.part_of<T>(self, by_time: [T], time_of: fn(T) -> Moment) -> [T] {
 }
 
 fn trips_in(sightings: [Sighting]) -> List<Trip> {
-  // An exit goes before an entry that ties with it, so a trip's two ends are next to each other.
-  var events = sightings.filter(it => it.seen is :entry | :exit)
-  events.sort_by(it => (it.lot[..], it.at, it.seen is :entry))
+  claim every trip: Trip { result.has(trip) == is_trip(trip, sightings) }
+  claim result.strictly_sorted((a, b) => is_listed_before(a, b))
 
+  events = gate_events(sightings)
   var trips = List<Trip>()
-  for next in 1..events.size {
-    (first, last) = (events[next - 1], events[next])
+  for done, last in events {
+    invariant every trip: Trip {
+      trips.has(trip) == (is_trip(trip, events) and events[..done].has(trip.exit_event()))
+    }
+
+    invariant trips.strictly_sorted((a, b) => is_listed_before(a, b))
+
+    proof trips_are_neighbors(events, done)
+    first = events.get(done - 1) else continue
     if first.seen is :entry and last.seen is :exit and first.lot == last.lot {
       trips.push(Trip { lot: first.lot, entry: first.at, exit: last.at })
     }
   }
 
   trips
+}
+
+// An exit goes before an entry that ties with it, so a trip's two ends are next to each other.
+fn gate_events(sightings: [Sighting]) -> List<Sighting> {
+  claim are_gate_events_in_order(result)
+  claim every it in result { sightings.has(it) }
+  claim every it in sightings {
+    if it.seen is :entry | :exit { result.has(it) }
+  }
+
+  var events = sightings.filter(it => it.seen is :entry | :exit)
+  events.sort_by(it => (it.lot[..], it.at, it.seen is :entry))
+  events
+}
+
+spec fn is_trip(trip: Trip, sightings: [Sighting]) -> Bool {
+  trip.entry < trip.exit
+    and sightings.has(trip.entry_event())
+    and sightings.has(trip.exit_event())
+    and not any it in sightings {
+      it.lot == trip.lot and it.seen is :entry | :exit and trip.entry < it.at < trip.exit
+    }
+}
+
+spec fn Trip.entry_event(self) -> Sighting { Sighting { at: @entry, lot: @lot, seen: :entry } }
+spec fn Trip.exit_event(self) -> Sighting { Sighting { at: @exit, lot: @lot, seen: :exit } }
+
+spec fn is_listed_before(a: Trip, b: Trip) -> Bool { (a.lot[..], a.exit) < (b.lot[..], b.exit) }
+
+spec fn are_gate_events_in_order(events: [Sighting]) -> Bool {
+  (every it in events { it.seen is :entry | :exit }) and every later, b in events {
+    every earlier in 0..later {
+      a = events[earlier]
+      (a.lot[..], a.at, a.seen is :entry) <= (b.lot[..], b.at, b.seen is :entry)
+    }
+  }
+}
+
+// A trip's exit is first listed just after its entry, and any such pair is a trip.
+proof fn trips_are_neighbors(events: [Sighting], i: Int) {
+  require are_gate_events_in_order(events), 0 <= i < events.size
+  claim every trip: Trip {
+    if events[i] == trip.exit_event() {
+      (is_trip(trip, events) and not events[..i].has(events[i]))
+        == (i > 0 and events[i - 1] == trip.entry_event())
+    }
+  }
 }
