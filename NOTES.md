@@ -1,7 +1,10 @@
 # Notes
 
 ## Open questions about the spec
-None.
+- **Should a stray gate event in a trip's own lot be listed too?** By the rule below it isn't, though
+  it can also make parking free. An exit at the very moment of the entry makes the whole trip cost
+  nothing, and an entry or exit between the two leaves a shorter trip that nothing disputes. Only the
+  stays' flags show it.
 
 ## Rules that must always hold
 1. Covered cars never outnumber the contracted spaces.

@@ -81,6 +81,9 @@ That list is `{"trips": [...]}`, with each disputed trip that entered in or befo
 in or after it. A trip is `{plate, lot, entry, exit, reports}`, and they go by entry, plate and lot.
 `reports` has each `{id, at, lot, seen}` that disputes it, in any month, by time, lot and `seen`.
 
+A stray gate event in the trip's own lot doesn't dispute it, though it can also cut the charge. Look
+for those by the stays' flags.
+
 ## What's proved, and what isn't
 
 **Proved** of a car's sightings (src/stays.stet):
