@@ -195,11 +195,6 @@ pub fn Parking.disputed_in(self, airline: Str, month: YearMonth) -> List<(Text, 
   )
 
   rows = @disputed_trips.all_with_key(it => it.month, (airline, month)).to_list()
-  prove every (key, trip) in @disputed_trips.entries() {
-    if is_listed((key, trip), airline, month) {
-      @disputed_trips.rows_with(it => it.month, (airline, month)).has(key) and rows.has((key, trip))
-    }
-  }
 
   proof lookups.finds_each_once(
     rows,

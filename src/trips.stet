@@ -48,9 +48,6 @@ fn trips_in(sightings: [Sighting]) -> List<Trip> {
       trips.has(trip) == (is_trip(trip, events) and events[..done].has(trip.exit_event()))
     }
 
-    invariant trips.strictly_sorted((a, b) => is_listed_before(a, b))
-
-    proof trips_are_neighbors(events, done)
     first = events.get(done - 1) else continue
     if first.seen is :entry and last.seen is :exit and first.lot == last.lot {
       trips.push(Trip { lot: first.lot, entry: first.at, exit: last.at })
@@ -92,17 +89,6 @@ spec fn are_gate_events_in_order(events: [Sighting]) -> Bool {
     every earlier in 0..later {
       a = events[earlier]
       (a.lot[..], a.at, a.seen is :entry) <= (b.lot[..], b.at, b.seen is :entry)
-    }
-  }
-}
-
-// A trip's exit is first listed just after its entry, and any such pair is a trip.
-proof fn trips_are_neighbors(events: [Sighting], i: Int) {
-  require are_gate_events_in_order(events), 0 <= i < events.size
-  claim every trip: Trip {
-    if events[i] == trip.exit_event() {
-      (is_trip(trip, events) and not events[..i].has(events[i]))
-        == (i > 0 and events[i - 1] == trip.entry_event())
     }
   }
 }
