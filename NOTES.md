@@ -1,10 +1,8 @@
 # Notes
 
 ## Open questions about the spec
-- **Should a stray gate event in a trip's own lot be listed too?** By the rule below it isn't, though
-  it can also make parking free. An exit at the very moment of the entry makes the whole trip cost
-  nothing, and an entry or exit between the two leaves a shorter trip that nothing disputes. Only the
-  stays' flags show it.
+- **Do a sweep's 2,000 plates count different plates, or every one that's sent?** Different ones, for
+  now, since a plate that's listed twice makes no other difference.
 
 ## Rules that must always hold
 1. Covered cars never outnumber the contracted spaces.
@@ -13,13 +11,16 @@
 3. Each stay's covered and overflow minutes add up to its length.
 4. A stay with no exit is flagged before it's billed, and is billed only for as long as the car was
    seen.
-5. The same gate events and lot checks give the same stays, however late, often or out of order they
-   arrive. Sending any of them again never changes a stay.
+5. The same gate events, lot checks and sweeps give the same stays, however late, often or out of
+   order they arrive. Sending any of them again never changes a stay.
 6. Nobody is charged twice: an issued bill never changes, and a month's bills add up to its latest
    total.
 7. An airline's manager sees only that airline's cars and bills, and can change nothing.
 8. A month's list has every disputed trip of that airline once, and nothing else, in whatever order
    the reports arrived.
+9. A sweep never adds or removes a stay, moves an end that a gate reported, or makes a car's stays
+   overlap.
+10. A sweep moves an end only outward, and only to a standing sweep of that lot that lists the plate.
 
 ## Other rules
 - Bills are for calendar months in UTC. A contract's spaces and rates change only as a month begins.
@@ -33,7 +34,8 @@
   each month. Rent is for the whole month, used or not.
 - Terms may be set for a past month. If it was billed, it's then outdated.
 - Late news about a billed month calls for a revision, which charges or credits only the difference.
-- A stay with no entry begins when the car was first seen, so an exit alone costs nothing.
+- A stay with no entry begins when the car was first seen, by a report or a sweep, so an exit alone
+  costs nothing.
 - A car with no exit keeps its place in line until it's found gone or seen again. Its stay then ends
   at its last sighting, and the cars behind it are covered as if it had left then.
 - A stay is doubtful while its car should be parked, and hasn't been seen in this month or for a
@@ -47,6 +49,8 @@
   lot strictly between. It's disputed by an absent in that lot, or an entry, exit or present in
   another, strictly between the two, and by an entry to another lot at the very moment of its own.
   Withdrawn reports count for nothing.
+- A stray gate event in a trip's own lot doesn't dispute it, and isn't listed, though it can cut the
+  charge. Only the stays' flags show it.
 - A disputed trip is listed in each month from its entry's to its exit's, and doesn't hold up a bill.
 - Sightings of a car at the very same moment are read as present, exit, absent and then entry, and
   those of one kind by their lots' names. But a parked car's present and exit in its own lot come
@@ -54,11 +58,12 @@
   an entry that ties with the first check to find the car is that stay's entry.
 - A report with the same car, lot, kind and time as an earlier one is a repeat, and isn't saved
   again, even if the first was withdrawn.
-- A report is refused if it's over 5 minutes ahead of the server's clock, or over 366 days old.
+- A report or a sweep is refused if it's over 5 minutes ahead of the server's clock, or over 366 days
+  old, unless it's a repeat.
 - Plates ignore case, spaces, hyphens and dots, and have up to 16 letters and digits. The same plate
   under two airlines is two cars. Plates are shown in upper case, but ß and ẞ are both shown as ß.
-- Stays are rebuilt from the reports when the server starts, so an upgrade can make a billed month
-  outdated.
+- Stays are rebuilt from the reports and sweeps when the server starts, so an upgrade can make a
+  billed month outdated.
 - A revision is issued only if the terms, or some stay's minutes or zone, have changed. Nothing is
   issued until the operator asks.
 - A car may have 10,000 reports in its life, counting withdrawn ones. Past that, a report is only
@@ -66,3 +71,19 @@
 - Gate and attendant keys have no quota.
 - An airline may have 50,000 stays in a month. A report is refused if it would add a stay to any full
   month, even by making one longer. A withdrawal isn't held to that limit.
+- A sweep lists 0 to 2,000 different plates, and each counts for every airline that has it. Sweeps
+  with the same lot and time count as one. One with the same lot, time and set of plates as an earlier
+  one is a repeat, even if the first was withdrawn. A withdrawn sweep is kept, and counts for nothing.
+- Stays are worked out from the reports first. Then, taking a car's stays in order, the sweeps of each
+  stay's lot fill in its missing ends, and it gains the flag `swept` if either time moved.
+  - No exit: go forward through the sweeps strictly after the last sighting, and strictly before the
+    report that ended the stay, if any. Each that lists the plate moves `last_seen` to its time. At
+    two in a row that don't, stop, and the ending becomes `found_gone`.
+  - No entry: go backward through the sweeps strictly before the stay began. Each that lists the plate
+    moves `began` to its time. Stop at two in a row that don't. Use only sweeps strictly after the
+    previous stay's `last_seen`, as filled in, and strictly after every absent of that car in that lot
+    that's earlier than the stay.
+- Sweeps aren't among a car's reports, dispute no trip, and aren't held to the limits on reports or
+  stays. Those limits judge a report by the stays as filled in.
+- A sweep's plate is unmatched if no airline's car with that plate has a stay in that lot at that
+  time, on what's known now. A stay runs from `began` through `last_seen`, or onward if still parked.
