@@ -17,12 +17,14 @@ import ./disputes
 import ./lots
 import ./reports
 import ./state { database }
+import ./sweeps
 
 fn add_routes(edit router: http.Router<Text>) {
   lots.add_routes(edit router)
   airlines.add_routes(edit router)
   access_keys.add_routes(edit router)
   reports.add_routes(edit router)
+  sweeps.add_routes(edit router)
   cars.add_routes(edit router)
   bills.add_routes(edit router)
   disputes.add_routes(edit router)

@@ -8,6 +8,7 @@ import ./doubts
 import ./lookups
 import ./names { Plate }
 import ./stays { Sighting, Stay }
+import ./sweep { Sweep, SweepKey, Sweeps }
 import ./trips { Trip }
 
 // How far a gate's clock may run ahead, and how late it may report. A time outside these comes from
@@ -100,6 +101,8 @@ pub type Parking {
 
   // These are kept so that listing a month needn't read every report that its airline ever had.
   disputed_trips: store.Table<RowKey, Trip, store.InMemory, TripIndexes> = store.Table(),
+
+  pub readonly sweeps: Sweeps = Sweeps(),
 }
 
 pub Parking is store.Tables
@@ -245,14 +248,7 @@ pub fn Parking.add(edit self, car: Car, id: Str, report: Report, limits: Limits 
     @has_trips_from(old self, car.key(), trips.disputed(@standing(car.key())))
   }
 
-  if report.sighting.at > report.received + max_ahead {
-    fail error.new(422, "That time is in the future.", code: "in_the_future")
-  }
-
-  if report.sighting.at < report.received - max_delay {
-    fail error.new(422, "That time is over a year ago.", code: "too_old")
-  }
-
+  check_time(report.sighting.at, report.received)
   before = @stays_of(car)
   @reports.insert((car.airline, "{car.plate}", id), report)
   @rebuild(car.key())
@@ -267,6 +263,16 @@ pub fn Parking.add(edit self, car: Car, id: Str, report: Report, limits: Limits 
   fuller = months_with_more(before, after, month_of(report.received + max_ahead))
   if fuller.any(month => @count_stays_in(car.airline, month) > limits.stays_per_month) {
     fail error.conflict("That airline has too many stays in a month.", code: "too_many_stays")
+  }
+}
+
+fn check_time(at: Moment, received: Moment) {
+  if at > received + max_ahead {
+    fail error.new(422, "That time is in the future.", code: "in_the_future")
+  }
+
+  if at < received - max_delay {
+    fail error.new(422, "That time is over a year ago.", code: "too_old")
   }
 }
 
@@ -295,6 +301,17 @@ pub fn Parking.withdraw(edit self, car: Car, id: Str, now: Moment) {
 
   if not is_found { fail error.not_found() }
   @rebuild(car.key())
+}
+
+// The key's id has to be new.
+pub fn Parking.add_sweep(edit self, key: SweepKey, take sweep: Sweep) {
+  check_time(key.1, sweep.received)
+  @sweeps.add(key, sweep)
+}
+
+// Fails with 404 if the lot has no such sweep.
+pub fn Parking.withdraw_sweep(edit self, lot: Str, id: Str, now: Moment) {
+  _ = @sweeps.withdraw(lot, id, now)
 }
 
 // Returns the cars that were last rebuilt by a build that read their reports differently.

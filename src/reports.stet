@@ -47,7 +47,7 @@ fn add_check(attendant: Attendant, request: Request, check: LotCheck) -> Respons
   save(attendant.by, request, car, Sighting { at: check.at, lot: attendant.lot, seen })
 }
 
-data Saved is Json { id: Text }
+pub data Saved is Json { id: Text }
 
 // A sighting that's sent again gets 200, and the id that it got the first time.
 fn save(caller: SignedIn<Text>, request: Request, car: Car, sighting: Sighting) -> Response {

@@ -48,6 +48,12 @@ pub fn report(seen: Str, plate: Str, at: Str, lot: Str = "north") -> Reply {
   operator().post("/lots/{lot}/{route}", body.put(field, seen).finish())
 }
 
+// Sends a sweep. `at` is as for a report.
+pub fn sweep(at: Str, plates: [Text], lot: Str = "north") -> Reply {
+  body = json.object().put("at", "2027-{at}:00Z").put("plates", plates)
+  operator().post("/lots/{lot}/sweeps", body.finish())
+}
+
 // Kite then pays $90 for each space, and for overflow 2 cents a minute if near, or 1 if remote.
 pub fn set_spaces(from_month: Str, spaces: Int) {
   terms = json.object()

@@ -94,6 +94,12 @@ pub State is saved_state.Stored {
       tx.keeps_rule("a report can only be withdrawn", parking.keeps_reports_of(before.parking))
     proved require kept_reports
 
+    kept_sweeps = tx.keeps_rule(
+      "a sweep can only be withdrawn",
+      parking.sweeps.keeps_all_of(before.parking.sweeps),
+    )
+    proved require kept_sweeps
+
     kept_bills =
       tx.keeps_rule("an issued bill never changes", bills.all_old_rows(before.bills, _ => false))
     proved require kept_bills

@@ -4,6 +4,7 @@ import ./cover { Span }
 import ./names { Plate }
 import ./parking { Car, Report }
 import ./stays { Sighting }
+import ./sweep { Sweep }
 
 const february = YearMonth { year: 2027, month: 2 }
 
@@ -61,6 +62,14 @@ test "a report is never removed" {
   })
 
   expect not is_allowed(state => state.parking = Parking())
+}
+
+test "a sweep is never removed" {
+  var before = State {}, tx = saved_state.fake_tx("operator", Moment.epoch())
+  empty = Sweep { plates: Set(), by: "attendant", received: Moment.epoch() }
+  before.parking.add_sweep(("north", Moment.epoch(), "1"), empty)
+  saved_state.run_rules(before, State {}, edit tx)
+  expect tx.broken_rule is not none
 }
 
 test "an issued bill never changes" {

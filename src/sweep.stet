@@ -1,0 +1,49 @@
+// The lots' sweeps. Each lists the plates that an attendant saw in a lot at one time.
+import error
+import server/store
+
+// `by` is the id of the key that sent it. Like a report, it's kept when it's withdrawn.
+pub data Sweep { plates: Set<Text>, by: Text, received: Moment, withdrawn: Moment? = none }
+
+// the lot, the time and the id
+pub type SweepKey = (Text, Moment, Text)
+
+data SweepIndexes { id: store.Index<Text> }
+
+SweepIndexes is store.Indexes<SweepKey, Sweep> {
+  fn add_keys(edit self, key: SweepKey, _sweep: Sweep) { @id.add_unique(key.2) }
+}
+
+pub type Sweeps { rows: store.Table<SweepKey, Sweep, store.InMemory, SweepIndexes> = store.Table() }
+
+pub Sweeps is store.Tables
+
+pub fn Sweeps.new() -> Sweeps { Sweeps {} }
+
+// Returns the id of the sweep with just these plates, if there has been one.
+pub fn Sweeps.find(self, lot: Str, at: Moment, plates: Set<Text>) -> Text? {
+  for row in @rows.all().under((lot, at)) {
+    if row.read(it => it.plates == plates) { return row.key().2 }
+  }
+
+  none
+}
+
+// The key's id has to be new.
+pub fn Sweeps.add(edit self, key: SweepKey, take sweep: Sweep) { @rows.insert(key, sweep) }
+
+// Returns the sweep's time, or fails with 404 if the lot has no such sweep.
+pub fn Sweeps.withdraw(edit self, lot: Str, id: Str, now: Moment) -> Moment {
+  var (key, sweep) = error.found(@rows.find(it => it.id, id))
+  if key.0 != lot { fail error.not_found() }
+  sweep.withdrawn = sweep.withdrawn else now
+  @rows.put(key, sweep)
+  key.1
+}
+
+pub fn Sweeps.keeps_all_of(self, before: Sweeps) -> Bool {
+  @rows.all_changes(before.rows, (_, old_sweep, new_sweep) => {
+    was = old_sweep else return true
+    was.withdrawn is none and new_sweep == Sweep { ..was, withdrawn: new_sweep?.withdrawn }
+  })
+}

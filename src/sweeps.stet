@@ -1,0 +1,49 @@
+// The routes by which attendants send all of a lot's plates at once, and mistakes are withdrawn.
+import error
+import json { Json }
+import server/http { Request, Response }
+import server/verbs { Verbs }
+import ./access { Attendant, Operator }
+import ./names { Plate }
+import ./reports { Saved }
+import ./state { database }
+import ./sweep { Sweep }
+
+const max_plates = 2_000
+
+pub fn add_routes(edit router: http.Router<Text>) {
+  // A plate of 16 letters can take 200 bytes of JSON.
+  router.with(http.Options { max_body: 1 << 20 }, group => {
+    group.write("POST /lots/:lot/sweeps", add)
+  })
+
+  router.write("DELETE /lots/:lot/sweeps/:id", withdraw)
+}
+
+data NewSweep is Json { at: Moment, plates: List<Plate> }
+
+// A sweep that's sent again gets 200, and the id that it got the first time.
+fn add(attendant: Attendant, request: Request, new: NewSweep) -> Response {
+  plates = Set.of(new.plates.map(it => it.text()))
+  if plates.size > max_plates {
+    fail error.bad_request("A sweep may have 2,000 plates at most.")
+  }
+
+  (lot, at) = (attendant.lot, new.at)
+  database.write(request, attendant.by, (state, tx) => {
+    if state.parking.sweeps.find(lot, at, plates) is some(id) {
+      return http.json_of(200, Saved { id })
+    }
+
+    id = tx.new_id()
+    state.parking.add_sweep((lot, at, id), Sweep { plates, by: tx.user_id, received: tx.now })
+    http.json_of(201, Saved { id })
+  })
+}
+
+fn withdraw(operator: Operator, request: Request, lot: Str, id: Str) -> Response {
+  database.write(request, operator, (state, tx) => {
+    state.parking.withdraw_sweep(lot, id, tx.now)
+    http.empty(204)
+  })
+}
