@@ -37,6 +37,7 @@ pub spec fn StayReply.shows(self, stay: Stay) -> Bool {
   (@lot, @began, @last_seen, @ending) == (stay.lot, stay.began, stay.last_seen, stay.ending)
     and @flags.has(:no_entry) == not stay.has_entry
     and @flags.has(:no_exit) == (stay.ending is not :exited)
+    and @flags.has(:swept) == stay.is_swept
 }
 
 data ReportReply is Json {

@@ -4,9 +4,14 @@ import ./stays { Seen, Sighting, Stay }
 
 const reading_order: [Seen; 4] = [:present, :exit, :absent, :entry]
 
-// Takes the earliest sighting of the car, follows that stay to its end, and begins again.
 pub fn expected_stays(sightings: [Sighting]) -> List<Stay> {
-  var unread = List<Sighting>(), found = List<Stay>()
+  expected_with_enders(sightings).map(((stay, _)) => stay)
+}
+
+// Takes the earliest sighting of the car, follows that stay to its end, and begins again. Each stay
+// comes with the sighting that ended it, if any.
+pub fn expected_with_enders(sightings: [Sighting]) -> List<(Stay, Sighting?)> {
+  var unread = List<Sighting>(), found = List<(Stay, Sighting?)>()
   for sighting in sightings { _ = unread.push_unique(sighting) }
   unread.sort_by(it => (it.at, reading_order.find(it.seen) else 0, it.lot[..]))
   while not unread.is_empty() {
@@ -18,7 +23,7 @@ pub fn expected_stays(sightings: [Sighting]) -> List<Stay> {
 }
 
 // Removes the sightings that belong to the stay.
-fn stay_from(first: Sighting, edit unread: List<Sighting>) -> Stay {
+fn stay_from(first: Sighting, edit unread: List<Sighting>) -> (Stay, Sighting?) {
   its_entry = Sighting { ..first, seen: :entry }
   var stay = Stay {
     lot: first.lot,
@@ -28,6 +33,7 @@ fn stay_from(first: Sighting, edit unread: List<Sighting>) -> Stay {
     ending: if first.seen is :exit { :exited } else { :still_parked },
   }
 
+  var latest = first
   while stay.ending is :still_parked and unread.first() is some(earliest) {
     // Of the sightings at that moment, those that show the car in its own lot come first.
     own = unread.find_where(it => {
@@ -36,6 +42,7 @@ fn stay_from(first: Sighting, edit unread: List<Sighting>) -> Stay {
 
     position = own else 0
     next = unread[position]
+    latest = next
     if next == its_entry {
       stay.has_entry = true
     } else if next.seen is :absent {
@@ -57,5 +64,5 @@ fn stay_from(first: Sighting, edit unread: List<Sighting>) -> Stay {
     _ = unread.remove(position)
   }
 
-  stay
+  (stay, if stay.ending is :still_parked { none } else { latest })
 }

@@ -14,23 +14,31 @@ pub data Sighting { at: Moment, lot: Text, seen: Seen }
 pub type Ending =
   | exited        // A gate saw it leave.
   | still_parked  // as far as anyone knows
-  | found_gone    // A lot check didn't find it.
+  | found_gone    // A lot check didn't find it, or two sweeps in a row didn't.
   | seen_again    // It entered again, or turned up in another lot, so it must have left.
 
 // A stay that is over lasted until `last_seen`. If no gate saw the car leave, it may have stayed
 // for longer, but nobody can show that.
-pub data Stay { lot: Text, began: Moment, last_seen: Moment, has_entry: Bool, ending: Ending }
-  where began <= last_seen
+pub data Stay {
+  lot: Text,
+  began: Moment,
+  last_seen: Moment,
+  has_entry: Bool,
+  ending: Ending,
+  is_swept: Bool = false,  // A sweep moved one of its ends.
+} where began <= last_seen
 
-pub type Flag = no_entry | no_exit
+pub type Flag = no_entry | no_exit | swept
 
 pub fn Stay.flags(self) -> List<Flag> {
   claim result.has(:no_entry) == not @has_entry
   claim result.has(:no_exit) == (@ending is not :exited)
+  claim result.has(:swept) == @is_swept
 
   var flags = List<Flag>()
   if not @has_entry { flags.push(:no_entry) }
   if @ending is not :exited { flags.push(:no_exit) }
+  if @is_swept { flags.push(:swept) }
   flags
 }
 

@@ -41,6 +41,43 @@ pub fn Sweeps.withdraw(edit self, lot: Str, id: Str, now: Moment) -> Moment {
   key.1
 }
 
+// How far the sweeps kept listing a plate, and whether two in a row then didn't.
+pub data Trail { last_listed: Moment?, is_lost: Bool }
+
+// Follows a plate through the lot's sweeps that are strictly between the two times.
+pub fn Sweeps.follow_forward(self, plate: Str, lot: Str, start: Moment, end: Moment?) -> Trail {
+  var rows = @rows.all().under(lot).after((lot, start))
+  if end is some(at) { rows = rows.before((lot, at)) }
+  follow(plate, rows)
+}
+
+// The same, where `end` is earlier than `start`.
+pub fn Sweeps.follow_backward(self, plate: Str, lot: Str, start: Moment, end: Moment?) -> Trail {
+  var rows = @rows.all().under(lot).before((lot, start))
+  if end is some(at) { rows = rows.after((lot, at)) }
+  follow(plate, rows.reversed())
+}
+
+// This reads no further than it has to, and copies no sweep, since a gate event may be waiting.
+fn follow(plate: Str, take rows: store.Iter<SweepKey, Sweep>) -> Trail {
+  var last_listed: Moment? = none, missed = List<Moment>()
+  for row in take rows {
+    at = row.key().1
+    if at == last_listed or row.read(it => it.withdrawn is not none) { continue }
+
+    // A miss isn't certain until every part of that sweep has been read.
+    if missed.size == 2 and not missed.has(at) { break }
+    if row.read(it => it.plates.has(plate)) {
+      last_listed = at
+      missed.clear()
+    } else {
+      _ = missed.push_unique(at)
+    }
+  }
+
+  Trail { last_listed, is_lost: missed.size == 2 }
+}
+
 pub fn Sweeps.keeps_all_of(self, before: Sweeps) -> Bool {
   @rows.all_changes(before.rows, (_, old_sweep, new_sweep) => {
     was = old_sweep else return true

@@ -1,0 +1,79 @@
+// Fills in the ends of a car's stays that no gate saw, from the sweeps of each stay's lot.
+import ./stays { Sighting, Stay }
+import ./sweep { Sweeps }
+
+// A stay that lacks a gate event, as its car's reports leave it. They show that the car wasn't in
+// the lot for this stay until `after` or from `before`, so only the sweeps strictly between count.
+pub data OpenStay { position: Size, reported: Stay, after: Moment?, before: Moment? }
+
+// `reported` are the stays that follow from the sightings alone.
+pub fn open_stays(reported: [Stay], sightings: [Sighting]) -> List<OpenStay> {
+  absences = sightings.filter(it => it.seen is :absent).map(it => (copy it.lot, it.at)).sorted()
+  var found = List<OpenStay>()
+  for position, stay in reported {
+    if stay.has_entry and stay.ending is :exited { continue }
+    found.push(OpenStay {
+      position,
+      reported: stay,
+      after: later_of(reported.get(position - 1)?.last_seen, absence_before(stay, absences)),
+      before: earlier_of(reported.get(position + 1)?.began, absence_after(stay, absences)),
+    })
+  }
+
+  found
+}
+
+// `absences` are the lot and time of each check that didn't find the car, in order.
+fn absence_before(stay: Stay, absences: [(Text, Moment)]) -> Moment? {
+  earlier = absences.partition_point(((lot, at)) => (lot[..], at) < (stay.lot[..], stay.began))
+  (lot, at) = try absences.get(earlier - 1)
+  if lot == stay.lot { at } else { none }
+}
+
+// A check that ties with the car's last sighting ends the stay, unless that sighting is the entry.
+fn absence_after(stay: Stay, absences: [(Text, Moment)]) -> Moment? {
+  is_just_in = stay.has_entry and stay.began == stay.last_seen
+  last = (stay.lot[..], stay.last_seen)
+  earlier = absences.partition_point(((lot, at)) => {
+    if is_just_in { (lot[..], at) <= last } else { (lot[..], at) < last }
+  })
+
+  (lot, at) = try absences.get(earlier)
+  if lot == stay.lot { at } else { none }
+}
+
+fn later_of(one: Moment?, other: Moment?) -> Moment? {
+  max(one else return other, other else return one)
+}
+
+fn earlier_of(one: Moment?, other: Moment?) -> Moment? {
+  min(one else return other, other else return one)
+}
+
+// Returns all of the car's stays. `open` is what `open_stays` found among them.
+pub fn fill_in(reported: [Stay], open: [OpenStay], plate: Str, sweeps: Sweeps) -> List<Stay> {
+  var filled = copy reported
+  for it in open {
+    filled[it.position] = it.filled(filled.get(it.position - 1)?.last_seen, plate, sweeps)
+  }
+
+  filled
+}
+
+// `previous` is the `last_seen` of the car's previous stay, as filled in.
+pub fn OpenStay.filled(self, previous: Moment?, plate: Str, sweeps: Sweeps) -> Stay {
+  var stay = @reported
+  if stay.ending is not :exited {
+    trail = sweeps.follow_forward(plate, stay.lot, stay.last_seen, @before)
+    stay.last_seen = trail.last_listed else stay.last_seen
+    if trail.is_lost { stay.ending = :found_gone }
+  }
+
+  if not stay.has_entry {
+    trail = sweeps.follow_backward(plate, stay.lot, stay.began, later_of(previous, @after))
+    stay.began = trail.last_listed else stay.began
+  }
+
+  stay.is_swept = stay.began != @reported.began or stay.last_seen != @reported.last_seen
+  stay
+}
