@@ -2,12 +2,39 @@
 import ./stays { Sighting, Stay }
 import ./sweep { Sweeps }
 
+const end_of_time = Moment.from_seconds(253_402_300_800)  // the year 10000
+
 // A stay that lacks a gate event, as its car's reports leave it. They show that the car wasn't in
 // the lot for this stay until `after` or from `before`, so only the sweeps strictly between count.
 pub data OpenStay { position: Size, reported: Stay, after: Moment?, before: Moment? }
 
+// Whether a sweep of its lot at that time could fill in one of its ends.
+pub fn OpenStay.is_open_at(self, at: Moment) -> Bool {
+  if at < @reported.began {
+    return not @reported.has_entry and not (@after is some(it) and at <= it)
+  }
+
+  @reported.last_seen < at < @open_until()
+}
+
+// No sweep from this time on affects it.
+pub fn OpenStay.open_until(self) -> Moment {
+  if @reported.ending is :exited { @reported.began } else { @before else end_of_time }
+}
+
+// Returns all of the car's stays, as filled in, and those that are open to sweeps, as reported.
+pub fn rebuild(sightings: [Sighting], plate: Str, sweeps: Sweeps) -> (List<Stay>, List<OpenStay>) {
+  var filled = stays.rebuild(sightings)
+  open = open_stays(filled, sightings)
+  for it in open {
+    filled[it.position] = it.filled(filled.get(it.position - 1)?.last_seen, plate, sweeps)
+  }
+
+  (filled, open)
+}
+
 // `reported` are the stays that follow from the sightings alone.
-pub fn open_stays(reported: [Stay], sightings: [Sighting]) -> List<OpenStay> {
+fn open_stays(reported: [Stay], sightings: [Sighting]) -> List<OpenStay> {
   absences = sightings.filter(it => it.seen is :absent).map(it => (copy it.lot, it.at)).sorted()
   var found = List<OpenStay>()
   for position, stay in reported {
@@ -48,16 +75,6 @@ fn later_of(one: Moment?, other: Moment?) -> Moment? {
 
 fn earlier_of(one: Moment?, other: Moment?) -> Moment? {
   min(one else return other, other else return one)
-}
-
-// Returns all of the car's stays. `open` is what `open_stays` found among them.
-pub fn fill_in(reported: [Stay], open: [OpenStay], plate: Str, sweeps: Sweeps) -> List<Stay> {
-  var filled = copy reported
-  for it in open {
-    filled[it.position] = it.filled(filled.get(it.position - 1)?.last_seen, plate, sweeps)
-  }
-
-  filled
 }
 
 // `previous` is the `last_seen` of the car's previous stay, as filled in.

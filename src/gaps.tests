@@ -13,8 +13,7 @@ fn filled_stays(sightings: [Sighting], sent: [SentSweep]) -> List<Stay> {
     sweeps.add((it.lot, it.at, "{id}"), kept)
   }
 
-  reported = stays.rebuild(sightings)
-  fill_in(reported, open_stays(reported, sightings), "A", sweeps)
+  rebuild(sightings, "A", sweeps).0
 }
 
 // Reads a story such as "entry a 0, listed a 5, missed a 6", each part with its lot and its minute.

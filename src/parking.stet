@@ -1,10 +1,11 @@
-// What has been reported about each car, and the stays and disputed trips that follow from it. The
-// tables are private, so those are rebuilt whenever a car's reports change.
+// What has been reported about each car and each lot, and the stays and disputed trips that follow
+// from it. The tables are private, so those are rebuilt whenever the reports or the sweeps change.
 import error
 import time { YearMonth }
 import server/store
 import ./calendar { month_of }
 import ./doubts
+import ./gaps { OpenStay }
 import ./lookups
 import ./names { Plate }
 import ./stays { Sighting, Stay }
@@ -31,7 +32,7 @@ pub data Report { sighting: Sighting, by: Text, received: Moment, withdrawn: Mom
 // the airline and the plate
 pub type CarKey = (Text, Text)
 
-// the airline, the plate, and the position among the car's stays or disputed trips
+// the airline, the plate, and the position among the car's stays, open stays or disputed trips
 pub type RowKey = (Text, Text, Int)
 
 data StayIndexes {
@@ -95,6 +96,16 @@ TripIndexes is store.Indexes<RowKey, Trip> {
   }
 }
 
+data OpenIndexes {
+  until: store.Index<(Text, Moment)>,  // by lot, and the time from which no sweep affects the stay
+}
+
+OpenIndexes is store.Indexes<RowKey, OpenStay> {
+  fn add_keys(edit self, _key: RowKey, open: OpenStay) {
+    @until.add((open.reported.lot, open.open_until()))
+  }
+}
+
 pub type Parking {
   reports: store.Table<(Text, Text, Text), Report> = store.Table(),  // by airline, plate and id
   stays: store.Table<RowKey, Stay, store.InMemory, StayIndexes> = store.Table(),
@@ -103,6 +114,9 @@ pub type Parking {
   disputed_trips: store.Table<RowKey, Trip, store.InMemory, TripIndexes> = store.Table(),
 
   pub readonly sweeps: Sweeps = Sweeps(),
+
+  // These are kept so that a sweep needn't read every report of the thousands of cars in its lot.
+  open_stays: store.Table<RowKey, OpenStay, store.InMemory, OpenIndexes> = store.Table(),
 }
 
 pub Parking is store.Tables
@@ -241,7 +255,7 @@ pub fn Parking.add(edit self, car: Car, id: Str, report: Report, limits: Limits 
   }
 
   claim if succeeds {
-    @has_stays_from(old self, car.key(), stays.rebuild(@standing(car.key())))
+    @has_stays_from(old self, car.key(), gaps.rebuild(@standing(car.key()), car.key().1, @sweeps).0)
   }
 
   claim if succeeds {
@@ -288,7 +302,7 @@ pub fn Parking.withdraw(edit self, car: Car, id: Str, now: Moment) {
   }
 
   claim if succeeds {
-    @has_stays_from(old self, car.key(), stays.rebuild(@standing(car.key())))
+    @has_stays_from(old self, car.key(), gaps.rebuild(@standing(car.key()), car.key().1, @sweeps).0)
   }
 
   claim if succeeds {
@@ -307,11 +321,36 @@ pub fn Parking.withdraw(edit self, car: Car, id: Str, now: Moment) {
 pub fn Parking.add_sweep(edit self, key: SweepKey, take sweep: Sweep) {
   check_time(key.1, sweep.received)
   @sweeps.add(key, sweep)
+  @refill_at(key.0, key.1)
 }
 
 // Fails with 404 if the lot has no such sweep.
 pub fn Parking.withdraw_sweep(edit self, lot: Str, id: Str, now: Moment) {
-  _ = @sweeps.withdraw(lot, id, now)
+  @refill_at(lot, @sweeps.withdraw(lot, id, now))
+}
+
+// Brings the stays up to date with a change to the lot's sweeps at that time. Leaving a plate out
+// counts too, so that can affect any stay that was open then.
+fn Parking.refill_at(edit self, lot: Str, at: Moment) {
+  var affected = List<RowKey>()
+  for row in @open_stays.all_by(it => it.until).under(lot).after((lot, at)) {
+    if row.read(it => it.is_open_at(at)) { affected.push(row.key()) }
+  }
+
+  for (airline, plate, number) in affected {
+    @refill((airline, plate, number))
+    @refill((airline, plate, number + 1))  // It may begin no earlier than that one now ends.
+  }
+}
+
+// `key` is that of an open stay, if the car has that many.
+fn Parking.refill(edit self, key: RowKey) {
+  open = @open_stays.get(key) else return
+  (airline, plate, _) = key
+  previous = @stays.get((airline, plate, open.position - 1))?.last_seen
+  filled = open.filled(previous, plate, @sweeps)
+  place = (airline, plate, open.position)
+  if @stays.get(place) != filled { @stays.put(place, filled) }
 }
 
 // Returns the cars that were last rebuilt by a build that read their reports differently.
@@ -324,7 +363,9 @@ pub fn Parking.stale_cars(self) -> List<CarKey> {
 
   cars.keys().filter(car => {
     sightings = @standing(car)
-    @stays.all().under(car).values() != stays.rebuild(sightings)
+    (filled, open) = gaps.rebuild(sightings, car.1, @sweeps)
+    @stays.all().under(car).values() != filled
+      or @open_stays.all().under(car).values() != open
       or @disputed_trips.all().under(car).values() != trips.disputed(sightings)
   })
 }
@@ -382,7 +423,9 @@ pub fn Parking.standing_reports(self, car: CarKey) -> List<(Text, Sighting)> {
 
 pub fn Parking.rebuild(edit self, car: CarKey) {
   sightings = @standing(car)
-  replace_rows(edit @stays, car, stays.rebuild(sightings))
+  (filled, open) = gaps.rebuild(sightings, car.1, @sweeps)
+  replace_rows(edit @stays, car, filled)
+  replace_rows(edit @open_stays, car, open)
   replace_rows(edit @disputed_trips, car, trips.disputed(sightings))
 }
 

@@ -1,6 +1,8 @@
+import random
 import server/rules
 import server/saved_state
 import server/scenarios { kill, main_host, start }
+import ./gap_model { SentSweep, expected_filled }
 import ./scene { issue_bill, operator, set_spaces, with_airport }
 import ./state { database }
 import ./stay_model { expected_stays }
@@ -147,6 +149,63 @@ test "a report is refused just when it would take some month past its limit of s
   }
 }
 
+fn Parking.sweep(edit self, sent: SentSweep, id: Int) {
+  kept = Sweep { plates: Set.of(sent.plates), by: "attendant", received: first_of_may }
+  @add_sweep((sent.lot, sent.at, "{id}"), kept)
+}
+
+// The model knows nothing of the order, or of which stays a sweep was taken to affect.
+test "after every report, sweep and withdrawal, in any order, the stays match the model" (
+  seed: u32,
+) {
+  set_time_limit(120s)
+  var rng = random.new(seed), parking = Parking {}, sent = List<SentSweep>()
+  cars = [kites("A"), kites("B"), Car { ..kites("A"), airline: "lark" }]
+  for _ in 0..50 {
+    lot = ["north", "field"][rng.below(2)]
+    at = Moment.epoch() + 1us * rng.below(12)
+    car = cars[rng.below(cars.size)]
+    match rng.below(10) {
+      0..=3 => {
+        sighting = Sighting { at, lot, seen: stays.Seen.all[rng.below(4)] }
+        parking = parking.given(car, sighting, Limits {}) else panic("there's room")
+      }
+      4 => if rng.choice(parking.reports_of(car)) is some((id, _)) { parking.withdraw(car, id, at) }
+      5 => if not sent.is_empty() {
+        id = rng.below(sent.size)
+        sent[id].is_withdrawn = true
+        parking.withdraw_sweep(sent[id].lot, "{id}", at)
+      }
+      else => {
+        plates: List<Text> = ["A", "B"]
+        sent.push(SentSweep { lot, at, plates: plates.filter(_ => rng.below(3) > 0) })
+        parking.sweep(sent[sent.size - 1], sent.size - 1)
+      }
+    }
+
+    for it in cars {
+      expect parking.stays_of(it)
+        == expected_filled(it.plate.text(), parking.standing(it.key()), sent)
+    }
+  }
+
+  expect parking.stale_cars().is_empty()
+}
+
+test "a sweep isn't held to the limits, but a report is judged by the stays as filled in" {
+  limits = Limits { reports_per_car: 1, stays_per_month: 1 }
+  var parking = Parking {}
+  for (plate, day) in [("JAN", 0), ("FEB", 40)] {
+    parking.add(kites(plate), "1", report_at(day * 1_440, :exit), limits)
+  }
+
+  parking.sweep(SentSweep { lot: "north", at: Moment.epoch() + 24h, plates: ["FEB", "MAR"] }, 1)
+  expect parking.count_stays_in("kite", month_of(Moment.epoch())) == 2
+  in_march = report_at(70 * 1_440, :exit).sighting
+  expect parking.given(kites("MAR"), in_march, limits) is none
+  expect parking.given(kites("UNSWEPT"), in_march, limits) is not none
+}
+
 test "a report may be five minutes early or 366 days late, and no more" {
   for (delay, is_taken) in [
     (-5m, true),
@@ -177,7 +236,7 @@ test "a report can be withdrawn, and not edited, restored or removed" {
 }
 
 // Restarts the server on stays that an older build might have saved for one of Kite's cars. That
-// build kept no disputed trips.
+// build kept no disputed trips or open stays.
 fn restart_with_stays(plate: Str, saved: [Stay]) {
   kill()
   main_host().run_function(() => {
@@ -185,6 +244,7 @@ fn restart_with_stays(plate: Str, saved: [Stay]) {
       database.change(rules.no_caller(), (state, _) => {
         replace_rows(edit state.parking.stays, ("kite", plate), saved)
         state.parking.disputed_trips.clear()
+        state.parking.open_stays.clear()
       })
 
       database.close()
@@ -218,6 +278,16 @@ test "a trip that was disputed under an older build is found at startup" with sc
 
     restart_with_stays("A", expected_stays(sightings))
     expect operator().get("/airlines/kite/bills").int_at("months.1.disputed_trips") == 1
+  })
+}
+
+test "a sweep reaches a car that was parked under an older build" with scenarios {
+  with_airport(() => {
+    _ = scene.report("entry", "A", "02-01T08:00")
+    at = time.parse("2027-02-01T08:00:00Z") else panic("that's a time")
+    restart_with_stays("A", expected_stays([Sighting { at, lot: "north", seen: :entry }]))
+    _ = scene.sweep("02-02T08:00", ["A"])
+    expect operator().get("/airlines/kite/cars/A").json_at("stays.0.flags") == `["no_exit","swept"]`
   })
 }
 

@@ -1,6 +1,9 @@
 import json
 import server/scenarios { day, kill, move_clock, start }
-import ./scene { key_for, operator, sweep, with_airport }
+import ./scene {
+  add_airline, issue_bill, key_for, operator, report, set_no_spaces, sweep, total_cents,
+  with_airport,
+}
 
 with scenarios
 
@@ -66,6 +69,190 @@ test "the same lot, time and set of plates is a repeat, however late, and even i
       expect operator().delete("/lots/north/sweeps/{id}").status() == 204
       kill()
       start([])
+    }
+  })
+}
+
+// The time of day is 08:00 unless a test says otherwise, and the month is February.
+fn on(date: Int) -> Text { "02-{date.zero_pad(2)}T08:00" }
+
+// Sweeps north on each of days 2 to 7, and finds the plate on some of them.
+fn sweep_a_week(plate: Str, listed_on: [Int]) {
+  for date in 2..=7 {
+    expect sweep(on(date), if listed_on.has(date) { [plate] } else { [] }).status() == 201
+  }
+}
+
+// As in `north 02-01T08:00 02-04T08:00 exited []`, for each of the car's stays.
+fn stays_of(plate: Str) -> List<Text> {
+  car = operator().get("/airlines/kite/cars/{plate}")
+  List.filled_by(car.int_at("stays.size"), i => {
+    [lot, began, last_seen, ending] = ["lot", "began", "last_seen", "ending"].map(
+      field => car.text_at("stays.{i}.{field}")
+    ) else panic("that's four fields")
+    flags = car.json_at("stays.{i}.flags").replace(`"`, "")
+    "{lot} {began[5..16]} {last_seen[5..16]} {ending} {flags}"
+  })
+}
+
+fn february(field: Str) -> Text {
+  operator().get("/airlines/kite/bills").text_at("months.1.{field}")
+}
+
+fn set_terms(airline: Str, spaces: Int) {
+  terms = json.object()
+    .put("spaces", spaces)
+    .put("rent_cents_per_space", 0)
+    .put("near_cents_per_day", 2_400)
+    .put("remote_cents_per_day", 1_200)
+  expect operator().put("/airlines/{airline}/contract/2027-01", terms.finish()).status() == 200
+}
+
+test "sweeps fill in a missing exit, until the exit arrives" {
+  with_airport(() => {
+    set_no_spaces()
+    _ = report("entry", "A1", on(1))
+    sweep_a_week("A1", [2, 4, 7])
+    expect stays_of("A1") == ["north {on(1)} {on(4)} found_gone [no_exit,swept]"]
+    expect february("status") == "ready" and total_cents("2027-02") == 7_200
+
+    _ = report("exit", "A1", on(8))
+    expect stays_of("A1") == ["north {on(1)} {on(8)} exited []"]
+    expect total_cents("2027-02") == 16_800 and february("disputed_trips") == "0"
+  })
+}
+
+test "sweeps make no stay by themselves, but fill in a missing entry" {
+  with_airport(() => {
+    set_no_spaces()
+    sweep_a_week("B1", [2, 5, 7])
+    expect operator().get("/airlines/kite/cars/B1").status() == 404
+
+    _ = report("exit", "B1", on(8))
+    for _ in 0..2 {
+      expect stays_of("B1") == ["north {on(5)} {on(8)} exited [no_entry,swept]"]
+      expect total_cents("2027-02") == 7_200
+      kill()
+      start([])
+    }
+  })
+}
+
+test "a late sweep makes a billed month outdated, and so does withdrawing it" {
+  with_airport(() => {
+    set_terms("kite", 1)
+    _ = report("entry", "C1", on(1))
+    _ = report("absent", "C1", on(10))
+    _ = report("entry", "C2", on(2), "field")
+    _ = report("exit", "C2", on(8), "field")
+    expect issue_bill("2027-02").int_at("due_cents") == 0
+    first_bill = operator().get("/airlines/kite/bills/2027-02").body
+
+    id = sweep(on(5), ["C1"]).text_at("id")
+    expect february("status") == "outdated"
+    second = issue_bill("2027-02")
+    expect second.int_at("revision") == 2 and second.int_at("due_cents") == 3_600
+    second_bill = operator().get("/airlines/kite/bills/2027-02")
+    expect second_bill.json_at("statement.cars.0.stays.0.stay.flags") == `["no_exit","swept"]`
+    expect second_bill.int_at("statement.cars.1.overflow_minutes") == 3 * 1_440
+
+    expect operator().delete("/lots/north/sweeps/{id}").status() == 204
+    third = issue_bill("2027-02")
+    expect third.int_at("revision") == 3 and third.int_at("due_cents") == -3_600
+
+    again = sweep(on(5), ["C1"])
+    expect again.status() == 200 and again.text_at("id") == id and february("status") == "billed"
+    expect operator().get("/airlines/kite/bills/2027-02?revision=1").body == first_bill
+    expect operator().get("/airlines/kite/bills/2027-02?revision=2").body == second_bill.body
+  })
+}
+
+test "two sweeps settle all of a month's doubts" {
+  with_airport(() => {
+    set_terms("kite", 1)
+    for plate in ["D1", "D2"] { _ = report("entry", plate, on(1)) }
+    _ = sweep("03-01T00:00", ["D1"])
+    doubts = operator().get("/lots/north/doubtful-stays")
+    expect doubts.int_at("stays.size") == 1 and doubts.text_at("stays.0.plate") == "D2"
+    expect february("status") == "doubtful_stays"
+
+    _ = sweep("03-01T00:01", ["D1"])
+    expect stays_of("D1") == ["north {on(1)} 03-01T00:01 still_parked [no_exit,swept]"]
+    expect stays_of("D2") == ["north {on(1)} {on(1)} found_gone [no_exit]"]
+    expect february("status") == "ready" and total_cents("2027-02") == 0
+  })
+}
+
+test "a car that's listed in two lots at once is in the one that it was in first" {
+  with_airport(() => {
+    set_no_spaces()
+    _ = report("entry", "E1", on(1))
+    _ = report("exit", "E1", on(7), "field")
+    for date in [3, 4, 5] { _ = sweep(on(date), ["E1"], "field") }
+    for date in [2, 4] { _ = sweep(on(date), ["E1"]) }
+    expect stays_of("E1") == [
+      "north {on(1)} {on(4)} seen_again [no_exit,swept]",
+      "field {on(5)} {on(7)} exited [no_entry,swept]",
+    ]
+    expect total_cents("2027-02") == 9_600
+  })
+}
+
+test "a check outweighs a sweep, and only the check disputes the trip" {
+  with_airport(() => {
+    set_no_spaces()
+    _ = report("entry", "F1", on(1))
+    check = report("absent", "F1", on(9)).text_at("id")
+    _ = report("exit", "F1", on(11))
+    for date in [8, 9, 10] { _ = sweep(on(date), ["F1"]) }
+    expect stays_of("F1") == [
+      "north {on(1)} {on(8)} found_gone [no_exit,swept]",
+      "north {on(10)} {on(11)} exited [no_entry,swept]",
+    ]
+    expect total_cents("2027-02") == 19_200
+    expect operator().get("/airlines/kite/cars/F1").int_at("reports.size") == 3
+
+    disputed = operator().get("/airlines/kite/disputed-trips/2027-02")
+    expect disputed.int_at("trips.size") == 1 and disputed.int_at("trips.0.reports.size") == 1
+    expect disputed.text_at("trips.0.reports.0.id") == check
+  })
+}
+
+test "a sweep in parts counts for every airline, and shows a manager no other plate" {
+  with_airport(() => {
+    add_airline("lark")
+    for (airline, plate) in [("kite", "G1"), ("lark", "H1")] {
+      set_terms(airline, 0)
+      car = json.object().put("airline", airline).put("plate", plate)
+      entry = (copy car).put("direction", "entry").put("at", "2027-{on(1)}:00Z")
+      _ = operator().post("/lots/north/events", entry.finish())
+      absent = car.put("found", "absent").put("at", "2027-{on(5)}:00Z")
+      _ = operator().post("/lots/north/checks", absent.finish())
+    }
+
+    parts = [sweep(on(3), ["ZZ9"]), sweep(on(3), ["g-1", "G1"]), sweep(on(3), ["H1"])]
+    expect parts.all(it => it.status() == 201)
+    for airline in ["kite", "lark"] {
+      expect operator().get("/airlines/{airline}/statements/2027-02").int_at("total_cents") == 4_800
+    }
+
+    again = sweep(on(3), ["G1"])
+    expect again.status() == 200 and again.text_at("id") == parts[1].text_at("id")
+
+    _ = issue_bill("2027-02")
+    manager = key_for("manager", "kite")
+    for path in [
+      "", "/occupancy?at=2027-02-02T08:00:00Z", "/cars/G1", "/statements/2027-02", "/bills",
+      "/bills/2027-02", "/disputed-trips/2027-02",
+    ] {
+      shown = manager.get("/airlines/kite{path}")
+      expect shown.status() == 200
+        and not shown.body.contains("H1")
+        and not shown.body.contains("ZZ9")
+    }
+
+    for plate in ["H1", "ZZ9"] {
+      expect manager.get("/airlines/kite/cars/{plate}").status() == 404
     }
   })
 }
