@@ -42,6 +42,10 @@ pub fn Stay.flags(self) -> List<Flag> {
   flags
 }
 
+pub fn Stay.includes(self, at: Moment) -> Bool {
+  @began <= at and (at <= @last_seen or @ending is :still_parked)
+}
+
 // Returns the stays, earliest first. The sightings may be in any order, and may be repeated.
 pub fn rebuild(sightings: [Sighting]) -> List<Stay> {
   claim every stay in result { is_backed(stay, sightings) }

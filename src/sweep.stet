@@ -1,6 +1,8 @@
 // The lots' sweeps. Each lists the plates that an attendant saw in a lot at one time.
 import error
+import time { YearMonth }
 import server/store
+import ./calendar { start_of_minute }
 
 // `by` is the id of the key that sent it. Like a report, it's kept when it's withdrawn.
 pub data Sweep { plates: Set<Text>, by: Text, received: Moment, withdrawn: Moment? = none }
@@ -27,6 +29,16 @@ pub fn Sweeps.find(self, lot: Str, at: Moment, plates: Set<Text>) -> Text? {
   }
 
   none
+}
+
+// Returns the lot's standing sweeps in the month, by time and then arrival.
+pub fn Sweeps.standing_in(self, lot: Str, month: YearMonth) -> List<(SweepKey, Sweep)> {
+  span = calendar.span_of(month)
+  @rows.all()
+    .from((lot, start_of_minute(span.start)))
+    .before((lot, start_of_minute(span.end)))
+    .to_list()
+    .filter(((_, sweep)) => sweep.withdrawn is none)
 }
 
 // The key's id has to be new.

@@ -1,12 +1,14 @@
 // The routes by which attendants send all of a lot's plates at once, and mistakes are withdrawn.
 import error
 import json { Json }
+import time { YearMonth }
 import server/http { Request, Response }
 import server/verbs { Verbs }
 import ./access { Attendant, Operator }
 import ./names { Plate }
 import ./reports { Saved }
-import ./state { database }
+import ./state { database, State }
+import ./stays { Stay }
 import ./sweep { Sweep }
 
 const max_plates = 2_000
@@ -18,6 +20,9 @@ pub fn add_routes(edit router: http.Router<Text>) {
   })
 
   router.write("DELETE /lots/:lot/sweeps/:id", withdraw)
+
+  // This reads every airline's stays in the month.
+  router.with(http.Options { cpu: 3s }, group => { group.read("GET /lots/:lot/sweeps", list) })
 }
 
 data NewSweep is Json { at: Moment, plates: List<Plate> }
@@ -46,4 +51,38 @@ fn withdraw(operator: Operator, request: Request, lot: Str, id: Str) -> Response
     state.parking.withdraw_sweep(lot, id, tx.now)
     http.empty(204)
   })
+}
+
+data Which is http.Query { month: YearMonth }
+data SweepReply is Json { id: Text, at: Moment, plates: Int, unmatched: List<Text> }
+data SweepsReply is Json { sweeps: List<SweepReply> }
+
+// Shows each sweep's plates that no stay accounts for, which are the cars to look into.
+fn list(attendant: Attendant, request: Request, which: Which) -> SweepsReply {
+  lot = attendant.lot
+  database.read(request, state => {
+    by_plate = stays_by_plate(state, lot, which.month)
+    sweeps = state.parking.sweeps.standing_in(lot, which.month).map((((_, at, id), sweep)) => {
+      unmatched = sweep.plates.keys().filter(plate => {
+        stays = by_plate.get(plate) else return true
+        not stays.any(it => it.includes(at))
+      })
+
+      SweepReply { id, at, plates: sweep.plates.size, unmatched: unmatched.sorted() }
+    })
+
+    SweepsReply { sweeps }
+  })
+}
+
+// Every airline's stays in the lot that are at least partly in the month.
+fn stays_by_plate(state: State, lot: Str, month: YearMonth) -> Map<Text, List<Stay>> {
+  var by_plate = Map<Text, List<Stay>>()
+  for airline in state.airlines.all().keys() {
+    for (plate, stay) in state.parking.stays_in(airline, month) {
+      if stay.lot == lot { by_plate.get_or_insert(plate, []).push(stay) }
+    }
+  }
+
+  by_plate
 }

@@ -1,4 +1,4 @@
-import json
+import json { Json }
 import server/scenarios { day, kill, move_clock, start }
 import ./scene {
   add_airline, issue_bill, key_for, operator, report, set_no_spaces, sweep, total_cents,
@@ -12,6 +12,16 @@ fn body_with(plates: [Text]) -> Text {
 }
 
 fn plates_of_16(count: Int) -> List<Text> { List.filled_by(count, i => "PLATE{i.zero_pad(11)}") }
+
+data Listed is Json { id: Text, at: Moment, plates: Int, unmatched: List<Text> }
+data Listing is Json { sweeps: List<Listed> }
+
+fn listed_in(lot: Str, month: Str = "2027-02") -> List<Listed> {
+  json.decode_strict<Listing>(operator().get("/lots/{lot}/sweeps?month={month}").body).sweeps
+}
+
+// The unmatched plates of each of February's sweeps.
+fn unmatched_in(lot: Str) -> List<Text> { listed_in(lot).map(it => it.unmatched.join(" ")) }
 
 test "a sweep needs the lot's attendant, good plates and a likely time" {
   with_airport(() => {
@@ -34,12 +44,39 @@ test "a sweep needs the lot's attendant, good plates and a likely time" {
     for (role, place) in [("gate", "north"), ("attendant", "field"), ("manager", "kite")] {
       outsider = key_for(role, place)
       expect outsider.post("/lots/north/sweeps", body_with([])).status() == 403
+      expect outsider.get("/lots/north/sweeps?month=2027-02").status() == 403
     }
 
     expect operator().post("/lots/nowhere/sweeps", body_with([])).status() == 404
     largest = attendant.post("/lots/north/sweeps", body_with(plates_of_16(2_000)))
     expect largest.status() == 201
     expect attendant.delete("/lots/north/sweeps/{largest.text_at("id")}").status() == 403
+    listed = attendant.get("/lots/north/sweeps?month=2027-02")
+    expect listed.int_at("sweeps.size") == 1 and listed.int_at("sweeps.0.plates") == 2_000
+    expect listed.text_at("sweeps.0.id") == largest.text_at("id")
+  })
+}
+
+test "a month's list has the lot's standing sweeps in it, by time and then arrival" {
+  with_airport(() => {
+    ids = [
+      sweep("02-28T23:59", ["Z"]).text_at("id"),
+      sweep("02-01T00:00", ["Z", "b", "1"]).text_at("id"),
+      sweep("02-28T23:59", ["A"]).text_at("id"),
+    ]
+
+    for at in ["01-31T23:59", "03-01T00:00"] { _ = sweep(at, []) }
+    _ = sweep("02-10T08:00", [], "field")
+    _ = operator().delete("/lots/north/sweeps/{sweep("02-10T08:00", []).text_at("id")}")
+    expect listed_in("north").map(it => it.id) == [ids[1], ids[0], ids[2]]
+    expect unmatched_in("north") == ["1 B Z", "Z", "A"]
+
+    for month in ["0000-01", "2027-04", "9999-12"] { expect listed_in("north", month).is_empty() }
+    for query in ["", "?month=", "?month=2027-13", "?month=2027-02-01"] {
+      expect operator().get("/lots/north/sweeps{query}").status() == 400
+    }
+
+    expect operator().get("/lots/nowhere/sweeps?month=2027-02").status() == 404
   })
 }
 
@@ -115,10 +152,12 @@ test "sweeps fill in a missing exit, until the exit arrives" {
     sweep_a_week("A1", [2, 4, 7])
     expect stays_of("A1") == ["north {on(1)} {on(4)} found_gone [no_exit,swept]"]
     expect february("status") == "ready" and total_cents("2027-02") == 7_200
+    expect unmatched_in("north") == ["", "", "", "", "", "A1"]
 
     _ = report("exit", "A1", on(8))
     expect stays_of("A1") == ["north {on(1)} {on(8)} exited []"]
     expect total_cents("2027-02") == 16_800 and february("disputed_trips") == "0"
+    expect unmatched_in("north") == ["", "", "", "", "", ""]
   })
 }
 
@@ -195,6 +234,7 @@ test "a car that's listed in two lots at once is in the one that it was in first
       "field {on(5)} {on(7)} exited [no_entry,swept]",
     ]
     expect total_cents("2027-02") == 9_600
+    expect unmatched_in("field") == ["E1", "E1", ""] and unmatched_in("north") == ["", ""]
   })
 }
 
@@ -236,6 +276,9 @@ test "a sweep in parts counts for every airline, and shows a manager no other pl
       expect operator().get("/airlines/{airline}/statements/2027-02").int_at("total_cents") == 4_800
     }
 
+    expect listed_in("north").map(it => (it.id, it.plates))
+      == parts.map(it => (it.text_at("id"), 1))
+    expect unmatched_in("north") == ["ZZ9", "", ""]
     again = sweep(on(3), ["G1"])
     expect again.status() == 200 and again.text_at("id") == parts[1].text_at("id")
 
