@@ -1,10 +1,11 @@
 // Plays drawn histories on the server and on the model in model.tests, and compares their replies.
-// Events go missing, come late and come again, lots are checked, reports are withdrawn, and months
-// are billed in between.
+// Events go missing, come late and come again, lots are checked and swept, reports and sweeps are
+// withdrawn, and months are billed in between.
 import json { Json }
 import random { Rng }
 import server/scenarios { Reply, TestClient, kill, start }
 import ./contract { Terms }
+import ./gap_model { SentSweep }
 import ./model {
   Airline, ParkedCar, Report, ShownStay, Statement, drop_seconds, month_count, month_start,
 }
@@ -59,6 +60,39 @@ fn send(edit airline: Airline, plate: Str, sighting: Sighting) {
 
   expect reply.status() == 201
   airline.reports.push(Report { id: reply.text_at("id"), plate, sighting })
+}
+
+// Sends a sweep, which may be a repeat, and sometimes withdraws one.
+fn sweep_a_lot(edit airlines: List<Airline>, edit rng: Rng) {
+  var sweeps = copy airlines[0].sweeps
+  sweep = if not sweeps.is_empty() and rng.below(4) == 0 {
+    pick(edit rng, sweeps.values())
+  } else {
+    listed = plates.filter(_ => rng.below(3) > 0).map(it => "{it}")
+    SentSweep { lot: pick(edit rng, lots), at: draw_time(edit rng), plates: listed }
+  }
+
+  var shuffled = copy sweep.plates
+  rng.shuffle(edit shuffled)
+  body = json.object().put("at", "{sweep.at}").put("plates", shuffled)
+  reply = operator().post("/lots/{sweep.lot}/sweeps", body.finish())
+  repeated =
+    sweeps.filter((_, it) => (it.lot, it.at, it.plates) == (sweep.lot, sweep.at, sweep.plates))
+  if repeated.is_empty() {
+    expect reply.status() == 201
+    sweeps[reply.text_at("id")] = sweep
+  } else {
+    expect reply.status() == 200 and repeated.has(reply.text_at("id"))
+  }
+
+  if rng.below(4) == 0 {
+    id = pick(edit rng, sweeps.keys())
+    edit mistake = sweeps.get(id) else panic("that's one of its keys")
+    expect operator().delete("/lots/{mistake.lot}/sweeps/{id}").status() == 204
+    mistake.is_withdrawn = true
+  }
+
+  for edit airline in airlines { airline.sweeps = sweeps }
 }
 
 type Step = trip | sighting | repeat | withdrawal | new_terms | billing
@@ -248,6 +282,13 @@ fn compare_doubts(airlines: [Airline], lot: Str) {
   expect json.decode<Doubts>(operator().get("/lots/{lot}/doubtful-stays").body).stays == stays
 }
 
+data ShownSweeps is Json { sweeps: List<model.ShownSweep> }
+
+fn compare_sweeps(airlines: [Airline], lot: Str, month: Int) {
+  reply = operator().get("/lots/{lot}/sweeps?month=2027-0{month + 1}")
+  expect json.decode_strict<ShownSweeps>(reply.body).sweeps == model.sweeps_in(airlines, lot, month)
+}
+
 test "the server agrees with the model through any history" (seed: u32) {
   set_time_limit(240s)
   with_airport(() => {
@@ -257,7 +298,10 @@ test "the server agrees with the model through any history" (seed: u32) {
     var airlines = airline_names.map(name => Airline { name, terms: Map() })
     for edit airline in airlines { set_terms(edit airline, 0, edit rng) }
 
+    // Some airports never sweep their lots.
+    sweeps_in_four_steps = rng.below(4)
     for _ in 0..steps_per_history {
+      if rng.below(4) < sweeps_in_four_steps { sweep_a_lot(edit airlines, edit rng) }
       which = pick(edit rng, [0, 0, 0, 1])
       take_step(edit airlines[which], edit rng)
       compare_statement(airlines[which], managers[which], rng.below(month_count))
@@ -283,6 +327,9 @@ test "the server agrees with the model through any history" (seed: u32) {
       }
     }
 
-    for lot in lots { compare_doubts(airlines, lot) }
+    for lot in lots {
+      compare_doubts(airlines, lot)
+      for month in 0..month_count { compare_sweeps(airlines, lot, month) }
+    }
   })
 }

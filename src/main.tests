@@ -5,7 +5,9 @@ import server/access_test { Customer }
 import server/request_search
 import server/scenarios { anonymous, as_user }
 import server/two_worlds
-import ./scene { add_airline, issue_bill, key_for, operator, report, set_spaces, with_airport }
+import ./scene {
+  add_airline, issue_bill, key_for, operator, report, set_spaces, sweep, total_cents, with_airport,
+}
 
 with scenarios
 
@@ -37,6 +39,34 @@ test "when a trip's reports race with a withdrawal, it's listed once, with the o
     listed = operator().get("/airlines/kite/disputed-trips/2027-02")
     expect listed.int_at("trips.size") == 1 and listed.int_at("trips.0.reports.size") == 1
     expect listed.text_at("trips.0.reports.0.id") == replies[0].text_at("id")
+  })
+}
+
+test "when sweeps race with a gate event and a withdrawal, each counts once" {
+  with_airport(() => {
+    mistake = sweep("02-01T11:00", ["A"]).text_at("id")
+    statuses = simulate(only: [], () => tasks.map_index(4, i => match i {
+      0 | 1 => sweep("02-01T09:00", ["A"]).status()
+      2 => report("entry", "A", "02-01T08:00").status()
+      else => operator().delete("/lots/north/sweeps/{mistake}").status()
+    }))
+
+    expect statuses.sorted() == [200, 201, 201, 204]
+    expect operator().get("/lots/north/sweeps?month=2027-02").int_at("sweeps.size") == 1
+    car = operator().get("/airlines/kite/cars/A")
+    expect car.text_at("stays.0.last_seen") == "2027-02-01T09:00:00.000Z"
+  })
+}
+
+test "whatever fails, a sweep is saved along with all that it fills in, or not at all" {
+  with_airport(() => {
+    set_spaces("2027-02", 0)
+    for plate in ["A", "B"] { _ = report("exit", plate, "02-01T09:00") }
+    sent = simulate(() => sweep("02-01T08:00", ["A", "B"]))
+
+    again = sweep("02-01T08:00", ["A", "B"])
+    if sent.end is :status(201) { expect again.status() == 200 }
+    expect total_cents("2027-02") == 240
   })
 }
 
@@ -107,6 +137,10 @@ fn set_up_airline(name: Str) -> Customer {
   _ = operator().post("/lots/north/checks", check.put("found", "present").finish())
   expect operator().post("/airlines/{name}/bills/2027-02", "").status() == 201
 
+  swept = sweep("02-02T08:00", [name]).text_at("id")
+  expect operator().get("/lots/north/sweeps?month=2027-02").status() == 200
+  expect operator().delete("/lots/north/sweeps/{swept}").status() == 204
+
   for role in ["gate", "attendant"] { _ = key_for(role, "north") }
   manager = key_for("manager", name)
   for path in [
@@ -174,6 +208,7 @@ test "nothing that a manager is sent depends on another airline, or on whether t
       _ = operator().put("/airlines/lark/contract/2027-02", terms)
       event = `{"airline":"lark","plate":"AB1","direction":"exit","at":"2027-02-01T09:00:00Z"}`
       _ = operator().post("/lots/north/events", event)
+      expect sweep("02-01T08:00", ["AB1", "LARK1"]).status() == 201
       billed = operator().post("/airlines/lark/bills/2027-02", "")
       expect billed.status() == 201
       billed

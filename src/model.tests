@@ -1,9 +1,10 @@
 // A slow, plain model of the whole service, written from SPEC.md and NOTES.md. It keeps only a list
-// of reports, and works out each reply from the start. history.tests compares the server with it.
+// of reports and one of sweeps, and works out each reply from the start. history.tests compares the
+// server with it.
 import json { Json }
 import time
 import ./contract { Terms, Zone }
-import ./stay_model { expected_stays }
+import ./gap_model { SentSweep, expected_filled }
 import ./stays { Sighting, Stay }
 import ./trip_model { disputes, expected_disputed }
 
@@ -18,11 +19,13 @@ pub fn drop_seconds(at: Moment) -> Moment { Moment.from_seconds(at.seconds() / 6
 
 pub data Report { id: Text, plate: Text, sighting: Sighting, is_withdrawn: Bool = false }
 
-// `terms` are by their first month, and always include January's.
+// `terms` are by their first month, and always include January's. Every airline has the same
+// `sweeps`, which are by id.
 pub data Airline {
   name: Text,
   terms: Map<Int, Terms>,
   reports: List<Report> = [],
+  sweeps: Map<Text, SentSweep> = Map(),
   bills: List<Bill> = [],
 }
 
@@ -79,10 +82,13 @@ pub data DisputedTrip is Json {
   reports: List<DisputingReport>,
 }
 
+pub data ShownSweep is Json { id: Text, at: Moment, plates: Int, unmatched: List<Text> }
+
 pub fn ShownStay.of(stay: Stay) -> ShownStay {
   var flags = List<Text>()
   if not stay.has_entry { flags.push("no_entry") }
   if stay.ending is not :exited { flags.push("no_exit") }
+  if stay.is_swept { flags.push("swept") }
   Stay { lot, began, last_seen, ending, .. } = stay
   ShownStay { lot, began, last_seen, ending: ending.name, flags }
 }
@@ -95,7 +101,7 @@ pub fn Airline.terms_in(self, month: Int) -> Terms { @terms.get(month) else @ter
 
 pub fn Airline.stays_of(self, plate: Str) -> List<Stay> {
   standing = @reports.filter(it => it.plate == plate and not it.is_withdrawn)
-  expected_stays(standing.map(it => it.sighting))
+  expected_filled(plate, standing.map(it => it.sighting), @sweeps.values())
 }
 
 // Every stay that there has ever been, with its plate, in order of arrival.
@@ -122,6 +128,29 @@ pub fn Airline.disputed_trips(self, month: Int) -> List<DisputedTrip> {
   }
 
   found.sorted_by(it => (it.entry, it.plate[..], it.lot[..]))
+}
+
+pub fn sweeps_in(airlines: [Airline], lot: Str, month: Int) -> List<ShownSweep> {
+  var shown = List<ShownSweep>()
+  for id, sweep in airlines[0].sweeps {
+    if sweep.lot != lot or sweep.is_withdrawn { continue }
+    if not (month_start(month) <= sweep.at < month_start(month + 1)) { continue }
+    unmatched = sweep.plates.filter(plate => {
+      airlines.flat_map(it => it.stays_of(plate)).all(stay => {
+        has_left = stay.ending is not :still_parked and stay.last_seen < sweep.at
+        stay.lot != lot or stay.began > sweep.at or has_left
+      })
+    })
+
+    shown.push(ShownSweep {
+      id,
+      at: sweep.at,
+      plates: sweep.plates.size,
+      unmatched: unmatched.sorted(),
+    })
+  }
+
+  shown.sorted_by(it => it.at)
 }
 
 // A time in which nobody comes or goes. The cars are positions in `arrivals`.
