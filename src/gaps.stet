@@ -27,7 +27,8 @@ pub fn rebuild(sightings: [Sighting], plate: Str, sweeps: Sweeps) -> (List<Stay>
   var filled = stays.rebuild(sightings)
   open = open_stays(filled, sightings)
   for it in open {
-    filled[it.position] = it.filled(filled.get(it.position - 1)?.last_seen, plate, sweeps)
+    previous = filled.get(it.position - 1)?.last_seen
+    filled[it.position] = it.filled(previous, it.reported.last_seen, plate, sweeps)
   }
 
   (filled, open)
@@ -77,12 +78,32 @@ fn earlier_of(one: Moment?, other: Moment?) -> Moment? {
   min(one else return other, other else return one)
 }
 
-// `previous` is the `last_seen` of the car's previous stay, as filled in.
-pub fn OpenStay.filled(self, previous: Moment?, plate: Str, sweeps: Sweeps) -> Stay {
+// Returns a time that the stay still reaches, now that its lot's sweeps have changed at `at`. It
+// had reached `last_seen`. Going on from there saves reading a year of sweeps for each parked car.
+pub fn OpenStay.still_reaches(
+  self,
+  last_seen: Moment,
+  at: Moment,
+  plate: Str,
+  sweeps: Sweeps,
+) -> Moment {
+  if not (@reported.last_seen < at <= last_seen) { return last_seen }
+  sweeps.last_listing(plate, @reported.lot, @reported.last_seen, at) else @reported.last_seen
+}
+
+// `previous` is the `last_seen` of the car's previous stay, as filled in. `reached` is this stay's
+// last report, or a later sweep that it's known to reach.
+pub fn OpenStay.filled(
+  self,
+  previous: Moment?,
+  reached: Moment,
+  plate: Str,
+  sweeps: Sweeps,
+) -> Stay {
   var stay = @reported
   if stay.ending is not :exited {
-    trail = sweeps.follow_forward(plate, stay.lot, stay.last_seen, @before)
-    stay.last_seen = trail.last_listed else stay.last_seen
+    trail = sweeps.follow_forward(plate, stay.lot, reached, @before)
+    stay.last_seen = trail.last_listed else reached
     if trail.is_lost { stay.ending = :found_gone }
   }
 

@@ -318,39 +318,47 @@ pub fn Parking.withdraw(edit self, car: Car, id: Str, now: Moment) {
 }
 
 // The key's id has to be new.
-pub fn Parking.add_sweep(edit self, key: SweepKey, take sweep: Sweep) {
+pub fn Parking.add_sweep(edit self, key: SweepKey, sweep: Sweep) {
   check_time(key.1, sweep.received)
   @sweeps.add(key, sweep)
-  @refill_at(key.0, key.1)
+  @refill_for(key, sweep.plates)
 }
 
 // Fails with 404 if the lot has no such sweep.
 pub fn Parking.withdraw_sweep(edit self, lot: Str, id: Str, now: Moment) {
-  @refill_at(lot, @sweeps.withdraw(lot, id, now))
+  (key, sweep) = @sweeps.withdraw(lot, id, now)
+  @refill_for(key, sweep.plates)
 }
 
-// Brings the stays up to date with a change to the lot's sweeps at that time. Leaving a plate out
-// counts too, so that can affect any stay that was open then.
-fn Parking.refill_at(edit self, lot: Str, at: Moment) {
+// Brings the stays up to date with a sweep that was just added or withdrawn.
+fn Parking.refill_for(edit self, key: SweepKey, plates: Set<Text>) {
+  (lot, at, _) = key
+
+  // Leaving a plate out counts too, unless the sweep's other parts make that no news.
+  affects_all = not @sweeps.has_other_parts(key)
   var affected = List<RowKey>()
   for row in @open_stays.all_by(it => it.until).under(lot).after((lot, at)) {
-    if row.read(it => it.is_open_at(at)) { affected.push(row.key()) }
+    if (affects_all or plates.has(row.key().1)) and row.read(it => it.is_open_at(at)) {
+      affected.push(row.key())
+    }
   }
 
   for (airline, plate, number) in affected {
-    @refill((airline, plate, number))
-    @refill((airline, plate, number + 1))  // It may begin no earlier than that one now ends.
+    @refill((airline, plate, number), at)
+    @refill((airline, plate, number + 1), at)  // It may begin no earlier than that one now ends.
   }
 }
 
-// `key` is that of an open stay, if the car has that many.
-fn Parking.refill(edit self, key: RowKey) {
+// `key` is that of an open stay, if the car has that many. `at` is where the sweeps changed.
+fn Parking.refill(edit self, key: RowKey, at: Moment) {
   open = @open_stays.get(key) else return
   (airline, plate, _) = key
-  previous = @stays.get((airline, plate, open.position - 1))?.last_seen
-  filled = open.filled(previous, plate, @sweeps)
   place = (airline, plate, open.position)
-  if @stays.get(place) != filled { @stays.put(place, filled) }
+  was = @stays.get(place) else panic("an open stay is one of its car's stays")
+  previous = @stays.get((airline, plate, open.position - 1))?.last_seen
+  reached = open.still_reaches(was.last_seen, at, plate, @sweeps)
+  filled = open.filled(previous, reached, plate, @sweeps)
+  if filled != was { @stays.put(place, filled) }
 }
 
 // Returns the cars that were last rebuilt by a build that read their reports differently.

@@ -31,26 +31,51 @@ pub fn Sweeps.find(self, lot: Str, at: Moment, plates: Set<Text>) -> Text? {
   none
 }
 
-// Returns the lot's standing sweeps in the month, by time and then arrival.
-pub fn Sweeps.standing_in(self, lot: Str, month: YearMonth) -> List<(SweepKey, Sweep)> {
+// Describes each of the lot's standing sweeps in the month, by time and then arrival. They may have
+// millions of plates, so they're read in place.
+pub fn Sweeps.map_month<T: Owned>(
+  self,
+  lot: Str,
+  month: YearMonth,
+  describe: fn(SweepKey, Sweep) -> T,
+) -> List<T> {
   span = calendar.span_of(month)
   @rows.all()
     .from((lot, start_of_minute(span.start)))
     .before((lot, start_of_minute(span.end)))
-    .to_list()
-    .filter(((_, sweep)) => sweep.withdrawn is none)
+    .filter_map(row => row.read(it => if it.withdrawn is none {
+      some(describe(row.key(), it))
+    } else {
+      none
+    }))
 }
 
 // The key's id has to be new.
 pub fn Sweeps.add(edit self, key: SweepKey, take sweep: Sweep) { @rows.insert(key, sweep) }
 
-// Returns the sweep's time, or fails with 404 if the lot has no such sweep.
-pub fn Sweeps.withdraw(edit self, lot: Str, id: Str, now: Moment) -> Moment {
+// Returns the sweep, or fails with 404 if the lot has no such sweep.
+pub fn Sweeps.withdraw(edit self, lot: Str, id: Str, now: Moment) -> (SweepKey, Sweep) {
   var (key, sweep) = error.found(@rows.find(it => it.id, id))
   if key.0 != lot { fail error.not_found() }
   sweep.withdrawn = sweep.withdrawn else now
   @rows.put(key, sweep)
-  key.1
+  (key, sweep)
+}
+
+// Whether another standing sweep has the same lot and time.
+pub fn Sweeps.has_other_parts(self, key: SweepKey) -> Bool {
+  @rows.all().under((key.0, key.1)).any(row => {
+    row.key().2 != key.2 and row.read(it => it.withdrawn is none)
+  })
+}
+
+// The latest time, strictly between the two, at which a standing sweep of the lot lists the plate.
+pub fn Sweeps.last_listing(self, plate: Str, lot: Str, start: Moment, end: Moment) -> Moment? {
+  for row in @rows.all().after((lot, start)).before((lot, end)).reversed() {
+    if row.read(it => it.withdrawn is none and it.plates.has(plate)) { return row.key().1 }
+  }
+
+  none
 }
 
 // How far the sweeps kept listing a plate, and whether two in a row then didn't.

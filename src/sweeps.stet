@@ -14,15 +14,16 @@ import ./sweep { Sweep }
 const max_plates = 2_000
 
 pub fn add_routes(edit router: http.Router<Text>) {
-  // A plate of 16 letters can take 200 bytes of JSON.
-  router.with(http.Options { max_body: 1 << 20 }, group => {
-    group.write("POST /lots/:lot/sweeps", add)
+  // One sweep can change the stay of every car in its lot, and a list reads every airline's month.
+  router.with(http.Options { cpu: 10s }, group => {
+    // A plate of 16 letters can take 200 bytes of JSON.
+    group.with(http.Options { max_body: 1 << 20 }, large => {
+      large.write("POST /lots/:lot/sweeps", add)
+    })
+
+    group.write("DELETE /lots/:lot/sweeps/:id", withdraw)
+    group.read("GET /lots/:lot/sweeps", list)
   })
-
-  router.write("DELETE /lots/:lot/sweeps/:id", withdraw)
-
-  // This reads every airline's stays in the month.
-  router.with(http.Options { cpu: 3s }, group => { group.read("GET /lots/:lot/sweeps", list) })
 }
 
 data NewSweep is Json { at: Moment, plates: List<Plate> }
@@ -62,7 +63,7 @@ fn list(attendant: Attendant, request: Request, which: Which) -> SweepsReply {
   lot = attendant.lot
   database.read(request, state => {
     by_plate = stays_by_plate(state, lot, which.month)
-    sweeps = state.parking.sweeps.standing_in(lot, which.month).map((((_, at, id), sweep)) => {
+    sweeps = state.parking.sweeps.map_month(lot, which.month, ((_, at, id), sweep) => {
       unmatched = sweep.plates.keys().filter(plate => {
         stays = by_plate.get(plate) else return true
         not stays.any(it => it.includes(at))
