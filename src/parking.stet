@@ -319,6 +319,8 @@ pub fn Parking.withdraw(edit self, car: Car, id: Str, now: Moment) {
 
 // The key's id has to be new.
 pub fn Parking.add_sweep(edit self, key: SweepKey, sweep: Sweep) {
+  claim @has_same_cars_as(old self)
+
   check_time(key.1, sweep.received)
   @sweeps.add(key, sweep)
   @refill_for(key, sweep.plates)
@@ -326,12 +328,16 @@ pub fn Parking.add_sweep(edit self, key: SweepKey, sweep: Sweep) {
 
 // Fails with 404 if the lot has no such sweep.
 pub fn Parking.withdraw_sweep(edit self, lot: Str, id: Str, now: Moment) {
+  claim @has_same_cars_as(old self)
+
   (key, sweep) = @sweeps.withdraw(lot, id, now)
   @refill_for(key, sweep.plates)
 }
 
 // Brings the stays up to date with a sweep that was just added or withdrawn.
 fn Parking.refill_for(edit self, key: SweepKey, plates: Set<Text>) {
+  claim @has_same_cars_as(old self) and identical(@sweeps, old @sweeps)
+
   (lot, at, _) = key
 
   // Leaving a plate out counts too, unless the sweep's other parts make that no news.
@@ -344,6 +350,8 @@ fn Parking.refill_for(edit self, key: SweepKey, plates: Set<Text>) {
   }
 
   for (airline, plate, number) in affected {
+    invariant @has_same_cars_as(old self) and identical(@sweeps, old @sweeps)
+
     @refill((airline, plate, number), at)
     @refill((airline, plate, number + 1), at)  // It may begin no earlier than that one now ends.
   }
@@ -490,4 +498,11 @@ spec fn Parking.has_trips_from(self, before: Parking, car: CarKey, rebuilt: [Tri
     @disputed_trips.row(key)
       == if (key.0, key.1) == car { rebuilt.get(key.2) } else { before.disputed_trips.row(key) }
   }
+}
+
+// No stay was added or removed, and no report or disputed trip changed.
+spec fn Parking.has_same_cars_as(self, before: Parking) -> Bool {
+  identical(@reports, before.reports)
+    and identical(@disputed_trips, before.disputed_trips)
+    and every key: RowKey { (@stays.row(key) is none) == (before.stays.row(key) is none) }
 }

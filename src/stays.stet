@@ -55,6 +55,7 @@ pub fn rebuild(sightings: [Sighting]) -> List<Stay> {
 
   claim every sighting in sightings { is_accounted_for(sighting, result) }
   claim follow_each_other(result)
+  claim every stay in result { not stay.is_swept }
 
   // Those would allow a stay that's too short, or that ends for no reason. These rule that out.
   claim keeps_trips_whole(result, sightings)
@@ -189,7 +190,7 @@ fn begun_at(stays: [Stay], lot: Str, at: Moment) -> Size? {
 
 spec fn explains(stays: [Stay], sightings: [Sighting]) -> Bool {
   follow_each_other(stays)
-    and (every stay in stays { is_backed(stay, sightings) })
+    and (every stay in stays { is_backed(stay, sightings) and not stay.is_swept })
     and (every stay in stays {
       every it in sightings { not contradicts(it, stay) }
     })
@@ -229,7 +230,7 @@ spec fn is_accounted_for(sighting: Sighting, stays: [Stay]) -> Bool {
 }
 
 // The car is never in two places at once.
-spec fn follow_each_other(stays: [Stay]) -> Bool {
+pub spec fn follow_each_other(stays: [Stay]) -> Bool {
   every i in 1..stays.size {
     stays[i - 1].ending is not :still_parked and stays[i - 1].last_seen <= stays[i].began
   }

@@ -24,6 +24,12 @@ pub fn Sweeps.new() -> Sweeps { Sweeps {} }
 
 // Returns the id of the sweep with just these plates, if there has been one.
 pub fn Sweeps.find(self, lot: Str, at: Moment, plates: Set<Text>) -> Text? {
+  claim if result is some(id) {
+    @rows.row((lot, at, id))?.plates == plates
+  } else {
+    every (key, sweep) in @rows.entries() { (key.0, key.1) != (lot, at) or sweep.plates != plates }
+  }
+
   for row in @rows.all().under((lot, at)) {
     if row.read(it => it.plates == plates) { return row.key().2 }
   }
@@ -81,25 +87,46 @@ pub fn Sweeps.last_listing(self, plate: Str, lot: Str, start: Moment, end: Momen
 // How far the sweeps kept listing a plate, and whether two in a row then didn't.
 pub data Trail { last_listed: Moment?, is_lost: Bool }
 
+// The times that are strictly between two others. Either may be left open.
+data Window { after: Moment?, before: Moment? }
+
+fn Window.has(self, at: Moment) -> Bool {
+  not (@after is some(it) and at <= it) and not (@before is some(it) and at >= it)
+}
+
 // Follows a plate through the lot's sweeps that are strictly between the two times.
 pub fn Sweeps.follow_forward(self, plate: Str, lot: Str, start: Moment, end: Moment?) -> Trail {
-  var rows = @rows.all().under(lot).after((lot, start))
-  if end is some(at) { rows = rows.before((lot, at)) }
-  follow(plate, rows)
+  claim if result.last_listed is some(at) {
+    @lists(plate, lot, at) and start < at and not (end is some(it) and at >= it)
+  }
+
+  follow(plate, @rows.all().under(lot).after((lot, start)), Window { after: start, before: end })
 }
 
 // The same, where `end` is earlier than `start`.
 pub fn Sweeps.follow_backward(self, plate: Str, lot: Str, start: Moment, end: Moment?) -> Trail {
-  var rows = @rows.all().under(lot).before((lot, start))
-  if end is some(at) { rows = rows.after((lot, at)) }
-  follow(plate, rows.reversed())
+  claim if result.last_listed is some(at) {
+    @lists(plate, lot, at) and at < start and not (end is some(it) and at <= it)
+  }
+
+  rows = @rows.all().under(lot).before((lot, start)).reversed()
+  follow(plate, rows, Window { after: end, before: start })
 }
 
 // This reads no further than it has to, and copies no sweep, since a gate event may be waiting.
-fn follow(plate: Str, take rows: store.Iter<SweepKey, Sweep>) -> Trail {
+fn follow(plate: Str, take rows: store.Iter<SweepKey, Sweep>, window: Window) -> Trail {
+  require not rows.has_started
+  claim if result.last_listed is some(at) {
+    window.has(at) and is_listed_in(rows.plan.rows, plate, at)
+  }
+
+  spec all_rows = rows.plan.rows
   var last_listed: Moment? = none, missed = List<Moment>()
   for row in take rows {
+    invariant if last_listed is some(at) { window.has(at) and is_listed_in(all_rows, plate, at) }
+
     at = row.key().1
+    if not window.has(at) { break }
     if at == last_listed or row.read(it => it.withdrawn is not none) { continue }
 
     // A miss isn't certain until every part of that sweep has been read.
@@ -113,6 +140,21 @@ fn follow(plate: Str, take rows: store.Iter<SweepKey, Sweep>) -> Trail {
   }
 
   Trail { last_listed, is_lost: missed.size == 2 }
+}
+
+spec fn is_listed_in(rows: SpecMap<SweepKey, Sweep>, plate: Str, at: Moment) -> Bool {
+  any key: SweepKey {
+    key.1 == at
+      and rows.get(key) is some(sweep)
+      and sweep.withdrawn is none
+      and sweep.plates.has(plate)
+  }
+}
+
+pub spec fn Sweeps.lists(self, plate: Str, lot: Str, at: Moment) -> Bool {
+  any (key, sweep) in @rows.entries() {
+    key.0 == lot and key.1 == at and sweep.withdrawn is none and sweep.plates.has(plate)
+  }
 }
 
 pub fn Sweeps.keeps_all_of(self, before: Sweeps) -> Bool {
