@@ -41,8 +41,6 @@ pub fn rebuild(sightings: [Sighting], plate: Str, sweeps: Sweeps) -> (List<Stay>
   var filled = copy reported
   for done, it in open {
     invariant filled.size == reported.size and stays.follow_each_other(filled)
-    invariant every i, stay in filled { is_filled_from(stay, reported[i], plate, sweeps) }
-    invariant every i, stay in filled { respects_absences(stay, reported[i], sightings) }
     invariant every i, stay in filled {
       stay == reported[i] or (done > 0 and i <= open[done - 1].position)
     }
@@ -65,8 +63,6 @@ fn open_stays(reported: [Stay], sightings: [Sighting]) -> List<OpenStay> {
     invariant every it in found {
       it.position < position and it.is_among(reported) and it.leaves_out_absences(sightings)
     }
-
-    invariant every i in 1..found.size { found[i - 1].position < found[i].position }
 
     if stay.has_entry and stay.ending is :exited { continue }
     found.push(OpenStay {

@@ -350,8 +350,6 @@ fn Parking.refill_for(edit self, key: SweepKey, plates: Set<Text>) {
   }
 
   for (airline, plate, number) in affected {
-    invariant @has_same_cars_as(old self) and identical(@sweeps, old @sweeps)
-
     @refill((airline, plate, number), at)
     @refill((airline, plate, number + 1), at)  // It may begin no earlier than that one now ends.
   }

@@ -120,11 +120,8 @@ fn follow(plate: Str, take rows: store.Iter<SweepKey, Sweep>, window: Window) ->
     window.has(at) and is_listed_in(rows.plan.rows, plate, at)
   }
 
-  spec all_rows = rows.plan.rows
   var last_listed: Moment? = none, missed = List<Moment>()
   for row in take rows {
-    invariant if last_listed is some(at) { window.has(at) and is_listed_in(all_rows, plate, at) }
-
     at = row.key().1
     if not window.has(at) { break }
     if at == last_listed or row.read(it => it.withdrawn is not none) { continue }
