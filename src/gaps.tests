@@ -69,6 +69,7 @@ test "a sweep that ties with a report isn't used" {
 
 test "an absent that ties with a sighting only holds back the end that it's read after" {
   expect stays_in("absent a 5, entry a 5, listed a 6") == "a 5-6 still_parked [no_exit, swept]"
+  expect stays_in("entry a 0, present a 5, absent a 5, listed a 6") == "a 0-5 found_gone [no_exit]"
   expect stays_in("listed a 4, present a 5, absent a 5, listed a 6")
     == "a 4-5 found_gone [no_entry, no_exit, swept]"
 }
