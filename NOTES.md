@@ -37,7 +37,8 @@
 - A stay with no entry begins when the car was first seen, by a report or a sweep, so an exit alone
   costs nothing.
 - A car with no exit keeps its place in line until it's found gone or seen again. Its stay then ends
-  at its last sighting, and the cars behind it are covered as if it had left then.
+  at its last sighting, by a report or a sweep, and the cars behind it are covered as if it had left
+  then.
 - A stay is doubtful while its car should be parked, and hasn't been seen in this month or for a
   week. A month's bill waits until each car that should be parked has been seen since the month
   ended, or is known to have left. A stay that was ended by the car's return is flagged, but doesn't

@@ -2,8 +2,9 @@
 
 An HTTP service that meters each airline's cars against its contracted number of airport spaces.
 Gates report entries and exits, in any order. Cars beyond the contracted number pay a near or remote
-overflow rate until a space is freed. Attendants settle doubtful stays with lot checks, and managers
-get a monthly bill that explains each car's minutes. NOTES.md has the rules in full.
+overflow rate until a space is freed. Attendants settle doubtful stays with lot checks, and sweep whole
+lots to fill in what the gates missed. Managers get a monthly bill that explains each car's minutes.
+NOTES.md has the rules in full.
 
 ## Running it
 
@@ -37,14 +38,15 @@ plates aren't renamed, so no event, check or withdrawal can reach such a car aft
 reports that's sent again would count for the plate with `ß`.
 
 Disputed trips are found in older data when the server starts. Once any is saved, a build that
-doesn't list them refuses that data, so take a backup first.
+doesn't list them refuses that data, so take a backup first. The same goes for the stays that sweeps
+may fill in. Finding those adds to the first start: about 6 seconds for 50,000 parked cars.
 
 ## Routes
 
 Callers send a bearer token. The operator may use every route, and gives out the other keys. A
 `gate` or `attendant` key is for one lot, and a `manager` key for one airline. Times are RFC 3339,
 months are like 2027-03, and money is in cents. A failure has an `error` code and a `message`.
-Every gate event and lot check needs its `at`, so it's safe to send one again.
+Every gate event, lot check and sweep needs its `at`, so it's safe to send one again.
 
 | Route | Who | What |
 |-|-|-|
@@ -54,9 +56,12 @@ Every gate event and lot check needs its `at`, so it's safe to send one again.
 | `POST /keys`, `GET /keys`, `DELETE /keys/:id` | operator | Issues, lists and revokes keys |
 | `POST /airlines/:airline/bills/:month` | operator | Issues the month's bill, or a revision |
 | `DELETE /airlines/:airline/cars/:plate/reports/:id` | operator | Withdraws a mistaken event or check |
+| `DELETE /lots/:lot/sweeps/:id` | operator | Withdraws a mistaken sweep |
 | `POST /lots/:lot/events` | gate | Reports `{airline, plate, direction, at}`: an `entry` or `exit` |
 | `GET /lots/:lot/doubtful-stays` | attendant | Lists the cars to look for |
 | `POST /lots/:lot/checks` | attendant | Reports `{airline, plate, found, at}`: `present` or `absent` |
+| `POST /lots/:lot/sweeps` | attendant | Reports `{at, plates}`: all of the plates in the lot |
+| `GET /lots/:lot/sweeps?month=` | attendant | The month's sweeps, each with its unmatched plates |
 | `GET /airlines/:airline` | manager | The contract |
 | `GET /airlines/:airline/occupancy` | manager | The parked cars in line, now or `?at=` a time |
 | `GET /airlines/:airline/cars/:plate` | manager | A car's stays, and the reports behind them |
@@ -67,8 +72,31 @@ Every gate event and lot check needs its `at`, so it's safe to send one again.
 | `GET /healthz` | anyone | Whether the server is up |
 
 A stay's `ending` is `exited`, `still_parked`, `found_gone` or `seen_again`, and its `flags` may have
-`no_entry` and `no_exit`. A month's `status` is `month_not_over`, `doubtful_stays`, `ready`, `billed`
-or `outdated`.
+`no_entry`, `no_exit` and `swept`. A month's `status` is `month_not_over`, `doubtful_stays`, `ready`,
+`billed` or `outdated`.
+
+## Sweeps
+
+A sweep lists the plates in a lot at one time, whatever their airlines. Here the gate missed EF3's
+entry, so its stay would cost nothing. With the sweep it runs from the 6th, and is flagged `swept`:
+
+    gate EF3 exit 08T08
+    api /lots/north/sweeps --json '{"at":"'$month'-06T02:00:00Z","plates":["EF3","ZZ9"]}'
+    api /airlines/kite/cars/EF3
+    api "/lots/north/sweeps?month=$month"   # ZZ9 is unmatched
+
+**A sweep should cover the whole lot,** since leaving a plate out counts too: a parked car that two
+sweeps in a row don't list is `found_gone`. One request takes up to 2,000 plates, in up to 1 MiB. Send
+a larger lot in parts that all have the same `at`, and they count as one sweep.
+
+Sweeps only move the ends of a stay that no gate saw, and never make a stay. A late or withdrawn one
+can make a billed month outdated. The list is `{"sweeps": [...]}`, with each standing sweep as
+`{id, at, plates, unmatched}`, by time and then arrival. `plates` is how many different plates it has.
+`unmatched` has those with no stay in that lot at that time, which are the cars to look into.
+
+Gate events wait while a sweep is saved. That takes about 10 ms for 2,000 parked cars, however many
+sweeps came before it, and under a second if it changes 50,000 stays. One that's sent or withdrawn
+long after its time takes longer, as each car that has stayed since is followed again.
 
 ## Disputed trips
 
@@ -86,7 +114,7 @@ for those by the stays' flags.
 
 ## What's proved, and what isn't
 
-**Proved** of a car's sightings (src/stays.stet):
+**Proved** of a car's sightings, and its stays before sweeps fill them in (src/stays.stet):
 - The same sightings give the same stays, in whatever order and however often each is listed.
 - Each stay begins and ends with a sighting of the car in that lot, and is flagged `no_exit` unless
   a gate saw it leave then. The same goes for `no_entry`.
@@ -99,10 +127,21 @@ for those by the stays' flags.
 
 These leave open how sightings at the very same moment are read, which is only tested.
 
+**Proved** of filling in a car's stays from its reports and the sweeps (src/gaps.stet and sweep.stet):
+- No stay is added or removed, no end that a gate reported moves, and the stays don't overlap.
+- An end moves only outward, to a standing sweep of that lot that lists the plate, and no check
+  found the car absent there in the time that's added. A stay is flagged `swept` just when an end moved.
+- A sweep is only taken for a repeat if that lot and time already have one with just those plates.
+- Adding or withdrawing a sweep adds or removes no stored stay, and changes no report or disputed trip.
+
+Code that ignored every sweep would meet those too. How far an end moves, and when a car is found
+gone, are only tested. So is the shortcut by which a new or withdrawn sweep updates the stored stays
+without rebuilding each car: that it gives these same stays, in whatever order things arrive.
+
 **Proved** of the stored reports and stays (src/parking.stet, state.stet and calendar.stet):
 - A report is only taken for a repeat if the car already has that very sighting.
 - Once a report is added or withdrawn, the car's stays are just those that follow from its standing
-  reports. No other report changes, and nor do any other car's stays.
+  reports and the sweeps. No other report changes, and nor do any other car's stays.
 - Looking up a month finds each of the airline's stays in it once, with its lot's zone, and no other
   stay. A month's minutes are those of its own moments, taking Stet's calendar as right.
 - Looking up a car finds no other car's reports or stays.
@@ -127,9 +166,10 @@ statement.stet, bill.stet and explanation.stet):
   charge is listed only once, and the period's dates, are only tested.
 
 **Proved** of every route, and checked again on every change (src/state.stet): an issued bill never
-changes, each bill asks only for the change in its month's total, a report is never edited or removed
-but only withdrawn, and a lot keeps its zone. It's also proved that a month's bills therefore add up
-to its latest total, starting from an empty store. Bills that were saved earlier aren't checked again.
+changes, each bill asks only for the change in its month's total, a report or a sweep is never edited
+or removed but only withdrawn, and a lot keeps its zone. It's also proved that a month's bills
+therefore add up to its latest total, starting from an empty store. Bills that were saved earlier
+aren't checked again.
 
 The proofs about stored data take the store's word for what its tables and indexes do. They're about
 calls that return, and don't rule out a panic, which would fail that request and save nothing.
@@ -138,17 +178,20 @@ calls that return, and don't rule out a panic, which would fail that request and
 
 **Only tested:**
 - That each route passes the right airline, car, month and time to the proved code, and sends back its
-  answer. That a valid report is accepted, and the limits on reports.
+  answer. That a valid report or sweep is accepted, and the limits on them.
 - Finding a month's terms, how much of this month has passed, the occupancy reply, which stays
   attendants are shown, and when a bill needs revising.
 - Who may call what, and that nothing a manager is sent depends on another airline. One scene is run
   with and without a second airline, and the manager's replies have to be the same.
 - That a plate has one spelling, and that sending a report again changes nothing.
 - The reports that are listed with a disputed trip, the list's order, and each month's count.
+- A month's list of sweeps, and which plates are unmatched.
 - That an older build's stays are rebuilt, and its disputed trips found, when the server starts.
 - Races and crashes.
 
 src/history.tests compares the server with a plain model through drawn histories, in which events go
-missing, come late and come again, lots are checked, reports are withdrawn and months are billed.
+missing, come late and come again, lots are checked and swept, reports and sweeps are withdrawn and
+months are billed. src/parking.tests compares the stored stays with the model after every step.
 src/stays.tests tries every tie in two lots, and test/largest.stet runs a month of 50,000 stays on the
-built server. test/most_disputed.stet does so with 25,000 disputed trips.
+built server. test/most_disputed.stet does so with 25,000 disputed trips, and test/most_swept.stet
+with a year of nightly sweeps of 2,000 plates.
