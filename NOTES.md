@@ -1,8 +1,11 @@
 # Notes
 
 ## Open questions about the spec
-- **Do a sweep's 2,000 plates count different plates, or every one that's sent?** Different ones, for
-  now, since a plate that's listed twice makes no other difference.
+- **Which of a gate's two reads counts, if the later one reaches us first?** The one that's timed
+  earlier, for now, and the one that we already had becomes its double read. The ticket on double reads
+  says that the one we already have goes on counting, but that would break rule 5: the order of arrival
+  would decide a stay's ends, its place in line and its charge. The two agree whenever a gate's reads
+  arrive in the order of their times.
 
 ## Rules that must always hold
 1. Covered cars never outnumber the contracted spaces.
@@ -21,6 +24,8 @@
 9. A sweep never adds or removes a stay, moves an end that a gate reported, or makes a car's stays
    overlap.
 10. A sweep moves an end only outward, and only to a standing sweep of that lot that lists the plate.
+11. A double read makes no stay, flag or charge, and disputes no trip.
+12. Every double read is kept, and its car's page names the event that counts for it.
 
 ## Other rules
 - Bills are for calendar months in UTC. A contract's spaces and rates change only as a month begins.
@@ -59,6 +64,12 @@
   an entry that ties with the first check to find the car is that stay's entry.
 - A report with the same car, lot, kind and time as an earlier one is a repeat, and isn't saved
   again, even if the first was withdrawn.
+- A gate event is a double read if its car has an event that counts, in the same lot and direction,
+  timed up to 60 seconds before it. Exactly 60 is within, and the seconds are never measured from
+  another double read. It isn't one if another standing report of that car, apart from double reads,
+  is timed from the one to the other, both ends included. Lot checks are never double reads.
+- Stays, the line for spaces, trips and bills are worked out without double reads. Which events those
+  are follows from the standing reports, so a late report or a withdrawal can change it.
 - A report or a sweep is refused if it's over 5 minutes ahead of the server's clock, or over 366 days
   old, unless it's a repeat.
 - Plates ignore case, spaces, hyphens and dots, and have up to 16 letters and digits. The same plate
@@ -67,8 +78,9 @@
   billed month outdated.
 - A revision is issued only if the terms, or some stay's minutes or zone, have changed. Nothing is
   issued until the operator asks.
-- A car may have 10,000 reports in its life, counting withdrawn ones. Past that, a report is only
-  taken if it supplies a missing exit, ends a parked car's stay, or finds a doubtful car present.
+- A car may have 10,000 reports in its life, counting withdrawn ones and double reads. Past that, a
+  report is only taken if it supplies a missing exit, ends a parked car's stay, or finds a doubtful
+  car present.
 - Gate and attendant keys have no quota.
 - An airline may have 50,000 stays in a month. A report is refused if it would add a stay to any full
   month, even by making one longer. A withdrawal isn't held to that limit.
