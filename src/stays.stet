@@ -80,7 +80,7 @@ pub proof fn arrival_makes_no_difference(these: [Sighting], those: [Sighting]) {
   )
 }
 
-fn in_reading_order(sightings: [Sighting]) -> List<Sighting> {
+pub fn in_reading_order(sightings: [Sighting]) -> List<Sighting> {
   claim are_same_sightings(result, sightings)
   claim result.strictly_sorted((a, b) => is_read_before(a, b))
 
