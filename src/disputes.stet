@@ -35,7 +35,7 @@ fn list(manager: Manager, request: Request, month: YearMonth) -> TripsReply {
 
     var found = List<TripReply>()
     for plate, rows in state.parking.disputed_in(manager.airline, month).group_by(it => it.0) {
-      var reports = state.parking.standing_reports((manager.airline, plate))
+      var reports = state.parking.counted_reports((manager.airline, plate))
       reports.sort_by(((_, it)) => (it.at, it.lot[..], it.seen.name))
       for (_, trip) in rows { found.push(describe(plate, trip, reports)) }
     }
@@ -45,7 +45,7 @@ fn list(manager: Manager, request: Request, month: YearMonth) -> TripsReply {
   })
 }
 
-// `by_time` has the car's standing reports with their ids, in the order that they're shown.
+// `by_time` has the car's reports that count, with their ids, in the order that they're shown.
 fn describe(plate: Str, trip: Trip, by_time: [(Text, Sighting)]) -> TripReply {
   reports = trip
     .part_of(by_time, ((_, it)) => it.at)

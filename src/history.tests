@@ -1,6 +1,6 @@
 // Plays drawn histories on the server and on the model in model.tests, and compares their replies.
-// Events go missing, come late and come again, lots are checked and swept, reports and sweeps are
-// withdrawn, and months are billed in between.
+// Events go missing, come late, come again and are read twice, lots are checked and swept, reports
+// and sweeps are withdrawn, and months are billed in between.
 import json { Json }
 import random { Rng }
 import server/scenarios { Reply, TestClient, kill, start }
@@ -95,7 +95,7 @@ fn sweep_a_lot(edit airlines: List<Airline>, edit rng: Rng) {
   for edit airline in airlines { airline.sweeps = sweeps }
 }
 
-type Step = trip | sighting | repeat | withdrawal | new_terms | billing
+type Step = trip | sighting | repeat | second_read | withdrawal | new_terms | billing
 
 const step_mix: [Step] = [
   :trip,
@@ -106,6 +106,8 @@ const step_mix: [Step] = [
   :sighting,
   :repeat,
   :repeat,
+  :second_read,
+  :second_read,
   :withdrawal,
   :withdrawal,
   :new_terms,
@@ -134,6 +136,11 @@ fn take_step(edit airline: Airline, edit rng: Rng) {
     :repeat => if not airline.reports.is_empty() {
       earlier = pick(edit rng, airline.reports)
       send(edit airline, earlier.plate, earlier.sighting)
+    }
+    :second_read => if not airline.reports.is_empty() {
+      first = pick(edit rng, airline.reports)
+      at = first.sighting.at + pick(edit rng, [-60s, -5s, 5s, 40s, 60s, 60_001ms])
+      send(edit airline, first.plate, Sighting { ..first.sighting, at })
     }
     :withdrawal => if not airline.reports.is_empty() {
       cars = "/airlines/{airline.name}/cars"

@@ -4,6 +4,7 @@
 import json { Json }
 import time
 import ./contract { Terms, Zone }
+import ./double_model { expected_doubles }
 import ./gap_model { SentSweep, expected_filled }
 import ./stays { Sighting, Stay }
 import ./trip_model { disputes, expected_disputed }
@@ -99,9 +100,17 @@ fn zone_of(stay: Stay) -> Zone {
 
 pub fn Airline.terms_in(self, month: Int) -> Terms { @terms.get(month) else @terms_in(month - 1) }
 
+fn Airline.standing(self, plate: Str) -> List<Report> {
+  @reports.filter(it => it.plate == plate and not it.is_withdrawn)
+}
+
+fn Airline.counted(self, plate: Str) -> List<Report> {
+  doubles = expected_doubles(@standing(plate).map(it => it.sighting))
+  @standing(plate).filter(it => not doubles.has(it.sighting))
+}
+
 pub fn Airline.stays_of(self, plate: Str) -> List<Stay> {
-  standing = @reports.filter(it => it.plate == plate and not it.is_withdrawn)
-  expected_filled(plate, standing.map(it => it.sighting), @sweeps.values())
+  expected_filled(plate, @counted(plate).map(it => it.sighting), @sweeps.values())
 }
 
 // Every stay that there has ever been, with its plate, in order of arrival.
@@ -114,10 +123,11 @@ pub fn Airline.arrivals(self) -> List<(Text, Stay)> {
 
 pub fn Airline.disputed_trips(self, month: Int) -> List<DisputedTrip> {
   var found = List<DisputedTrip>()
-  for plate, standing in @reports.filter(it => not it.is_withdrawn).group_by(it => it.plate) {
-    for trip in expected_disputed(standing.map(it => it.sighting)) {
+  for plate in Set.of(@reports.map(it => it.plate)) {
+    counted = @counted(plate)
+    for trip in expected_disputed(counted.map(it => it.sighting)) {
       if trip.entry >= month_start(month + 1) or trip.exit < month_start(month) { continue }
-      var reports = standing.filter(it => disputes(it.sighting, trip)).map(report => {
+      var reports = counted.filter(it => disputes(it.sighting, trip)).map(report => {
         Sighting { at, lot, seen } = report.sighting
         DisputingReport { id: report.id, at, lot, seen: seen.name }
       })

@@ -4,6 +4,7 @@ import error
 import time { YearMonth }
 import server/store
 import ./calendar { month_of }
+import ./doubles
 import ./doubts
 import ./gaps { OpenStay }
 import ./lookups
@@ -255,11 +256,11 @@ pub fn Parking.add(edit self, car: Car, id: Str, report: Report, limits: Limits 
   }
 
   claim if succeeds {
-    @has_stays_from(old self, car.key(), gaps.rebuild(@standing(car.key()), car.key().1, @sweeps).0)
+    @has_stays_from(old self, car.key(), gaps.rebuild(@counted(car.key()), car.key().1, @sweeps).0)
   }
 
   claim if succeeds {
-    @has_trips_from(old self, car.key(), trips.disputed(@standing(car.key())))
+    @has_trips_from(old self, car.key(), trips.disputed(@counted(car.key())))
   }
 
   check_time(report.sighting.at, report.received)
@@ -302,11 +303,11 @@ pub fn Parking.withdraw(edit self, car: Car, id: Str, now: Moment) {
   }
 
   claim if succeeds {
-    @has_stays_from(old self, car.key(), gaps.rebuild(@standing(car.key()), car.key().1, @sweeps).0)
+    @has_stays_from(old self, car.key(), gaps.rebuild(@counted(car.key()), car.key().1, @sweeps).0)
   }
 
   claim if succeeds {
-    @has_trips_from(old self, car.key(), trips.disputed(@standing(car.key())))
+    @has_trips_from(old self, car.key(), trips.disputed(@counted(car.key())))
   }
 
   is_found = @reports.update((car.airline, "{car.plate}", id), report => {
@@ -376,7 +377,7 @@ pub fn Parking.stale_cars(self) -> List<CarKey> {
   }
 
   cars.keys().filter(car => {
-    sightings = @standing(car)
+    sightings = @counted(car)
     (filled, open) = gaps.rebuild(sightings, car.1, @sweeps)
     @stays.all().under(car).values() != filled
       or @open_stays.all().under(car).values() != open
@@ -430,13 +431,24 @@ fn Parking.standing(self, car: CarKey) -> List<Sighting> {
 }
 
 // The same sightings, each with the id of its report.
-pub fn Parking.standing_reports(self, car: CarKey) -> List<(Text, Sighting)> {
+fn Parking.standing_reports(self, car: CarKey) -> List<(Text, Sighting)> {
   rows = @reports.all().under(car).to_list().filter(((_, report)) => report.withdrawn is none)
   rows.map((((_, _, id), report)) => (id, report.sighting))
 }
 
+// The standing sightings that aren't double reads. The stays and disputed trips follow from these.
+fn Parking.counted(self, car: CarKey) -> List<Sighting> { doubles.read(@standing(car)).counted }
+
+// The same sightings, each with the id of its report.
+pub fn Parking.counted_reports(self, car: CarKey) -> List<(Text, Sighting)> {
+  var reports = @standing_reports(car)
+  double_of = doubles.read(reports.map(((_, sighting)) => sighting)).double_of
+  reports.retain(((_, sighting)) => not double_of.has(sighting))
+  reports
+}
+
 pub fn Parking.rebuild(edit self, car: CarKey) {
-  sightings = @standing(car)
+  sightings = @counted(car)
   (filled, open) = gaps.rebuild(sightings, car.1, @sweeps)
   replace_rows(edit @stays, car, filled)
   replace_rows(edit @open_stays, car, open)

@@ -2,6 +2,7 @@ import random
 import server/rules
 import server/saved_state
 import server/scenarios { kill, main_host, start }
+import ./double_model { expected_counted }
 import ./gap_model { SentSweep, expected_filled }
 import ./scene { issue_bill, operator, set_spaces, with_airport }
 import ./state { database }
@@ -161,9 +162,12 @@ test "after every report, sweep and withdrawal, in any order, the stays match th
   set_time_limit(120s)
   var rng = random.new(seed), parking = Parking {}, sent = List<SentSweep>()
   cars = [kites("A"), kites("B"), Car { ..kites("A"), airline: "lark" }]
+
+  // Any two reads of a gate are close enough to be doubles, or some are, or none.
+  tick = each(1us, 30s, 1h)
   for _ in 0..50 {
     lot = ["north", "field"][rng.below(2)]
-    at = Moment.epoch() + 1us * rng.below(12)
+    at = Moment.epoch() + tick * rng.below(12)
     car = cars[rng.below(cars.size)]
     match rng.below(10) {
       0..=3 => {
@@ -184,8 +188,8 @@ test "after every report, sweep and withdrawal, in any order, the stays match th
     }
 
     for it in cars {
-      expect parking.stays_of(it)
-        == expected_filled(it.plate.text(), parking.standing(it.key()), sent)
+      counted = expected_counted(parking.standing(it.key()))
+      expect parking.stays_of(it) == expected_filled(it.plate.text(), counted, sent)
     }
   }
 

@@ -38,7 +38,12 @@ pub fn with_airport(scene: fn()) {
 
 // Reports a sighting of one of Kite's cars. `at` is a time in 2027, such as "02-01T08:00".
 pub fn report(seen: Str, plate: Str, at: Str, lot: Str = "north") -> Reply {
-  body = json.object().put("airline", "kite").put("plate", plate).put("at", "2027-{at}:00Z")
+  report_exactly(seen, plate, "{at}:00", lot)
+}
+
+// The same, where `at` has its seconds.
+pub fn report_exactly(seen: Str, plate: Str, at: Str, lot: Str = "north") -> Reply {
+  body = json.object().put("airline", "kite").put("plate", plate).put("at", "2027-{at}Z")
   (route, field) = if seen is "entry" | "exit" {
     ("events", "direction")
   } else {

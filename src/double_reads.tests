@@ -1,0 +1,160 @@
+// Tests of double reads on the whole server.
+import json { Json }
+import server/scenarios { kill, start }
+import ./model { DisputedTrip, ShownStay, Statement }
+import ./scene { issue_bill, operator, report_exactly, set_no_spaces, total_cents, with_airport }
+
+with scenarios
+
+// Reports a new sighting on a day of February, and returns its id.
+fn saw(seen: Str, plate: Str, day: Int, clock: Str = "08:00:00", lot: Str = "north") -> Text {
+  reply = report_exactly(seen, plate, "02-0{day}T{clock}", lot)
+  expect reply.status() == 201
+  reply.text_at("id")
+}
+
+fn withdraw(plate: Str, id: Str) {
+  expect operator().delete("/airlines/kite/cars/{plate}/reports/{id}").status() == 204
+}
+
+data ShownCar is Json { stays: List<ShownStay> }
+
+fn page_of(plate: Str) -> ShownCar {
+  json.decode<ShownCar>(operator().get("/airlines/kite/cars/{plate}").body)
+}
+
+fn day_and_clock(at: Moment) -> Text { "{at}"[9..19] }
+
+// As in `north 1T08:00:00 3T08:00:00 exited`, and then any flags, for each of the car's stays.
+fn stays_of(plate: Str) -> List<Text> {
+  page_of(plate).stays.map(it => {
+    ([it.lot, day_and_clock(it.began), day_and_clock(it.last_seen), it.ending] + it.flags).join(" ")
+  })
+}
+
+// What each of the car's stays costs in February.
+fn cents_of(plate: Str) -> List<Int> {
+  json.decode<Statement>(operator().get("/airlines/kite/statements/2027-02").body).cars
+    .filter(it => it.plate == plate)
+    .flat_map(car => car.stays.map(it => it.cents))
+}
+
+test "a car that's read twice at both gates has one stay, even after a restart" {
+  with_airport(() => {
+    set_no_spaces()
+    ids = [
+      saw("entry", "A1", 1),
+      saw("entry", "A1", 1, "08:00:05"),
+      saw("exit", "A1", 3),
+      saw("exit", "A1", 3, "08:00:04"),
+    ]
+
+    expect Set.of(ids).size == 4
+    for _ in 0..2 {
+      again = report_exactly("entry", "A1", "02-01T08:00:05")
+      expect again.status() == 200 and again.text_at("id") == ids[1]
+      expect stays_of("A1") == ["north 1T08:00:00 3T08:00:00 exited"]
+      expect total_cents("2027-02") == 4_800
+      kill()
+      start([])
+    }
+  })
+}
+
+test "a read 60 seconds later is a double, and one 61 seconds later isn't" {
+  with_airport(() => {
+    set_no_spaces()
+    for (plate, second_read) in [("B1", "08:01:00"), ("B2", "08:01:01")] {
+      _ = saw("entry", plate, 1)
+      _ = saw("entry", plate, 1, second_read)
+      _ = saw("exit", plate, 2)
+    }
+
+    expect stays_of("B1") == ["north 1T08:00:00 2T08:00:00 exited"] and cents_of("B1") == [2_400]
+    expect stays_of("B2")
+      == ["north 1T08:00:00 1T08:00:00 seen_again no_exit", "north 1T08:01:01 2T08:00:00 exited"]
+    expect cents_of("B2") == [0, 2_398]
+  })
+}
+
+// The ticket's case is the first order. The others keep to rule 5 of NOTES.md.
+test "a double read has no double of its own, in whatever order the reads arrive" {
+  clocks = ["08:00:00", "08:00:40", "08:01:20"]
+  order = each([0, 1, 2], [0, 2, 1], [1, 0, 2], [1, 2, 0], [2, 0, 1], [2, 1, 0])
+  with_airport(() => {
+    set_no_spaces()
+    for which in order { _ = saw("entry", "C1", 1, clocks[which]) }
+    _ = saw("exit", "C1", 2)
+    expect stays_of("C1")
+      == ["north 1T08:00:00 1T08:00:00 seen_again no_exit", "north 1T08:01:20 2T08:00:00 exited"]
+    expect cents_of("C1") == [0, 2_398]
+  })
+}
+
+test "a quick return, an entry to another lot and a second lot check all count" {
+  with_airport(() => {
+    _ = saw("entry", "D1", 1)
+    _ = saw("exit", "D1", 1, "08:00:20")
+    _ = saw("entry", "D1", 1, "08:00:40")
+    _ = saw("exit", "D1", 2)
+    expect stays_of("D1")
+      == ["north 1T08:00:00 1T08:00:20 exited", "north 1T08:00:40 2T08:00:00 exited"]
+
+    _ = saw("entry", "D2", 1)
+    _ = saw("entry", "D2", 1, "08:00:30", "field")
+    expect page_of("D2").stays.map(it => it.lot) == ["north", "field"]
+
+    _ = saw("entry", "D3", 1)
+    for clock in ["08:00:00", "08:00:30"] { _ = saw("present", "D3", 2, clock) }
+    expect stays_of("D3") == ["north 1T08:00:00 2T08:00:30 still_parked no_exit"]
+  })
+}
+
+test "a late exit between two reads makes the second count, until it's withdrawn" {
+  with_airport(() => {
+    for clock in ["08:00:00", "08:00:40"] { _ = saw("entry", "D1", 1, clock) }
+    between = saw("exit", "D1", 1, "08:00:20")
+    expect stays_of("D1")
+      == ["north 1T08:00:00 1T08:00:20 exited", "north 1T08:00:40 1T08:00:40 still_parked no_exit"]
+
+    withdraw("D1", between)
+    expect stays_of("D1") == ["north 1T08:00:00 1T08:00:00 still_parked no_exit"]
+  })
+}
+
+test "a double read doesn't cost a car its space, and counts once the first read is withdrawn" {
+  with_airport(() => {
+    terms =
+      `{"spaces":1,"rent_cents_per_space":0,"near_cents_per_day":2400,"remote_cents_per_day":1200}`
+    expect operator().put("/airlines/kite/contract/2027-01", terms).status() == 200
+    first = saw("entry", "E1", 1)
+    _ = saw("entry", "E2", 1, "08:00:10", "field")
+    _ = saw("entry", "E1", 1, "08:00:20")
+    _ = saw("exit", "E2", 2, lot: "field")
+    _ = saw("exit", "E1", 3)
+    expect cents_of("E1") == [0] and issue_bill("2027-02").int_at("due_cents") == 1_200
+
+    withdraw("E1", first)
+    expect stays_of("E1") == ["north 1T08:00:20 3T08:00:00 exited"]
+    expect operator().get("/airlines/kite/bills").text_at("months.1.status") == "outdated"
+    expect total_cents("2027-02") == 2_400
+    revised = issue_bill("2027-02")
+    expect revised.int_at("revision") == 2 and revised.int_at("due_cents") == 1_200
+  })
+}
+
+data DisputedTrips is Json { trips: List<DisputedTrip> }
+
+test "a double read neither begins a trip nor disputes one" {
+  with_airport(() => {
+    set_no_spaces()
+    for clock in ["08:00:00", "08:00:30"] { _ = saw("entry", "F1", 1, clock) }
+    strays = ["08:00:00", "08:00:05"].map(clock => saw("entry", "F1", 3, clock, "field"))
+    _ = saw("exit", "F1", 5)
+    expect stays_of("F1").size == 3
+    reply = operator().get("/airlines/kite/disputed-trips/2027-02")
+    trips = json.decode<DisputedTrips>(reply.body).trips
+    expect trips.map(it => day_and_clock(it.entry)) == ["1T08:00:00"]
+    expect trips[0].reports.map(it => it.id) == [strays[0]]
+  })
+}
