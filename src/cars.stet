@@ -9,7 +9,7 @@ import ./contract { Zone }
 import ./cover { Span }
 import ./meter
 import ./names { Plate }
-import ./parking { Car }
+import ./parking { Car, Report }
 import ./state { database }
 import ./stays { Ending, Flag, Seen, Stay }
 
@@ -47,6 +47,7 @@ data ReportReply is Json {
   seen: Seen,
   received: Moment,
   withdrawn: Moment?,
+  double_of: Text?,
 }
 
 data CarReply is Json { plate: Plate, stays: List<StayReply>, reports: List<ReportReply> }
@@ -54,9 +55,11 @@ data CarReply is Json { plate: Plate, stays: List<StayReply>, reports: List<Repo
 fn show(manager: Manager, request: Request, plate: Plate) -> CarReply {
   car = Car { airline: manager.airline, plate }
   database.read(request, state => {
+    double_reads = state.parking.double_reads(car)
     reports = state.parking.reports_of(car).map(((id, report)) => {
-      stays.Sighting { at, lot, seen } = report.sighting
-      ReportReply { id, at, lot, seen, received: report.received, withdrawn: report.withdrawn }
+      Report { sighting, received, withdrawn, .. } = report
+      stays.Sighting { at, lot, seen } = sighting
+      ReportReply { id, at, lot, seen, received, withdrawn, double_of: double_reads.get(id) }
     })
 
     if reports.is_empty() { fail error.not_found() }

@@ -17,11 +17,18 @@ fn withdraw(plate: Str, id: Str) {
   expect operator().delete("/airlines/kite/cars/{plate}/reports/{id}").status() == 204
 }
 
-data ShownCar is Json { stays: List<ShownStay> }
+// A `double_of` that's null is refused, since it has to be left out.
+data ShownReport { id: Text, double_of: Text? }
+ShownReport is Json { null_is_none = false }
+
+data ShownCar is Json { stays: List<ShownStay>, reports: List<ShownReport> }
 
 fn page_of(plate: Str) -> ShownCar {
   json.decode<ShownCar>(operator().get("/airlines/kite/cars/{plate}").body)
 }
+
+// The `double_of` of each of the car's reports, by time.
+fn doubles_of(plate: Str) -> List<Text?> { page_of(plate).reports.map(it => it.double_of) }
 
 fn day_and_clock(at: Moment) -> Text { "{at}"[9..19] }
 
@@ -55,6 +62,8 @@ test "a car that's read twice at both gates has one stay, even after a restart" 
       expect again.status() == 200 and again.text_at("id") == ids[1]
       expect stays_of("A1") == ["north 1T08:00:00 3T08:00:00 exited"]
       expect total_cents("2027-02") == 4_800
+      expect page_of("A1").reports.map(it => it.id) == ids
+      expect doubles_of("A1") == [none, ids[0], none, ids[2]]
       kill()
       start([])
     }
@@ -73,7 +82,7 @@ test "a read 60 seconds later is a double, and one 61 seconds later isn't" {
     expect stays_of("B1") == ["north 1T08:00:00 2T08:00:00 exited"] and cents_of("B1") == [2_400]
     expect stays_of("B2")
       == ["north 1T08:00:00 1T08:00:00 seen_again no_exit", "north 1T08:01:01 2T08:00:00 exited"]
-    expect cents_of("B2") == [0, 2_398]
+    expect cents_of("B2") == [0, 2_398] and doubles_of("B2") == [none, none, none]
   })
 }
 
@@ -88,6 +97,7 @@ test "a double read has no double of its own, in whatever order the reads arrive
     expect stays_of("C1")
       == ["north 1T08:00:00 1T08:00:00 seen_again no_exit", "north 1T08:01:20 2T08:00:00 exited"]
     expect cents_of("C1") == [0, 2_398]
+    expect doubles_of("C1") == [none, page_of("C1").reports[0].id, none, none]
   })
 }
 
@@ -107,6 +117,7 @@ test "a quick return, an entry to another lot and a second lot check all count" 
     _ = saw("entry", "D3", 1)
     for clock in ["08:00:00", "08:00:30"] { _ = saw("present", "D3", 2, clock) }
     expect stays_of("D3") == ["north 1T08:00:00 2T08:00:30 still_parked no_exit"]
+    for plate in ["D1", "D2", "D3"] { expect doubles_of(plate).all(it => it is none) }
   })
 }
 
@@ -135,11 +146,21 @@ test "a double read doesn't cost a car its space, and counts once the first read
     expect cents_of("E1") == [0] and issue_bill("2027-02").int_at("due_cents") == 1_200
 
     withdraw("E1", first)
+    expect doubles_of("E1") == [none, none, none]
     expect stays_of("E1") == ["north 1T08:00:20 3T08:00:00 exited"]
     expect operator().get("/airlines/kite/bills").text_at("months.1.status") == "outdated"
     expect total_cents("2027-02") == 2_400
     revised = issue_bill("2027-02")
     expect revised.int_at("revision") == 2 and revised.int_at("due_cents") == 1_200
+  })
+}
+
+test "a double read that's withdrawn is no longer shown as one" {
+  with_airport(() => {
+    ids = ["08:00:00", "08:00:05", "08:00:09"].map(clock => saw("entry", "G1", 1, clock))
+    expect doubles_of("G1") == [none, ids[0], ids[0]]
+    withdraw("G1", ids[1])
+    expect doubles_of("G1") == [none, none, ids[0]]
   })
 }
 

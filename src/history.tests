@@ -256,7 +256,7 @@ fn compare_occupancy(airline: Airline, manager: TestClient, at: Moment) {
   expect shown == Occupancy { covered, overflow: cars.size - covered, cars }
 }
 
-data ShownReport is Json { id: Text, withdrawn: Moment? }
+data ShownReport is Json { id: Text, withdrawn: Moment?, double_of: Text? }
 data ShownCar is Json { stays: List<ShownStay>, reports: List<ShownReport> }
 
 fn compare_car(airline: Airline, manager: TestClient, plate: Str) {
@@ -269,6 +269,7 @@ fn compare_car(airline: Airline, manager: TestClient, plate: Str) {
   expect shown.stays == airline.stays_of(plate).map(it => ShownStay.of(it))
   expect shown.reports.map(it => (it.id, it.withdrawn is not none))
     == reports.map(it => (it.id, it.is_withdrawn))
+  expect shown.reports.map(it => it.double_of) == reports.map(it => airline.double_of(it))
 }
 
 data Doubtful is Json { airline: Text, plate: Text, stay: ShownStay }

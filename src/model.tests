@@ -109,6 +109,13 @@ fn Airline.counted(self, plate: Str) -> List<Report> {
   @standing(plate).filter(it => not doubles.has(it.sighting))
 }
 
+// The id of the event that counts for the report, if that's a double read.
+pub fn Airline.double_of(self, report: Report) -> Text? {
+  standing = @standing(report.plate)
+  first = try expected_doubles(standing.map(it => it.sighting)).get(report.sighting)
+  standing.first_where(it => it.sighting == first)?.id
+}
+
 pub fn Airline.stays_of(self, plate: Str) -> List<Stay> {
   expected_filled(plate, @counted(plate).map(it => it.sighting), @sweeps.values())
 }

@@ -447,6 +447,18 @@ pub fn Parking.counted_reports(self, car: CarKey) -> List<(Text, Sighting)> {
   reports
 }
 
+// Returns the id of each of the car's double reads, with that of the event that counts for it.
+pub fn Parking.double_reads(self, car: Car) -> Map<Text, Text> {
+  ids = Map.of(@standing_reports(car.key()), ((id, sighting)) => (sighting, id))
+  var found = Map<Text, Text>()
+  for double, first in doubles.read(ids.keys()).double_of {
+    (some(id), some(first_id)) = (ids.get(double), ids.get(first)) else panic("both were reported")
+    found[id] = first_id
+  }
+
+  found
+}
+
 pub fn Parking.rebuild(edit self, car: CarKey) {
   sightings = @counted(car)
   (filled, open) = gaps.rebuild(sightings, car.1, @sweeps)
