@@ -25,6 +25,19 @@ test "when events race, each is saved once and one car gets the last space" {
   })
 }
 
+test "when a gate's reads of a car race, each is kept and the earliest counts" {
+  with_airport(() => {
+    ids = simulate(only: [], () => tasks.map_index(3, i => {
+      scene.report_exactly("entry", "A", "02-01T08:00:0{i}").text_at("id")
+    }))
+
+    car = operator().get("/airlines/kite/cars/A")
+    expect car.int_at("stays.size") == 1
+    expect car.text_at("stays.0.began") == "2027-02-01T08:00:00.000Z"
+    for i in 1..3 { expect car.text_at("reports.{i}.double_of") == ids[0] }
+  })
+}
+
 test "when a trip's reports race with a withdrawal, it's listed once, with the one that stands" {
   with_airport(() => {
     set_spaces("2027-02", 0)

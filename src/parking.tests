@@ -2,10 +2,11 @@ import random
 import server/rules
 import server/saved_state
 import server/scenarios { kill, main_host, start }
+import ./bill
 import ./double_model { expected_counted }
 import ./gap_model { SentSweep, expected_filled }
 import ./scene { issue_bill, operator, set_spaces, with_airport }
-import ./state { database }
+import ./state { database, State }
 import ./stay_model { expected_stays }
 
 fn report_at(minute: Int, seen: stays.Seen) -> Report {
@@ -41,6 +42,26 @@ test "a car at its limit of reports can still be checked for a bill, or get a la
   parking.add(kites("AB1"), "last", report_at(20_000, :entry))
   needed = each(report_at(31 * 1_440, :present), report_at(15_000, :exit))
   expect parking.add(kites("AB1"), "needed", needed) succeeds
+}
+
+test "a double read takes up room among its car's reports, and is refused at the limit" {
+  (car, limits) = (kites("AB1"), Limits { reports_per_car: 2 })
+  first = report_at(0, each(stays.Seen.entry, stays.Seen.exit)).sighting
+  var parking = Parking {}
+  for later in [0s, 5s] {
+    parking = parking.given(car, Sighting { ..first, at: first.at + later }, limits)
+      else panic("there's room")
+  }
+
+  expect parking.given(car, Sighting { ..first, at: first.at + 9s }, limits) is none
+  expect parking.given(car, report_at(60, :entry).sighting, limits) is none
+}
+
+test "a double read is taken in a month that's full of stays" {
+  (car, limits) = (kites("AB1"), Limits { stays_per_month: 1 })
+  parking = Parking().given(car, report_at(0, :entry).sighting, limits) else panic("there's room")
+  expect parking.given(car, report_at(1, :entry).sighting, limits) is not none
+  expect parking.given(car, report_at(2, :entry).sighting, limits) is none
 }
 
 type FewFortnights = Int where 0 <= it <= 7
@@ -239,23 +260,26 @@ test "a report can be withdrawn, and not edited, restored or removed" {
   expect not edited.keeps_reports_of(before) and not removed.keeps_reports_of(before)
 }
 
-// Restarts the server on stays that an older build might have saved for one of Kite's cars. That
-// build kept no disputed trips or open stays.
-fn restart_with_stays(plate: Str, saved: [Stay]) {
+fn change_while_stopped(change: fn(edit State)) {
   kill()
   main_host().run_function(() => {
     with saved_state.Store = database.open() {
-      database.change(rules.no_caller(), (state, _) => {
-        replace_rows(edit state.parking.stays, ("kite", plate), saved)
-        state.parking.disputed_trips.clear()
-        state.parking.open_stays.clear()
-      })
-
+      database.change(rules.no_caller(), (state, _) => change(edit state))
       database.close()
     }
   })
 
   start([])
+}
+
+// Restarts the server on stays that an older build might have saved for one of Kite's cars. That
+// build kept no disputed trips or open stays.
+fn restart_with_stays(plate: Str, saved: [Stay]) {
+  change_while_stopped(state => {
+    replace_rows(edit state.parking.stays, ("kite", plate), saved)
+    state.parking.disputed_trips.clear()
+    state.parking.open_stays.clear()
+  })
 }
 
 test "a stay that an older build cut short is billed in full" with scenarios {
@@ -292,6 +316,32 @@ test "a sweep reaches a car that was parked under an older build" with scenarios
     restart_with_stays("A", expected_stays([Sighting { at, lot: "north", seen: :entry }]))
     _ = scene.sweep("02-02T08:00", ["A"])
     expect operator().get("/airlines/kite/cars/A").json_at("stays.0.flags") == `["no_exit","swept"]`
+  })
+}
+
+test "double reads that an older build billed are found at startup, and its bill stands"
+    with scenarios {
+  with_airport(() => {
+    scene.set_no_spaces()
+    for (seen, at) in [("entry", "01T08:00"), ("entry", "01T08:01"), ("exit", "02T08:00")] {
+      _ = scene.report(seen, "A", "02-{at}")
+    }
+
+    change_while_stopped(state => {
+      (car, february): (CarKey, YearMonth) = (("kite", "A"), YearMonth { year: 2027, month: 2 })
+      replace_rows(edit state.parking.stays, car, expected_stays(state.parking.standing(car)))
+      (cars, terms) = (state.stays_in("kite", february), state.terms_in("kite", february))
+      period = calendar.span_of(february)
+      issued = bill.issue(cars, period, terms, 0, calendar.start_of_minute(period.end))
+      state.bills.insert(("kite", february, 1), issued)
+    })
+
+    expect operator().get("/airlines/kite/cars/A").int_at("stays.size") == 1
+    expect operator().get("/airlines/kite/bills").text_at("months.1.status") == "outdated"
+    expect issue_bill("2027-02").int_at("due_cents") == 2
+    first_bill = operator().get("/airlines/kite/bills/2027-02?revision=1")
+    expect first_bill.int_at("bill.total_cents") == 2_398
+    expect first_bill.int_at("statement.cars.0.stays.size") == 2
   })
 }
 
