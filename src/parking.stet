@@ -437,7 +437,14 @@ fn Parking.standing_reports(self, car: CarKey) -> List<(Text, Sighting)> {
 }
 
 // The standing sightings that aren't double reads. The stays and disputed trips follow from these.
-fn Parking.counted(self, car: CarKey) -> List<Sighting> { doubles.read(@standing(car)).counted }
+fn Parking.counted(self, car: CarKey) -> List<Sighting> {
+  claim doubles.has_no_doubles(result) and every it in result { @standing(car).has(it) }
+  claim every it in @standing(car) {
+    result.has(it) or any first in result { doubles.is_double_of(it, first, result) }
+  }
+
+  doubles.read(@standing(car)).counted
+}
 
 // The same sightings, each with the id of its report.
 pub fn Parking.counted_reports(self, car: CarKey) -> List<(Text, Sighting)> {

@@ -89,7 +89,7 @@ pub fn in_reading_order(sightings: [Sighting]) -> List<Sighting> {
   in_order
 }
 
-spec fn is_read_before(a: Sighting, b: Sighting) -> Bool {
+pub spec fn is_read_before(a: Sighting, b: Sighting) -> Bool {
   (a.at, a.seen.order_in_a_tie, a.lot[..]) < (b.at, b.seen.order_in_a_tie, b.lot[..])
 }
 
@@ -314,7 +314,7 @@ spec fn ends_for_a_reason(stay: Stay, sightings: [Sighting]) -> Bool {
   }
 }
 
-spec fn are_same_sightings(these: [Sighting], those: [Sighting]) -> Bool {
+pub spec fn are_same_sightings(these: [Sighting], those: [Sighting]) -> Bool {
   (every it in these { those.has(it) }) and (every it in those { these.has(it) })
 }
 
