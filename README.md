@@ -41,6 +41,9 @@ Disputed trips are found in older data when the server starts. Once any is saved
 doesn't list them refuses that data, so take a backup first. The same goes for the stays that sweeps
 may fill in. Finding those adds to the first start: about 6 seconds for 50,000 parked cars.
 
+Double reads are found in older data at startup too, which can make a billed month outdated. The bills
+that were issued read as before.
+
 ## Routes
 
 Callers send a bearer token. The operator may use every route, and gives out the other keys. A
@@ -74,6 +77,22 @@ Every gate event, lot check and sweep needs its `at`, so it's safe to send one a
 A stay's `ending` is `exited`, `still_parked`, `found_gone` or `seen_again`, and its `flags` may have
 `no_entry`, `no_exit` and `swept`. A month's `status` is `month_not_over`, `doubtful_stays`, `ready`,
 `billed` or `outdated`.
+
+## Double reads
+
+A gate's camera sometimes reads a car twice at the barrier. A gate event is a **double read** if its
+car has an event that counts, in the same lot and direction, up to 60 seconds earlier. The seconds are
+measured from the event that counts, so of entries at 08:00:00, 08:00:40 and 08:01:20, only the second
+is one. It isn't one if another standing report of that car, apart from double reads, is timed from the
+one to the other, both ends included. Lot checks are never double reads.
+
+A double read is saved and answered like any event, and is held to the same limit on reports. But
+stays, the line for spaces, disputed trips and bills are worked out without it. The car's page lists it
+with `double_of`, the id of the event that counts. Other reports, and withdrawn ones, have no such field.
+
+**The read that's timed earlier counts, even if it arrives second,** so that a bill never depends on
+the order of arrival. If the event that counts is withdrawn, or a late report falls between the two,
+the double read may count after all. Any of those can make a billed month outdated.
 
 ## Sweeps
 
@@ -114,7 +133,12 @@ for those by the stays' flags.
 
 ## What's proved, and what isn't
 
-**Proved** of a car's sightings, and its stays before sweeps fill them in (src/stays.stet):
+**Proved** of a car's double reads (src/doubles.stet):
+- Each sighting either counts, or is a double read of one that does, by the rule above. None that
+  counts is a double read.
+- The same sightings count, in whatever order and however often each is listed.
+
+**Proved** of a car's sightings that count, and its stays before sweeps fill them in (src/stays.stet):
 - The same sightings give the same stays, in whatever order and however often each is listed.
 - Each stay begins and ends with a sighting of the car in that lot, and is flagged `no_exit` unless
   a gate saw it leave then. The same goes for `no_entry`.
@@ -141,16 +165,17 @@ without rebuilding each car: that it gives these same stays, in whatever order t
 **Proved** of the stored reports and stays (src/parking.stet, state.stet and calendar.stet):
 - A report is only taken for a repeat if the car already has that very sighting.
 - Once a report is added or withdrawn, the car's stays are just those that follow from its standing
-  reports and the sweeps. No other report changes, and nor do any other car's stays.
+  reports, less its double reads, and the sweeps. No other report changes, and nor do any other car's
+  stays.
 - Looking up a month finds each of the airline's stays in it once, with its lot's zone, and no other
   stay. A month's minutes are those of its own moments, taking Stet's calendar as right.
 - Looking up a car finds no other car's reports or stays.
 
-**Proved** of disputed trips (src/trips.stet and parking.stet):
+**Proved** of disputed trips, among the sightings that count (src/trips.stet and parking.stet):
 - Each trip of a car that some sighting disputes is found once, and nothing else is, in whatever order
   the sightings are listed. The rule for whether one sighting disputes a trip is only tested.
 - Once a report is added or withdrawn, the car's stored disputed trips are just those that follow from
-  its standing reports, and no other car's change.
+  its standing reports, less its double reads, and no other car's change.
 - Looking up a month finds each of the airline's stored disputed trips in it once, and no other.
 
 **Proved** of the stays and terms that a statement or a bill is given (src/cover.stet, meter.stet,
@@ -184,14 +209,19 @@ calls that return, and don't rule out a panic, which would fail that request and
 - Who may call what, and that nothing a manager is sent depends on another airline. One scene is run
   with and without a second airline, and the manager's replies have to be the same.
 - That a plate has one spelling, and that sending a report again changes nothing.
-- The reports that are listed with a disputed trip, the list's order, and each month's count.
+- The `double_of` ids on a car's page.
+- The reports that are listed with a disputed trip, which leave out double reads, the list's order, and
+  each month's count.
 - A month's list of sweeps, and which plates are unmatched.
-- That an older build's stays are rebuilt, and its disputed trips found, when the server starts.
+- That an older build's stays are rebuilt, and its disputed trips and double reads found, when the
+  server starts.
 - Races and crashes.
 
 src/history.tests compares the server with a plain model through drawn histories, in which events go
-missing, come late and come again, lots are checked and swept, reports and sweeps are withdrawn and
-months are billed. src/parking.tests compares the stored stays with the model after every step.
+missing, come late, come again and are read twice, lots are checked and swept, reports and sweeps are
+withdrawn and months are billed. src/parking.tests compares the stored stays with the model after
+every step.
 src/stays.tests tries every tie in two lots, and test/largest.stet runs a month of 50,000 stays on the
 built server. test/most_disputed.stet does so with 25,000 disputed trips, and test/most_swept.stet
-with a year of nightly sweeps of 2,000 plates.
+with a year of nightly sweeps of 2,000 plates. slow/most_doubled.stet, which is run by hand, does so
+with a month in which every event is read twice.
