@@ -133,71 +133,73 @@ for those by the stays' flags.
 
 ## What's proved, and what isn't
 
-**Proved** of a car's double reads (src/doubles.stet):
-- Each sighting either counts, or is a double read of one that does, by the rule above. None that
-  counts is a double read.
-- The same sightings count, in whatever order and however often each is listed.
+A **sighting** is a gate event or a lot check. One **counts** unless it's withdrawn or a double read.
 
-**Proved** of a car's sightings that count, and its stays before sweeps fill them in (src/stays.stet):
-- The same sightings give the same stays, in whatever order and however often each is listed.
+The proofs take Stet's store and calendar as right. They say that an answer is right, and not that
+there will be one: a request may still panic or run out of time, and then it fails and saves nothing.
+
+**Proved** of double reads (src/doubles.stet):
+- The events that are left out as double reads are exactly those that the rule above describes.
+- The same sightings count, in whatever order and however often each is given.
+
+**Proved** of a car's stays, from the sightings that count and before any sweep (src/stays.stet):
+- The same sightings give the same stays, in whatever order and however often each is given.
 - Each stay begins and ends with a sighting of the car in that lot, and is flagged `no_exit` unless
   a gate saw it leave then. The same goes for `no_entry`.
-- A car's stays don't overlap, every sighting of it is in one, and none runs through a gate event, a
-  check that found it missing or a sighting in another lot.
+- A car's stays don't overlap, and every sighting but an `absent` is in one. None runs through a gate
+  event, a check that found the car missing or a sighting of it in another lot.
 - An entry and a later exit from that lot are the ends of one unflagged stay, if nothing from the one
-  to the other says that the car was missing, was elsewhere or passed a gate. A check that finds the
-  car may take the place of either, and the stay then reaches at least that far.
-- A car stays parked until something says that it left, and each ending has a sighting of its kind.
+  to the other says that the car was missing, was elsewhere or passed a gate. If a check found the car
+  in place of either gate, the stay reaches at least to that check.
+- A car stays parked until something says that it left, and a sighting backs each stay's `ending`.
 
-These leave open how sightings at the very same moment are read, which is only tested.
+How sightings at the very same moment are read is only tested.
 
-**Proved** of filling in a car's stays from its reports and the sweeps (src/gaps.stet and sweep.stet):
-- No stay is added or removed, no end that a gate reported moves, and the stays don't overlap.
-- An end moves only outward, to a standing sweep of that lot that lists the plate, and no check
-  found the car absent there in the time that's added. A stay is flagged `swept` just when an end moved.
+**Proved** of sweeps (src/gaps.stet, sweep.stet and parking.stet):
+- Sending or withdrawing a sweep adds or removes no stay, and changes no report or disputed trip.
 - A sweep is only taken for a repeat if that lot and time already have one with just those plates.
-- Adding or withdrawing a sweep adds or removes no stored stay, and changes no report or disputed trip.
 
-Code that ignored every sweep would meet those too. How far an end moves, and when a car is found
-gone, are only tested. So is the shortcut by which a new or withdrawn sweep updates the stored stays
-without rebuilding each car: that it gives these same stays, in whatever order things arrive.
+**Partly proved** of sweeps. These rules are proved when a report is added or withdrawn, which works
+out the car's stays afresh. **When a sweep is sent or withdrawn, they're only tested,** since other code
+then updates the stays.
+- No end that a gate reported moves, and a car's stays don't overlap.
+- An end moves only outward, to a standing sweep of that lot that lists the plate, and never to or past
+  a check that found the car absent there.
+- A stay is flagged `swept` exactly when an end moved.
 
-**Proved** of the stored reports and stays (src/parking.stet, state.stet and calendar.stet):
+That an end moves as far as it should, when sweeps find a car gone, and that their order of arrival
+makes no difference, are only tested.
+
+**Proved** of disputed trips (src/trips.stet):
+- Each disputed trip is found once, and nothing else is, in whatever order the sightings are given.
+  Deciding whether a given sighting disputes a trip is only tested.
+
+**Proved** of what's stored (src/parking.stet, state.stet and calendar.stet):
 - A report is only taken for a repeat if the car already has that very sighting.
-- Once a report is added or withdrawn, the car's stays are just those that follow from its standing
-  reports, less its double reads, and the sweeps. No other report changes, and nor do any other car's
-  stays.
-- Looking up a month finds each of the airline's stays in it once, with its lot's zone, and no other
-  stay. A month's minutes are those of its own moments, taking Stet's calendar as right.
-- Looking up a car finds no other car's reports or stays.
+- Once a report is added or withdrawn, the car's stays and disputed trips are worked out from all of its
+  sightings that count, and its stays from the sweeps too. No other report changes, and no other car.
+- Looking up a month finds each of the airline's stays and disputed trips in it once, and no others.
+  Each stay has its lot's zone, and each minute belongs to the month that it falls in.
+- Looking up a car finds no other car's reports or stays. That it finds all of its own is only tested.
 
-**Proved** of disputed trips, among the sightings that count (src/trips.stet and parking.stet):
-- Each trip of a car that some sighting disputes is found once, and nothing else is, in whatever order
-  the sightings are listed. The rule for whether one sighting disputes a trip is only tested.
-- Once a report is added or withdrawn, the car's stored disputed trips are just those that follow from
-  its standing reports, less its double reads, and no other car's change.
-- Looking up a month finds each of the airline's stored disputed trips in it once, and no other.
-
-**Proved** of the stays and terms that a statement or a bill is given (src/cover.stet, meter.stet,
+**Proved** of a statement or a bill, given the month's stays and terms (src/cover.stet, meter.stet,
 statement.stet, bill.stet and explanation.stet):
 - In every minute, covered cars never outnumber the spaces, and none overflows while a space is free.
 - No car is covered while one that arrived earlier is waiting. Cars that tie go by their plates.
 - Each stay appears once, and its covered and overflow minutes add up to its length in that period.
-- Only overflow minutes are charged, at their zone's rate. The total is those charges plus the rent.
-- A bill is refused just when its period isn't over, or a car that should be parked hasn't been seen
-  since it ended. A bill has no minute after a car was last seen.
+- Only overflow minutes are charged, at their zone's rate, rounded down to a cent for each stay. The
+  total is those charges plus the rent.
+- A bill is refused if its month isn't over, or a car that should be parked hasn't been seen since it
+  ended, and not otherwise. A bill has no minute after a stay's `last_seen`, which a sweep may have set.
 - The explanation has each stay under its car, with its own flags, minutes and cents, and the cars'
-  cents add up to the stays'. The proof stops before that's written as JSON. That a car with no
-  charge is listed only once, and the period's dates, are only tested.
+  cents add up to the stays'. Its JSON, its `start` and `end`, and that a car with no charge is listed
+  only once, are only tested.
 
-**Proved** of every route, and checked again on every change (src/state.stet): an issued bill never
-changes, each bill asks only for the change in its month's total, a report or a sweep is never edited
-or removed but only withdrawn, and a lot keeps its zone. It's also proved that a month's bills
-therefore add up to its latest total, starting from an empty store. Bills that were saved earlier
-aren't checked again.
-
-The proofs about stored data take the store's word for what its tables and indexes do. They're about
-calls that return, and don't rule out a panic, which would fail that request and save nothing.
+**Proved** of every route, and checked again on every change (src/state.stet):
+- An issued bill never changes, and a lot keeps its zone.
+- A report or a sweep is never edited or removed, but only withdrawn.
+- Each bill asks only for the change in its month's total, so a month's bills add up to the total on
+  the last of them. That's proved from an empty store, and an older build's bills aren't checked again.
 
 **Checked on every change,** and not proved: a manager's key changes nothing.
 
