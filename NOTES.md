@@ -1,11 +1,7 @@
 # Notes
 
 ## Open questions about the spec
-- **Which of a gate's two reads counts, if the later one reaches us first?** The one that's timed
-  earlier, for now, and the one that we already had becomes its double read. The ticket on double reads
-  says that the one we already have goes on counting, but that would break rule 5: the order of arrival
-  would decide a stay's ends, its place in line and its charge. The two agree whenever a gate's reads
-  arrive in the order of their times.
+None.
 
 ## Rules that must always hold
 1. Covered cars never outnumber the contracted spaces.
@@ -67,7 +63,8 @@
 - A gate event is a double read if its car has an event that counts, in the same lot and direction,
   timed up to 60 seconds before it. Exactly 60 is within, and the seconds are never measured from
   another double read. It isn't one if another standing report of that car, apart from double reads,
-  is timed from the one to the other, both ends included. Lot checks are never double reads.
+  is timed from the one to the other, both ends included. Lot checks are never double reads. Of a
+  gate's two reads, the one that's timed earlier counts, whichever arrives first.
 - Stays, the line for spaces, trips and bills are worked out without double reads. Which events those
   are follows from the standing reports, so a late report or a withdrawal can change it.
 - A report or a sweep is refused if it's over 5 minutes ahead of the server's clock, or over 366 days
