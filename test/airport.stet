@@ -39,7 +39,7 @@ pub fn report(car: Int, seen: Str, at: Moment) -> Text {
   json.object()
     .put("airline", "kite")
     .put("plate", "CAR{car}")
-    .put(if seen == "absent" { "found" } else { "direction" }, seen)
+    .put(if seen is "absent" | "present" { "found" } else { "direction" }, seen)
     .put("at", "{at}")
     .finish()
 }
