@@ -84,6 +84,63 @@ pub fn Sweeps.last_listing(self, plate: Str, lot: Str, start: Moment, end: Momen
   none
 }
 
+// A direction in time.
+pub type Way = forward | backward
+
+// Whether `one` comes strictly before `other`, going this way.
+pub fn Way.leads(self, one: Moment, other: Moment) -> Bool {
+  if self is :forward { one < other } else { one > other }
+}
+
+// The time of the lot's first standing sweep strictly beyond `at`.
+pub fn Sweeps.next_time(self, lot: Str, at: Moment, way: Way) -> Moment? {
+  in_lot = @rows.all().under(lot)
+  rows =
+    if way is :forward { in_lot.after((lot, at)) } else { in_lot.before((lot, at)).reversed() }
+  for row in rows {
+    if row.read(it => it.withdrawn is none) { return row.key().1 }
+  }
+
+  none
+}
+
+// Says whether the lot's sweep at that time lists each of the plates. Only the answers at the
+// `wanted` positions are complete. It copies no sweep, since a gate event may be waiting.
+pub fn Sweeps.listed_among(
+  self,
+  plates: Set<Text>,
+  wanted: [Int],
+  lot: Str,
+  at: Moment,
+) -> List<Bool> {
+  claim result.size == plates.size
+  claim every place, is_listed in result {
+    if is_listed { @lists(plates.key_at(place), lot, at) }
+  }
+
+  var listed = List.filled(plates.size, false), found = 0
+  for row in @rows.all().under((lot, at)) {
+    if found == wanted.size { break }
+    row.read(part => if part.withdrawn is none { part.mark(plates, wanted[found..], edit listed) })
+    while wanted.get(found) is some(place) and listed[place] { found += 1 }
+  }
+
+  listed
+}
+
+// This goes through whichever is shorter, the wanted plates or its own.
+fn Sweep.mark(self, plates: Set<Text>, wanted: [Int], edit listed: List<Bool>) {
+  if wanted.size < @plates.size {
+    for place in wanted {
+      if @plates.has(plates.key_at(place)) { listed[place] = true }
+    }
+  } else {
+    for plate in @plates {
+      if plates.position(plate) is some(place) { listed[place] = true }
+    }
+  }
+}
+
 // How far the sweeps kept listing a plate, and whether two in a row then didn't.
 pub data Trail { last_listed: Moment?, is_lost: Bool }
 
