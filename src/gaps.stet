@@ -1,21 +1,13 @@
 // Fills in the ends of a car's stays that no gate saw, from the sweeps of each stay's lot.
 import ./stays { Sighting, Stay }
-import ./sweep { Sweeps }
+import ./sweep { Sweeps, Way }
+import ./trails { Search, Trail, Trails }
 
 const end_of_time = Moment.from_seconds(253_402_300_800)  // the year 10000
 
 // A stay that lacks a gate event, as its car's reports leave it. They show that the car wasn't in
 // the lot for this stay until `after` or from `before`, so only the sweeps strictly between count.
 pub data OpenStay { position: Size, reported: Stay, after: Moment?, before: Moment? }
-
-// Whether a sweep of its lot at that time could fill in one of its ends.
-pub fn OpenStay.is_open_at(self, at: Moment) -> Bool {
-  if at < @reported.began {
-    return not @reported.has_entry and not (@after is some(it) and at <= it)
-  }
-
-  @reported.last_seen < at < @open_until()
-}
 
 // No sweep from this time on affects it.
 pub fn OpenStay.open_until(self) -> Moment {
@@ -36,20 +28,33 @@ pub fn rebuild(sightings: [Sighting], plate: Str, sweeps: Sweeps) -> (List<Stay>
     respects_absences(result.0[position], reported, sightings)
   }
 
+  var draft = Draft.of(plate, sightings)
+  draft.fill(:forward, trails.follow(draft.searches(:forward), sweeps))
+  draft.fill(:backward, trails.follow(draft.searches(:backward), sweeps))
+  (draft.stays, draft.open)
+}
+
+// A car's stays while they're being filled in. That goes forward first, since a stay may begin no
+// earlier than the one before it ends.
+data Draft { plate: Text, stays: List<Stay>, open: List<OpenStay> }
+
+fn Draft.of(plate: Str, sightings: [Sighting]) -> Draft {
   reported = stays.rebuild(sightings)
-  open = open_stays(reported, sightings)
-  var filled = copy reported
-  for done, it in open {
-    invariant filled.size == reported.size and stays.follow_each_other(filled)
-    invariant every i, stay in filled {
-      stay == reported[i] or (done > 0 and i <= open[done - 1].position)
-    }
+  Draft { plate, open: open_stays(reported, sightings), stays: reported }
+}
 
-    previous = filled.get(it.position - 1)?.last_seen
-    filled[it.position] = it.filled(previous, it.reported.last_seen, plate, sweeps)
+fn Draft.search(self, open: OpenStay, way: Way) -> Search? {
+  open.search(way, @plate, @stays.get(open.position - 1)?.last_seen)
+}
+
+fn Draft.searches(self, way: Way) -> List<Search> { @open.filter_map(it => @search(it, way)) }
+
+// `found` has a trail for each of its searches that way.
+fn Draft.fill(edit self, way: Way, found: Trails) {
+  for open in @open {
+    search = @search(open, way) else continue
+    open.fill(edit @stays[open.position], way, found[search])
   }
-
-  (filled, open)
 }
 
 // `reported` are the stays that follow from the sightings alone.
@@ -113,49 +118,34 @@ fn earlier_of(one: Moment?, other: Moment?) -> Moment? {
   min(one else return other, other else return one)
 }
 
-// Returns a time that the stay still reaches, now that its lot's sweeps have changed at `at`. It
-// had reached `last_seen`. Going on from there saves reading a year of sweeps for each parked car.
-pub fn OpenStay.still_reaches(
-  self,
-  last_seen: Moment,
-  at: Moment,
-  plate: Str,
-  sweeps: Sweeps,
-) -> Moment {
-  if not (@reported.last_seen < at <= last_seen) { return last_seen }
-  sweeps.last_listing(plate, @reported.lot, @reported.last_seen, at) else @reported.last_seen
+// The search for the stay's end that lies this way, unless a gate saw that end. `previous` is the
+// `last_seen` of the car's previous stay, as filled in.
+pub fn OpenStay.search(self, way: Way, plate: Str, previous: Moment?) -> Search? {
+  Stay { lot, began, last_seen, has_entry, ending, .. } = @reported
+  match way {
+    :forward if ending is not :exited => Search { plate, lot, way, start: last_seen, end: @before }
+    :backward if not has_entry => Search {
+      plate,
+      lot,
+      way,
+      start: began,
+      end: later_of(previous, @after),
+    }
+    else => none
+  }
 }
 
-// `previous` is the `last_seen` of the car's previous stay, as filled in. `reached` is this stay's
-// last report, or a later sweep that it's known to reach.
-pub fn OpenStay.filled(
-  self,
-  previous: Moment?,
-  reached: Moment,
-  plate: Str,
-  sweeps: Sweeps,
-) -> Stay {
-  claim if reached == @reported.last_seen {
-    is_filled_from(result, @reported, plate, sweeps)
-      and (result.began == @reported.began or not (previous is some(it) and result.began <= it))
-      and (result.began == @reported.began or not (@after is some(it) and result.began <= it))
-      and (result.last_seen == reached or not (@before is some(it) and result.last_seen >= it))
-  }
-
-  var stay = @reported
-  if stay.ending is not :exited {
-    trail = sweeps.follow_forward(plate, stay.lot, reached, @before)
-    stay.last_seen = trail.last_listed else reached
-    if trail.is_lost { stay.ending = :found_gone }
-  }
-
-  if not stay.has_entry {
-    trail = sweeps.follow_backward(plate, stay.lot, stay.began, later_of(previous, @after))
-    stay.began = trail.last_listed else stay.began
+// Moves that end of the stay to where its search's trail reached.
+pub fn OpenStay.fill(self, edit stay: Stay, way: Way, trail: Trail) {
+  match way {
+    :forward => {
+      stay.last_seen = trail.reached
+      stay.ending = if trail.is_lost { :found_gone } else { @reported.ending }
+    }
+    :backward => stay.began = trail.reached
   }
 
   stay.is_swept = stay.began != @reported.began or stay.last_seen != @reported.last_seen
-  stay
 }
 
 // Only an end that no gate saw has moved, outward, to a sweep of the lot that lists the plate.

@@ -10,7 +10,8 @@ import ./gaps { OpenStay }
 import ./lookups
 import ./names { Plate }
 import ./stays { Sighting, Stay }
-import ./sweep { Sweep, SweepKey, Sweeps }
+import ./sweep { Sweep, SweepKey, Sweeps, Way }
+import ./trails { Search, Trails }
 import ./trips { Trip }
 
 // How far a gate's clock may run ahead, and how late it may report. A time outside these comes from
@@ -343,29 +344,58 @@ fn Parking.refill_for(edit self, key: SweepKey, plates: Set<Text>) {
 
   // Leaving a plate out counts too, unless the sweep's other parts make that no news.
   affects_all = not @sweeps.has_other_parts(key)
-  var affected = List<RowKey>()
-  for row in @open_stays.all_by(it => it.until).under(lot).after((lot, at)) {
-    if (affects_all or plates.has(row.key().1)) and row.read(it => it.is_open_at(at)) {
-      affected.push(row.key())
-    }
-  }
+  affected = @open_stays
+    .all_by(it => it.until)
+    .under(lot)
+    .after((lot, at))
+    .keys()
+    .filter(((_, plate, _)) => affects_all or plates.has(plate))
 
-  for (airline, plate, number) in affected {
-    @refill((airline, plate, number), at)
-    @refill((airline, plate, number + 1), at)  // It may begin no earlier than that one now ends.
+  for way in Way.all {
+    ends = @open_ends(affected, way).filter(it => it.search.covers(at))
+    earlier = ends.map(it => (it.search, it.reached()))
+    moved = @fill(ends, trails.follow_again(earlier, lot, way, at, @sweeps))
+    if way is :backward { continue }
+
+    // A car's next stay, in any lot, may begin no earlier than that one now ends.
+    next =
+      @open_ends(moved.map(((airline, plate, number)) => (airline, plate, number + 1)), :backward)
+    _ = @fill(next, trails.follow(next.map(it => it.search), @sweeps))
   }
 }
 
-// `key` is that of an open stay, if the car has that many. `at` is where the sweeps changed.
-fn Parking.refill(edit self, key: RowKey, at: Moment) {
-  open = @open_stays.get(key) else return
-  (airline, plate, _) = key
-  place = (airline, plate, open.position)
-  was = @stays.get(place) else panic("an open stay is one of its car's stays")
-  previous = @stays.get((airline, plate, open.position - 1))?.last_seen
-  reached = open.still_reaches(was.last_seen, at, plate, @sweeps)
-  filled = open.filled(previous, reached, plate, @sweeps)
-  if filled != was { @stays.put(place, filled) }
+// An end of a stay that no gate saw. `key` is that of `open`, and `stay` is as it's stored.
+data OpenEnd { key: RowKey, open: OpenStay, stay: Stay, search: Search }
+
+fn OpenEnd.reached(self) -> Moment {
+  if @search.way is :forward { @stay.last_seen } else { @stay.began }
+}
+
+// Each key is that of an open stay, if its car has that many.
+fn Parking.open_ends(self, keys: [RowKey], way: Way) -> List<OpenEnd> {
+  keys.filter_map(key => {
+    open = try @open_stays.get(key)
+    (airline, plate, _) = key
+    previous = @stays.get((airline, plate, open.position - 1))?.last_seen
+    search = try open.search(way, plate, previous)
+    stay = @stays.get((airline, plate, open.position))
+      else panic("an open stay is one of its car's stays")
+    OpenEnd { key, open, stay, search }
+  })
+}
+
+// Fills in each of the ends that has a trail, and returns the keys of those that changed.
+fn Parking.fill(edit self, ends: [OpenEnd], found: Trails) -> List<RowKey> {
+  var changed = List<RowKey>()
+  for OpenEnd { key, open, stay, search } in ends {
+    var filled = stay
+    open.fill(edit filled, search.way, found.get(search) else continue)
+    if filled == stay { continue }
+    @stays.put((key.0, key.1, open.position), filled)
+    changed.push(key)
+  }
+
+  changed
 }
 
 // Returns the cars that were last rebuilt by a build that read their reports differently.

@@ -75,17 +75,12 @@ pub fn Sweeps.has_other_parts(self, key: SweepKey) -> Bool {
   })
 }
 
-// The latest time, strictly between the two, at which a standing sweep of the lot lists the plate.
-pub fn Sweeps.last_listing(self, plate: Str, lot: Str, start: Moment, end: Moment) -> Moment? {
-  for row in @rows.all().after((lot, start)).before((lot, end)).reversed() {
-    if row.read(it => it.withdrawn is none and it.plates.has(plate)) { return row.key().1 }
-  }
-
-  none
-}
-
 // A direction in time.
 pub type Way = forward | backward
+
+pub fn Way.opposite(self) -> Way {
+  if self is :forward { :backward } else { :forward }
+}
 
 // Whether `one` comes strictly before `other`, going this way.
 pub fn Way.leads(self, one: Moment, other: Moment) -> Bool {
@@ -95,8 +90,7 @@ pub fn Way.leads(self, one: Moment, other: Moment) -> Bool {
 // The time of the lot's first standing sweep strictly beyond `at`.
 pub fn Sweeps.next_time(self, lot: Str, at: Moment, way: Way) -> Moment? {
   in_lot = @rows.all().under(lot)
-  rows =
-    if way is :forward { in_lot.after((lot, at)) } else { in_lot.before((lot, at)).reversed() }
+  rows = if way is :forward { in_lot.after((lot, at)) } else { in_lot.before((lot, at)).reversed() }
   for row in rows {
     if row.read(it => it.withdrawn is none) { return row.key().1 }
   }
@@ -138,70 +132,6 @@ fn Sweep.mark(self, plates: Set<Text>, wanted: [Int], edit listed: List<Bool>) {
     for plate in @plates {
       if plates.position(plate) is some(place) { listed[place] = true }
     }
-  }
-}
-
-// How far the sweeps kept listing a plate, and whether two in a row then didn't.
-pub data Trail { last_listed: Moment?, is_lost: Bool }
-
-// The times that are strictly between two others. Either may be left open.
-data Window { after: Moment?, before: Moment? }
-
-fn Window.has(self, at: Moment) -> Bool {
-  not (@after is some(it) and at <= it) and not (@before is some(it) and at >= it)
-}
-
-// Follows a plate through the lot's sweeps that are strictly between the two times.
-pub fn Sweeps.follow_forward(self, plate: Str, lot: Str, start: Moment, end: Moment?) -> Trail {
-  claim if result.last_listed is some(at) {
-    @lists(plate, lot, at) and start < at and not (end is some(it) and at >= it)
-  }
-
-  follow(plate, @rows.all().under(lot).after((lot, start)), Window { after: start, before: end })
-}
-
-// The same, where `end` is earlier than `start`.
-pub fn Sweeps.follow_backward(self, plate: Str, lot: Str, start: Moment, end: Moment?) -> Trail {
-  claim if result.last_listed is some(at) {
-    @lists(plate, lot, at) and at < start and not (end is some(it) and at <= it)
-  }
-
-  rows = @rows.all().under(lot).before((lot, start)).reversed()
-  follow(plate, rows, Window { after: end, before: start })
-}
-
-// This reads no further than it has to, and copies no sweep, since a gate event may be waiting.
-fn follow(plate: Str, take rows: store.Iter<SweepKey, Sweep>, window: Window) -> Trail {
-  require not rows.has_started
-  claim if result.last_listed is some(at) {
-    window.has(at) and is_listed_in(rows.plan.rows, plate, at)
-  }
-
-  var last_listed: Moment? = none, missed = List<Moment>()
-  for row in take rows {
-    at = row.key().1
-    if not window.has(at) { break }
-    if at == last_listed or row.read(it => it.withdrawn is not none) { continue }
-
-    // A miss isn't certain until every part of that sweep has been read.
-    if missed.size == 2 and not missed.has(at) { break }
-    if row.read(it => it.plates.has(plate)) {
-      last_listed = at
-      missed.clear()
-    } else {
-      _ = missed.push_unique(at)
-    }
-  }
-
-  Trail { last_listed, is_lost: missed.size == 2 }
-}
-
-spec fn is_listed_in(rows: SpecMap<SweepKey, Sweep>, plate: Str, at: Moment) -> Bool {
-  any key: SweepKey {
-    key.1 == at
-      and rows.get(key) is some(sweep)
-      and sweep.withdrawn is none
-      and sweep.plates.has(plate)
   }
 }
 

@@ -6,7 +6,7 @@ import ./sweep { Sweeps, Way }
 // A plate to follow through the lot's sweeps that are strictly between `start` and any `end`.
 pub data Search { plate: Text, lot: Text, way: Way, start: Moment, end: Moment? }
 
-fn Search.covers(self, at: Moment) -> Bool {
+pub fn Search.covers(self, at: Moment) -> Bool {
   @way.leads(@start, at) and not (@end is some(end) and not @way.leads(at, end))
 }
 
@@ -48,6 +48,59 @@ pub fn follow(searches: [Search], sweeps: Sweeps) -> Trails {
   }
 
   trails
+}
+
+// Returns the trails that may be different now that the lot's sweeps have changed at `changed`.
+// Each search goes this way and covers that time, and comes with where its trail had reached. A
+// year of sweeps is only read for a plate that was lost here, and no longer is.
+pub fn follow_again(
+  earlier: [(Search, Moment)],
+  lot: Str,
+  way: Way,
+  changed: Moment,
+  sweeps: Sweeps,
+) -> Trails {
+  behind = nearest_times(3, lot, changed, way.opposite(), sweeps)
+  ahead = nearest_times(2, lot, changed, way, sweeps)
+  var shortened = List<(Search, Search)>()
+  for (search, reached) in earlier {
+    // Two sweeps had lost it before it got here.
+    if behind.get(1) is some(at) and way.leads(reached, at) { continue }
+
+    // If it got here, one of the two sweeps before listed it. If it got past, only this sweep and
+    // the next can have lost it.
+    var short = search
+    if way.leads(reached, changed) {
+      short.start = reached
+    } else if behind.get(2) is some(at) and search.covers(at) {
+      short.start = at
+    }
+
+    if way.leads(changed, reached) and ahead.get(1) is some(at) and search.covers(at) {
+      short.end = at
+    }
+
+    shortened.push((search, short))
+  }
+
+  found = follow(shortened.map(((_, short)) => short), sweeps)
+  var trails = Trails()
+  for (search, short) in shortened {
+    trail = found[short]
+    if trail.is_lost or short.end == search.end { trails[search] = trail }
+  }
+
+  trails
+}
+
+// The times of up to `count` of the lot's sweeps, going on from `start`.
+fn nearest_times(count: Int, lot: Str, start: Moment, way: Way, sweeps: Sweeps) -> List<Moment> {
+  var times = List<Moment>()
+  while times.size < count and sweeps.next_time(lot, times.last() else start, way) is some(at) {
+    times.push(at)
+  }
+
+  times
 }
 
 // The searches are in the order that they start. This only reads a sweep if one of them needs it.

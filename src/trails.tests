@@ -70,3 +70,26 @@ test "a plate's trail is the same whichever others are followed with it" (seed: 
     expect follow(searches, kept(sent)) == Map.of(searches, it => (it, expected_trail(it, sent)))
   }
 }
+
+test "following again finds every trail that a sweep or a withdrawal changes" (seed: u32) {
+  var rng = random.new(seed), sent = List<SentSweep>()
+  searches = List.filled_by(30, _ => draw_search(edit rng))
+  for _ in 0..60 {
+    before = Map.of(searches, it => (it, expected_trail(it, sent)))
+    changed = min(rng.below(3 * sent.size + 1), sent.size)  // A third are withdrawals.
+    if changed < sent.size {
+      sent[changed].is_withdrawn = true
+    } else {
+      sent.push(draw_sweep(edit rng))
+    }
+
+    SentSweep { lot, at, .. } = sent[changed]
+    for way in Way.all {
+      near = searches.filter(it => it.lot == lot and it.way == way and it.covers(at))
+      again = follow_again(near.map(it => (it, before[it].reached)), lot, way, at, kept(sent))
+      for search in near {
+        expect (again.get(search) else before[search]) == expected_trail(search, sent)
+      }
+    }
+  }
+}
