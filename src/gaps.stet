@@ -34,6 +34,20 @@ pub fn rebuild(sightings: [Sighting], plate: Str, sweeps: Sweeps) -> (List<Stay>
   (draft.stays, draft.open)
 }
 
+// The same for many cars at once, each given by its plate and its sightings.
+pub fn rebuild_all(
+  cars: [(Text, List<Sighting>)],
+  sweeps: Sweeps,
+) -> List<(List<Stay>, List<OpenStay>)> {
+  var drafts = cars.map(((plate, sightings)) => Draft.of(plate, sightings))
+  for way in [Way.forward, :backward] {
+    found = trails.follow(drafts.flat_map(it => it.searches(way)), sweeps)
+    for edit draft in drafts { draft.fill(way, found) }
+  }
+
+  drafts.map(it => (it.stays, it.open))
+}
+
 // A car's stays while they're being filled in. That goes forward first, since a stay may begin no
 // earlier than the one before it ends.
 data Draft { plate: Text, stays: List<Stay>, open: List<OpenStay> }

@@ -19,6 +19,9 @@ import ./trips { Trip }
 const max_ahead = 5m
 const max_delay = 24h * 366
 
+// At startup, the sweeps are read once for this many cars, whose reports are held in memory.
+const cars_per_pass = 10_000
+
 // These keep the work of one request small enough to finish.
 pub data Limits {
   reports_per_car: Size = 10_000,
@@ -398,21 +401,34 @@ fn Parking.fill(edit self, ends: [OpenEnd], found: Trails) -> List<RowKey> {
   changed
 }
 
-// Returns the cars that were last rebuilt by a build that read their reports differently.
-pub fn Parking.stale_cars(self) -> List<CarKey> {
+// The rows that follow from a car's reports and from the sweeps.
+pub type Rebuilt { car: CarKey, stays: List<Stay>, open: List<OpenStay>, disputed: List<Trip> }
+
+// Returns the right rows for each car that was last rebuilt by a build that read its reports
+// differently.
+pub fn Parking.stale_cars(self) -> List<Rebuilt> {
   var cars = Set<CarKey>()
   for row in @reports.all() {
     (airline, plate, _) = row.key()
     cars.add((airline, plate))
   }
 
-  cars.keys().filter(car => {
-    sightings = @counted(car)
-    (filled, open) = gaps.rebuild(sightings, car.1, @sweeps)
-    @stays.all().under(car).values() != filled
-      or @open_stays.all().under(car).values() != open
-      or @disputed_trips.all().under(car).values() != trips.disputed(sightings)
-  })
+  var stale = List<Rebuilt>()
+  for batch in cars.keys().chunks(cars_per_pass) {
+    seen = batch.map(car => (copy car.1, @counted(car)))
+    for i, (filled, open) in gaps.rebuild_all(seen, @sweeps) {
+      rebuilt = Rebuilt { car: batch[i], stays: filled, open, disputed: trips.disputed(seen[i].1) }
+      if not @has_rows(rebuilt) { stale.push(rebuilt) }
+    }
+  }
+
+  stale
+}
+
+fn Parking.has_rows(self, rebuilt: Rebuilt) -> Bool {
+  @stays.all().under(rebuilt.car).values() == rebuilt.stays
+    and @open_stays.all().under(rebuilt.car).values() == rebuilt.open
+    and @disputed_trips.all().under(rebuilt.car).values() == rebuilt.disputed
 }
 
 pub fn Parking.keeps_reports_of(self, before: Parking) -> Bool {
@@ -496,12 +512,17 @@ pub fn Parking.double_reads(self, car: Car) -> Map<Text, Text> {
   found
 }
 
-pub fn Parking.rebuild(edit self, car: CarKey) {
+fn Parking.rebuild(edit self, car: CarKey) {
   sightings = @counted(car)
   (filled, open) = gaps.rebuild(sightings, car.1, @sweeps)
-  replace_rows(edit @stays, car, filled)
-  replace_rows(edit @open_stays, car, open)
-  replace_rows(edit @disputed_trips, car, trips.disputed(sightings))
+  @put_rows(Rebuilt { car, stays: filled, open, disputed: trips.disputed(sightings) })
+}
+
+// Neither the car's reports nor the sweeps may have changed since its rows were worked out.
+pub fn Parking.put_rows(edit self, rebuilt: Rebuilt) {
+  replace_rows(edit @stays, rebuilt.car, rebuilt.stays)
+  replace_rows(edit @open_stays, rebuilt.car, rebuilt.open)
+  replace_rows(edit @disputed_trips, rebuilt.car, rebuilt.disputed)
 }
 
 // Only writes the rows that differ.

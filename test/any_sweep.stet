@@ -14,7 +14,7 @@ const nights = 120
 
 // A change takes about a tenth of a second, so this leaves room for a busy machine.
 const time_for_a_change = 3s
-const time_to_start = 20s
+const time_to_start = 5s
 
 // The first sweep is on night 1.
 data Lot { api: web.Client, night_zero: Moment }
