@@ -19,8 +19,10 @@ import ./trips { Trip }
 const max_ahead = 5m
 const max_delay = 24h * 366
 
-// At startup, the sweeps are read once for this many cars, whose reports are held in memory.
+// One pass over the sweeps serves this many, which are held in memory meanwhile: cars with all of
+// their reports at startup, and rows within a request's limit.
 const cars_per_pass = 10_000
+const rows_per_pass = 50_000
 
 // These keep the work of one request small enough to finish.
 pub data Limits {
@@ -355,16 +357,21 @@ fn Parking.refill_for(edit self, key: SweepKey, plates: Set<Text>) {
     .filter(((_, plate, _)) => affects_all or plates.has(plate))
 
   for way in Way.all {
-    ends = @open_ends(affected, way).filter(it => it.search.covers(at))
-    earlier = ends.map(it => (it.search, it.reached()))
-    moved = @fill(ends, trails.follow_again(earlier, lot, way, at, @sweeps))
-    if way is :backward { continue }
-
-    // A car's next stay, in any lot, may begin no earlier than that one now ends.
-    next =
-      @open_ends(moved.map(((airline, plate, number)) => (airline, plate, number + 1)), :backward)
-    _ = @fill(next, trails.follow(next.map(it => it.search), @sweeps))
+    for batch in affected.chunks(rows_per_pass) { @refill(batch, lot, way, at) }
   }
+}
+
+// Brings one end of each of these open stays up to date, where the lot's sweeps changed at `at`.
+fn Parking.refill(edit self, keys: [RowKey], lot: Str, way: Way, at: Moment) {
+  ends = @open_ends(keys, way).filter(it => it.search.covers(at))
+  earlier = ends.map(it => (it.search, it.reached()))
+  moved = @fill(ends, trails.follow_again(earlier, lot, way, at, @sweeps))
+  if way is :backward { return }
+
+  // A car's next stay, in any lot, may begin no earlier than that one now ends.
+  next_keys = moved.map(((airline, plate, number)) => (airline, plate, number + 1))
+  next = @open_ends(next_keys, :backward)
+  _ = @fill(next, trails.follow(next.map(it => it.search), @sweeps))
 }
 
 // An end of a stay that no gate saw. `key` is that of `open`, and `stay` is as it's stored.
