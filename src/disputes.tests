@@ -1,7 +1,8 @@
-import json
-import server/scenarios
+import json { Json }
+import server/scenarios { kill, start }
 import ./scene {
-  add_airline, issue_bill, key_for, operator, report, set_no_spaces, total_cents, with_airport,
+  add_airline, issue_bill, key_for, operator, report, set_no_spaces, sweep, total_cents,
+  with_airport,
 }
 
 with scenarios
@@ -138,6 +139,101 @@ test "the list has the same callers and failures as the statement" {
       statement = caller.get("/airlines/{airline}/statements/{month}")
       expect reply.status() == status and statement.status() == status
       if status != 200 { expect reply.body == statement.body }
+    }
+  })
+}
+
+// Sweeps north at 02:00 on a day of February, and returns the sweep's id.
+fn swept(day: Int, plates: [Text]) -> Text {
+  sweep("02-{day.zero_pad(2)}T02:00", plates).text_at("id")
+}
+
+data Missed is Json { missed_at: Text = "never" }
+data AllMissed is Json { trips: List<Missed> }
+
+// When the sweeps missed each of the month's disputed trips.
+fn missed_in(month: Str = "2027-02") -> List<Text> {
+  json.decode<AllMissed>(operator().get("/airlines/kite/disputed-trips/{month}").body).trips
+    .map(it => it.missed_at)
+}
+
+fn sweep_while_a1_is_away() {
+  for day in 2..=28 {
+    _ = swept(day, if day is 2 | 3 | 27 | 28 { ["A1"] } else { [] })
+  }
+}
+
+test "sweeps that miss a car for weeks dispute its trip, and a check then cuts its charge" {
+  are_sweeps_first = each(true, false)
+  with_airport(() => {
+    set_no_spaces()
+    if are_sweeps_first { sweep_while_a1_is_away() }
+    _ = saw("entry", "A1", 1)
+    _ = saw("exit", "A1", 28)
+    if not are_sweeps_first { sweep_while_a1_is_away() }
+
+    for _ in 0..2 {
+      car = operator().get("/airlines/kite/cars/A1")
+      expect car.int_at("stays.size") == 1 and car.json_at("stays.0.flags") == "[]"
+      expect february() == "ready 1" and total_cents("2027-02") == 64_800
+      expect operator().get("/airlines/kite/disputed-trips/2027-02").body
+        == `{"trips":[{"plate":"A1","lot":"north",`
+          + `"entry":"2027-02-01T08:00:00.000Z","exit":"2027-02-28T08:00:00.000Z",`
+          + `"reports":[],"missed_at":"2027-02-04T02:00:00.000Z"}]}`
+      kill()
+      start([])
+    }
+
+    check = report("absent", "A1", "02-04T02:00").text_at("id")
+    expect total_cents("2027-02") == 7_200 and listed() == "A1 north 1-28 {check}"
+    expect missed_in() == ["2027-02-04T02:00:00.000Z"]
+  })
+}
+
+test "late and withdrawn sweeps dispute a trip and clear it, and its bill stands" {
+  with_airport(() => {
+    set_no_spaces()
+    _ = saw("entry", "B1", 1)
+    _ = saw("exit", "B1", 9)
+    ids = List.filled_by(8, i => swept(i + 2, if i + 2 is 4 | 6 { [] } else { ["B1"] }))
+    expect february() == "ready 0" and issue_bill("2027-02").int_at("total_cents") == 19_200
+
+    expect operator().delete("/lots/north/sweeps/{ids[3]}").status() == 204
+    expect february() == "billed 1" and missed_in() == ["2027-02-04T02:00:00.000Z"]
+    _ = swept(6, ["B1"])
+    expect february() == "billed 0" and missed_in().is_empty()
+    _ = sweep("02-04T03:00", [])
+    expect february() == "billed 1" and missed_in() == ["2027-02-04T02:00:00.000Z"]
+    _ = sweep("02-04T02:30", ["B1"])
+    expect february() == "billed 0" and missed_in().is_empty()
+  })
+}
+
+test "sweeps at a trip's ends, in another lot or in parts don't make two that miss it" {
+  with_airport(() => {
+    set_no_spaces()
+    _ = saw("entry", "C1", 1)
+    _ = saw("exit", "C1", 3)
+    for at in ["02-01T08:00", "02-02T02:00", "02-03T08:00"] { _ = sweep(at, []) }
+    _ = swept(2, ["ZZ9"])
+    for at in ["02-02T09:00", "02-02T10:00"] { _ = sweep(at, [], "field") }
+    expect february() == "ready 0" and listed() == ""
+
+    check = saw("absent", "C1", 2)
+    expect listed() == "C1 north 1-3 {check}" and missed_in() == ["never"]
+  })
+}
+
+test "a trip that sweeps dispute is listed and counted in each of its months" {
+  with_airport(() => {
+    set_no_spaces()
+    _ = report("entry", "D1", "01-20T08:00")
+    _ = saw("exit", "D1", 2)
+    for at in ["01-21T02:00", "01-22T02:00"] { _ = sweep(at, []) }
+    months = operator().get("/airlines/kite/bills")
+    for back, month in ["2027-02", "2027-01"] {
+      expect missed_in(month) == ["2027-01-21T02:00:00.000Z"]
+      expect months.int_at("months.{back + 1}.disputed_trips") == 1
     }
   })
 }
