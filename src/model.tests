@@ -7,7 +7,8 @@ import ./contract { Terms, Zone }
 import ./double_model { expected_doubles }
 import ./gap_model { SentSweep, expected_filled }
 import ./stays { Sighting, Stay }
-import ./trip_model { disputes, expected_disputed }
+import ./trips { Trip }
+import ./trip_model { disputes, expected_missed_at, expected_trips }
 
 // The model knows January, February and March of 2027, as months 0 to 2.
 pub const month_count = 3
@@ -81,6 +82,7 @@ pub data DisputedTrip is Json {
   entry: Moment,
   exit: Moment,
   reports: List<DisputingReport>,
+  missed_at: Moment?,
 }
 
 pub data ShownSweep is Json { id: Text, at: Moment, plates: Int, unmatched: List<Text> }
@@ -132,7 +134,7 @@ pub fn Airline.disputed_trips(self, month: Int) -> List<DisputedTrip> {
   var found = List<DisputedTrip>()
   for plate in Set.of(@reports.map(it => it.plate)) {
     counted = @counted(plate)
-    for trip in expected_disputed(counted.map(it => it.sighting)) {
+    for trip in expected_trips(counted.map(it => it.sighting)) {
       if trip.entry >= month_start(month + 1) or trip.exit < month_start(month) { continue }
       var reports = counted.filter(it => disputes(it.sighting, trip)).map(report => {
         Sighting { at, lot, seen } = report.sighting
@@ -140,7 +142,10 @@ pub fn Airline.disputed_trips(self, month: Int) -> List<DisputedTrip> {
       })
 
       reports.sort_by(it => (it.at, it.lot[..], it.seen[..]))
-      found.push(DisputedTrip { plate, lot: trip.lot, entry: trip.entry, exit: trip.exit, reports })
+      missed_at = expected_missed_at(plate, trip, @sweeps.values())
+      if reports.is_empty() and missed_at is none { continue }
+      Trip { lot, entry, exit } = trip
+      found.push(DisputedTrip { plate, lot, entry, exit, reports, missed_at })
     }
   }
 

@@ -8,6 +8,7 @@ import ./gap_model { SentSweep, expected_filled }
 import ./scene { issue_bill, operator, set_spaces, with_airport }
 import ./state { database, State }
 import ./stay_model { expected_stays }
+import ./trip_model { disputes, expected_missed_at, expected_trips }
 
 fn report_at(minute: Int, seen: stays.Seen) -> Report {
   at = Moment.epoch() + 1m * minute
@@ -215,6 +216,79 @@ test "after every report, sweep and withdrawal, in any order, the stays match th
   }
 
   expect parking.stale_cars().is_empty()
+}
+
+// Whether two standing sweeps in a row, in the middle of the stay, both leave the plate out.
+fn was_away(plate: Str, stay: Stay, sent: [SentSweep]) -> Bool {
+  during = sent.filter(
+    it => not it.is_withdrawn and it.lot == stay.lot and stay.began < it.at < stay.last_seen
+  )
+  missed =
+    during.map(it => it.at).filter(at => not during.any(it => it.at == at and it.plates.has(plate)))
+  missed.any(one => missed.any(next => one < next and not during.any(it => one < it.at < next)))
+}
+
+// Most of these trips are whole, and have many sweeps in them. They cross the ends of two months.
+test "after every step, in any order, a month lists just the trips that a report or two sweeps dispute" (
+  seed: u32,
+) {
+  set_time_limit(120s)
+  var rng = random.new(seed), parking = Parking {}, sent = List<SentSweep>()
+  cars = [kites("A"), kites("B"), Car { ..kites("A"), airline: "lark" }]
+  for _ in 0..50 {
+    lot = ["north", "north", "field"][rng.below(3)]
+    at = Moment.epoch() + 24h * (1 + 5 * rng.below(14))
+    car = cars[rng.below(cars.size)]
+    match rng.below(12) {
+      0 | 1 => for (seen, time) in [
+        (stays.Seen.entry, at),
+        (stays.Seen.exit, at + 24h * 5 * rng.below(9)),
+      ] {
+        parking =
+          parking.given(car, Sighting { at: time, lot, seen }, Limits {}) else panic("there's room")
+      }
+      2 => {
+        sighting = Sighting { at, lot, seen: stays.Seen.all[rng.below(4)] }
+        parking = parking.given(car, sighting, Limits {}) else panic("there's room")
+      }
+      3 => if rng.choice(parking.reports_of(car)) is some((id, _)) { parking.withdraw(car, id, at) }
+      4 | 5 => if not sent.is_empty() {
+        id = rng.below(sent.size)
+        sent[id].is_withdrawn = true
+        parking.withdraw_sweep(sent[id].lot, "{id}", at)
+      }
+      else => {
+        plates: List<Text> = ["A", "B"]
+        sent.push(SentSweep { lot, at, plates: plates.filter(_ => rng.below(2) == 0) })
+        parking.sweep(sent[sent.size - 1], sent.size - 1)
+      }
+    }
+
+    for it in cars { parking.check_disputed(it, sent) }
+  }
+
+  expect parking.stale_cars().is_empty()
+}
+
+fn Parking.check_disputed(self, car: Car, sent: [SentSweep]) {
+  plate = car.plate.text()
+  counted = expected_counted(@standing(car.key()))
+  disputed = expected_trips(counted).filter(trip => {
+    counted.any(it => disputes(it, trip)) or expected_missed_at(plate, trip, sent) is not none
+  })
+
+  for month in month_of(Moment.epoch()).through(month_of(first_of_may)) {
+    listed = @disputed_in(car.airline, month).filter(it => it.0 == plate).map(it => it.1)
+    expect listed.sorted_by(it => (it.exit, it.lot[..]))
+      == disputed.filter(it => month_of(it.entry) <= month <= month_of(it.exit))
+  }
+
+  // This doesn't use the model, which would share a gap in the rule: nobody is billed for a time
+  // when sweeps show that the car was away, with neither a flag nor a disputed trip to warn them.
+  for stay in @stays_of(car).filter(it => it.flags().is_empty() and was_away(plate, it, sent)) {
+    whole = Trip { lot: stay.lot, entry: stay.began, exit: stay.last_seen }
+    expect @disputed_in(car.airline, month_of(stay.began)).has((plate, whole))
+  }
 }
 
 test "a sweep isn't held to the limits, but a report is judged by the stays as filled in" {
