@@ -11,12 +11,12 @@ None.
 4. A stay with no exit is flagged before it's billed, and is billed only for as long as the car was
    seen.
 5. The same gate events, lot checks and sweeps give the same stays, however late, often or out of
-   order they arrive. Sending any of them again never changes a stay.
+   order they arrive, and after a restart. Sending any of them again never changes a stay.
 6. Nobody is charged twice: an issued bill never changes, and a month's bills add up to its latest
    total.
 7. An airline's manager sees only that airline's cars and bills, and can change nothing.
-8. A month's list has every disputed trip of that airline once, and nothing else, in whatever order
-   the reports arrived.
+8. A month's list has every trip of that airline that a report or two sweeps dispute, once, and nothing
+   else, in whatever order they arrived or were withdrawn.
 9. A sweep never adds or removes a stay, moves an end that a gate reported, or makes a car's stays
    overlap.
 10. A sweep moves an end only outward, and only to a standing sweep of that lot that lists the plate.
@@ -51,6 +51,9 @@ None.
   lot strictly between. It's disputed by an absent in that lot, or an entry, exit or present in
   another, strictly between the two, and by an entry to another lot at the very moment of its own.
   Withdrawn reports count for nothing.
+- A trip is also disputed if two standing sweeps of its lot in a row, both strictly between its entry
+  and exit, don't list the plate. Its `missed_at` is the first sweep of the earliest such pair. That
+  changes no stay or charge.
 - A stray gate event in a trip's own lot doesn't dispute it, and isn't listed, though it can cut the
   charge. Only the stays' flags show it.
 - A disputed trip is listed in each month from its entry's to its exit's, and doesn't hold up a bill.
@@ -93,7 +96,7 @@ None.
     moves `began` to its time. Stop at two in a row that don't. Use only sweeps strictly after the
     previous stay's `last_seen`, as filled in, and strictly after every absent of that car in that lot
     that's earlier than the stay.
-- Sweeps aren't among a car's reports, dispute no trip, and aren't held to the limits on reports or
-  stays. Those limits judge a report by the stays as filled in.
+- Sweeps aren't among a car's reports, and aren't held to the limits on reports or stays. Those limits
+  judge a report by the stays as filled in.
 - A sweep's plate is unmatched if no airline's car with that plate has a stay in that lot at that
   time, on what's known now. A stay runs from `began` through `last_seen`, or onward if still parked.

@@ -1,4 +1,4 @@
-// The route that lists a month's disputed trips, so that mistaken reports can be withdrawn.
+// The route that lists a month's disputed trips, so that they can be settled.
 import json { Json }
 import time { YearMonth }
 import server/http { Request }
@@ -7,7 +7,7 @@ import ./access { Manager }
 import ./bills
 import ./state { database }
 import ./stays { Seen, Sighting }
-import ./trips { Trip }
+import ./trips { JudgedTrip }
 
 pub fn add_routes(edit router: http.Router<Text>) {
   // Every trip of the largest month may be disputed.
@@ -24,6 +24,7 @@ data TripReply is Json {
   entry: Moment,
   exit: Moment,
   reports: List<ReportReply>,
+  missed_at: Moment?,
 }
 
 data TripsReply is Json { trips: List<TripReply> }
@@ -35,9 +36,14 @@ fn list(manager: Manager, request: Request, month: YearMonth) -> TripsReply {
 
     var found = List<TripReply>()
     for plate, rows in state.parking.disputed_in(manager.airline, month).group_by(it => it.0) {
-      var reports = state.parking.counted_reports((manager.airline, plate))
+      // Two sweeps can dispute a trip of every car, whose reports then needn't be read.
+      var reports = List<(Text, Sighting)>()
+      if rows.any(((_, it)) => it.is_contradicted) {
+        reports = state.parking.counted_reports((manager.airline, plate))
+      }
+
       reports.sort_by(((_, it)) => (it.at, it.lot[..], it.seen.name))
-      for (_, trip) in rows { found.push(describe(plate, trip, reports)) }
+      for (_, judged) in rows { found.push(describe(plate, judged, reports)) }
     }
 
     found.sort_by(it => (it.entry, it.plate[..], it.lot[..]))
@@ -46,10 +52,11 @@ fn list(manager: Manager, request: Request, month: YearMonth) -> TripsReply {
 }
 
 // `by_time` has the car's reports that count, with their ids, in the order that they're shown.
-fn describe(plate: Str, trip: Trip, by_time: [(Text, Sighting)]) -> TripReply {
+fn describe(plate: Str, judged: JudgedTrip, by_time: [(Text, Sighting)]) -> TripReply {
+  JudgedTrip { trip, missed_at, .. } = judged
   reports = trip
     .part_of(by_time, ((_, it)) => it.at)
     .filter(((_, it)) => trip.is_disputed_by(it))
     .map(((id, it)) => ReportReply { id, at: it.at, lot: it.lot, seen: it.seen })
-  TripReply { plate, lot: trip.lot, entry: trip.entry, exit: trip.exit, reports }
+  TripReply { plate, lot: trip.lot, entry: trip.entry, exit: trip.exit, reports, missed_at }
 }

@@ -71,6 +71,24 @@ test "when sweeps race with a gate event and a withdrawal, each counts once" {
   })
 }
 
+test "when sweeps race with a trip's exit and a withdrawal, the two that stand dispute it" {
+  with_airport(() => {
+    set_spaces("2027-02", 0)
+    _ = report("entry", "A", "02-01T08:00")
+    mistake = sweep("02-03T02:00", ["A"]).text_at("id")
+    _ = simulate(only: [], () => tasks.map_index(4, i => match i {
+      0 => sweep("02-02T02:00", [])
+      1 => sweep("02-04T02:00", [])
+      2 => report("exit", "A", "02-05T08:00")
+      else => operator().delete("/lots/north/sweeps/{mistake}")
+    }))
+
+    listed = operator().get("/airlines/kite/disputed-trips/2027-02")
+    expect listed.int_at("trips.size") == 1
+    expect listed.text_at("trips.0.missed_at") == "2027-02-02T02:00:00.000Z"
+  })
+}
+
 test "whatever fails, a sweep is saved along with all that it fills in, or not at all" {
   with_airport(() => {
     set_spaces("2027-02", 0)

@@ -1,4 +1,4 @@
-// What has been reported about each car and each lot, and the stays and disputed trips that follow
+// What has been reported about each car and each lot, and the stays and trips that follow
 // from it. The tables are private, so those are rebuilt whenever the reports or the sweeps change.
 import error
 import time { YearMonth }
@@ -12,7 +12,7 @@ import ./names { Plate }
 import ./stays { Sighting, Stay }
 import ./sweep { Sweep, SweepKey, Sweeps, Way }
 import ./trails { Search, Trails }
-import ./trips { Trip }
+import ./trips { JudgedTrip }
 
 // How far a gate's clock may run ahead, and how late it may report. A time outside these comes from
 // a wrong clock, and could bill a car for years.
@@ -39,7 +39,7 @@ pub data Report { sighting: Sighting, by: Text, received: Moment, withdrawn: Mom
 // the airline and the plate
 pub type CarKey = (Text, Text)
 
-// the airline, the plate, and the position among the car's stays, open stays or disputed trips
+// the airline, the plate, and the position among the car's stays, open stays or trips
 pub type RowKey = (Text, Text, Int)
 
 data StayIndexes {
@@ -82,23 +82,28 @@ StayIndexes is store.Indexes<RowKey, Stay> {
 }
 
 data TripIndexes {
-  month: store.Index<(Text, YearMonth)>,  // by airline, and each month that the trip touches
+  disputed: store.Index<(Text, YearMonth)>,  // by airline, and each month that the trip touches
+  ongoing: store.Index<(Text, YearMonth, Moment)>,  // by lot, each of those months, and exit
 }
 
-TripIndexes is store.Indexes<RowKey, Trip> {
-  fn add_keys(edit self, key: RowKey, trip: Trip) {
+TripIndexes is store.Indexes<RowKey, JudgedTrip> {
+  fn add_keys(edit self, key: RowKey, judged: JudgedTrip) {
     claim every entry: (Text, YearMonth) {
-      @month.has(entry) == ((old @month).has(entry) or is_listed((key, trip), entry.0, entry.1))
+      @disputed.has(entry)
+        == ((old @disputed).has(entry) or is_listed((key, judged), entry.0, entry.1))
     }
 
+    trip = judged.trip
     months = calendar.months_between(month_of(trip.entry), month_of(trip.exit))
     for done, month in months {
       invariant every entry: (Text, YearMonth) {
-        @month.has(entry)
-          == ((old @month).has(entry) or (entry.0 == key.0 and months[..done].has(entry.1)))
+        @disputed.has(entry)
+          == ((old @disputed).has(entry)
+            or (judged.is_disputed() and entry.0 == key.0 and months[..done].has(entry.1)))
       }
 
-      @month.add((key.0, month))
+      @ongoing.add((trip.lot, month, trip.exit))
+      if judged.is_disputed() { @disputed.add((key.0, month)) }
     }
   }
 }
@@ -117,8 +122,9 @@ pub type Parking {
   reports: store.Table<(Text, Text, Text), Report> = store.Table(),  // by airline, plate and id
   stays: store.Table<RowKey, Stay, store.InMemory, StayIndexes> = store.Table(),
 
-  // These are kept so that listing a month needn't read every report that its airline ever had.
-  disputed_trips: store.Table<RowKey, Trip, store.InMemory, TripIndexes> = store.Table(),
+  // These are kept so that listing a month needn't read every report and sweep. A late sweep may
+  // dispute any trip, so they're all here.
+  trips: store.Table<RowKey, JudgedTrip, store.InMemory, TripIndexes> = store.Table(),
 
   pub readonly sweeps: Sweeps = Sweeps(),
 
@@ -126,7 +132,7 @@ pub type Parking {
   open_stays: store.Table<RowKey, OpenStay, store.InMemory, OpenIndexes> = store.Table(),
 }
 
-pub Parking is store.Tables
+pub Parking is store.Tables { removed = ["disputed_trips"] }
 
 pub fn Parking.new() -> Parking { Parking {} }
 
@@ -210,30 +216,27 @@ pub fn Parking.parked_in(self, lot: Str) -> List<(Text, Text, Stay)> {
 }
 
 // Returns the airline's disputed trips that are at least partly in the month, each with its plate.
-pub fn Parking.disputed_in(self, airline: Str, month: YearMonth) -> List<(Text, Trip)> {
+pub fn Parking.disputed_in(self, airline: Str, month: YearMonth) -> List<(Text, JudgedTrip)> {
   claim is_permutation(
     result,
-    @disputed_trips.entries()
-      .filter(row => is_listed(row, airline, month))
-      .map(row => (row.0.1, row.1)),
+    @trips.entries().filter(row => is_listed(row, airline, month)).map(row => (row.0.1, row.1)),
   )
 
-  rows = @disputed_trips.all_with_key(it => it.month, (airline, month)).to_list()
+  rows = @trips.all_with_key(it => it.disputed, (airline, month)).to_list()
 
-  proof lookups.finds_each_once(
-    rows,
-    @disputed_trips.entries(),
-    row => is_listed(row, airline, month),
-  )
+  proof lookups.finds_each_once(rows, @trips.entries(), row => is_listed(row, airline, month))
   rows.map((((_, plate, _), trip)) => (plate, trip))
 }
 
-spec fn is_listed(row: (RowKey, Trip), airline: Str, month: YearMonth) -> Bool {
-  row.0.0 == airline and month_of(row.1.entry) <= month <= month_of(row.1.exit)
+spec fn is_listed(row: (RowKey, JudgedTrip), airline: Str, month: YearMonth) -> Bool {
+  JudgedTrip { trip, is_contradicted, missed_at } = row.1
+  row.0.0 == airline
+    and (is_contradicted or missed_at is not none)
+    and month_of(trip.entry) <= month <= month_of(trip.exit)
 }
 
 pub fn Parking.count_disputed_in(self, airline: Str, month: YearMonth) -> Int {
-  @disputed_trips.count_by(it => it.month, (airline, month))
+  @trips.count_by(it => it.disputed, (airline, month))
 }
 
 // Returns the id of the report of this very sighting, if there has been one.
@@ -266,7 +269,7 @@ pub fn Parking.add(edit self, car: Car, id: Str, report: Report, limits: Limits 
   }
 
   claim if succeeds {
-    @has_trips_from(old self, car.key(), trips.disputed(@counted(car.key())))
+    @has_trips_from(old self, car.key(), trips.judge(@counted(car.key())))
   }
 
   check_time(report.sighting.at, report.received)
@@ -313,7 +316,7 @@ pub fn Parking.withdraw(edit self, car: Car, id: Str, now: Moment) {
   }
 
   claim if succeeds {
-    @has_trips_from(old self, car.key(), trips.disputed(@counted(car.key())))
+    @has_trips_from(old self, car.key(), trips.judge(@counted(car.key())))
   }
 
   is_found = @reports.update((car.airline, "{car.plate}", id), report => {
@@ -330,7 +333,7 @@ pub fn Parking.add_sweep(edit self, key: SweepKey, sweep: Sweep) {
 
   check_time(key.1, sweep.received)
   @sweeps.add(key, sweep)
-  @refill_for(key, sweep.plates)
+  @catch_up_with(key, sweep.plates)
 }
 
 // Fails with 404 if the lot has no such sweep.
@@ -338,26 +341,41 @@ pub fn Parking.withdraw_sweep(edit self, lot: Str, id: Str, now: Moment) {
   claim @has_same_cars_as(old self)
 
   (key, sweep) = @sweeps.withdraw(lot, id, now)
-  @refill_for(key, sweep.plates)
+  @catch_up_with(key, sweep.plates)
 }
 
-// Brings the stays up to date with a sweep that was just added or withdrawn.
-fn Parking.refill_for(edit self, key: SweepKey, plates: Set<Text>) {
+// Brings the stays and trips up to date with a sweep that was just added or withdrawn.
+fn Parking.catch_up_with(edit self, key: SweepKey, plates: Set<Text>) {
   claim @has_same_cars_as(old self) and identical(@sweeps, old @sweeps)
 
   (lot, at, _) = key
+  month = month_of(at)
+  var open = @open_stays.all_by(it => it.until).under(lot).after((lot, at)).keys()
+  var ongoing = @trips.all_by(it => it.ongoing).under((lot, month)).after((lot, month, at)).keys()
 
   // Leaving a plate out counts too, unless the sweep's other parts make that no news.
-  affects_all = not @sweeps.has_other_parts(key)
-  affected = @open_stays
-    .all_by(it => it.until)
-    .under(lot)
-    .after((lot, at))
-    .keys()
-    .filter(((_, plate, _)) => affects_all or plates.has(plate))
+  if @sweeps.has_other_parts(key) {
+    open.retain(((_, plate, _)) => plates.has(plate))
+    ongoing.retain(((_, plate, _)) => plates.has(plate))
+  }
 
-  for way in Way.all {
-    for batch in affected.chunks(rows_per_pass) { @refill(batch, lot, way, at) }
+  for way in [Way.forward, :backward] {
+    for batch in open.chunks(rows_per_pass) { @refill(batch, lot, way, at) }
+  }
+
+  for batch in ongoing.chunks(rows_per_pass) { @rejudge(batch, lot, at) }
+}
+
+// Brings these trips up to date, where the lot's sweeps changed at `at`.
+fn Parking.rejudge(edit self, keys: [RowKey], lot: Str, at: Moment) {
+  rows = @trips.get_all(keys).filter(((_, it)) => it.trip.entry < at)
+  earlier = rows.map(((key, it)) => (it.trip.search(key.1), it.reached()))
+  found = trails.follow_again(earlier, lot, :forward, at, @sweeps)
+  for (key, was) in rows {
+    trail = found.get(was.trip.search(key.1)) else continue
+    if trail.lost_at() != was.missed_at {
+      @trips.put(key, JudgedTrip { ..was, missed_at: trail.lost_at() })
+    }
   }
 }
 
@@ -409,7 +427,7 @@ fn Parking.fill(edit self, ends: [OpenEnd], found: Trails) -> List<RowKey> {
 }
 
 // The rows that follow from a car's reports and from the sweeps.
-pub type Rebuilt { car: CarKey, stays: List<Stay>, open: List<OpenStay>, disputed: List<Trip> }
+pub type Rebuilt { car: CarKey, stays: List<Stay>, open: List<OpenStay>, trips: List<JudgedTrip> }
 
 // Returns the right rows for each car that was last rebuilt by a build that read its reports
 // differently.
@@ -422,20 +440,32 @@ pub fn Parking.stale_cars(self) -> List<Rebuilt> {
 
   var stale = List<Rebuilt>()
   for batch in cars.keys().chunks(cars_per_pass) {
-    seen = batch.map(car => (copy car.1, @counted(car)))
-    for i, (filled, open) in gaps.rebuild_all(seen, @sweeps) {
-      rebuilt = Rebuilt { car: batch[i], stays: filled, open, disputed: trips.disputed(seen[i].1) }
-      if not @has_rows(rebuilt) { stale.push(rebuilt) }
-    }
+    stale.append(@rebuilt_afresh(batch).filter(it => not @has_rows(it)))
   }
 
   stale
 }
 
+fn Parking.rebuilt_afresh(self, cars: [CarKey]) -> List<Rebuilt> {
+  seen = cars.map(car => (copy car.1, @counted(car)))
+  var rebuilt = List<Rebuilt>()
+  for i, (filled, open) in gaps.rebuild_all(seen, @sweeps) {
+    rebuilt.push(Rebuilt { car: cars[i], stays: filled, open, trips: trips.judge(seen[i].1) })
+  }
+
+  searches = rebuilt.flat_map(rows => rows.trips.map(it => it.trip.search(rows.car.1)))
+  found = trails.follow(searches, @sweeps)
+  for edit rows in rebuilt {
+    for edit it in rows.trips { it.missed_at = found[it.trip.search(rows.car.1)].lost_at() }
+  }
+
+  rebuilt
+}
+
 fn Parking.has_rows(self, rebuilt: Rebuilt) -> Bool {
   @stays.all().under(rebuilt.car).values() == rebuilt.stays
     and @open_stays.all().under(rebuilt.car).values() == rebuilt.open
-    and @disputed_trips.all().under(rebuilt.car).values() == rebuilt.disputed
+    and @trips.all().under(rebuilt.car).values() == rebuilt.trips
 }
 
 pub fn Parking.keeps_reports_of(self, before: Parking) -> Bool {
@@ -522,14 +552,26 @@ pub fn Parking.double_reads(self, car: Car) -> Map<Text, Text> {
 fn Parking.rebuild(edit self, car: CarKey) {
   sightings = @counted(car)
   (filled, open) = gaps.rebuild(sightings, car.1, @sweeps)
-  @put_rows(Rebuilt { car, stays: filled, open, disputed: trips.disputed(sightings) })
+  @put_rows(Rebuilt { car, stays: filled, open, trips: @with_misses(car, trips.judge(sightings)) })
+}
+
+// Says when the sweeps missed the car in each trip. Only a new trip is followed through them, since
+// a gate may be waiting, and the car may have years of trips.
+fn Parking.with_misses(self, car: CarKey, judged: [JudgedTrip]) -> List<JudgedTrip> {
+  known = Map.of(@trips.all().under(car).values(), it => (it.trip, it.missed_at))
+  searches = judged.filter(it => not known.has(it.trip)).map(it => it.trip.search(car.1))
+  found = trails.follow(searches, @sweeps)
+  judged.map(it => JudgedTrip {
+    ..it,
+    missed_at: known.get(it.trip) else found[it.trip.search(car.1)].lost_at(),
+  })
 }
 
 // Neither the car's reports nor the sweeps may have changed since its rows were worked out.
 pub fn Parking.put_rows(edit self, rebuilt: Rebuilt) {
   replace_rows(edit @stays, rebuilt.car, rebuilt.stays)
   replace_rows(edit @open_stays, rebuilt.car, rebuilt.open)
-  replace_rows(edit @disputed_trips, rebuilt.car, rebuilt.disputed)
+  replace_rows(edit @trips, rebuilt.car, rebuilt.trips)
 }
 
 // Only writes the rows that differ.
@@ -579,17 +621,25 @@ spec fn Parking.has_stays_from(self, before: Parking, car: CarKey, rebuilt: [Sta
   }
 }
 
-// The same, for its disputed trips.
-spec fn Parking.has_trips_from(self, before: Parking, car: CarKey, rebuilt: [Trip]) -> Bool {
+// The same, for its trips and which of them a sighting disputes.
+spec fn Parking.has_trips_from(self, before: Parking, car: CarKey, rebuilt: [JudgedTrip]) -> Bool {
   every key: RowKey {
-    @disputed_trips.row(key)
-      == if (key.0, key.1) == car { rebuilt.get(key.2) } else { before.disputed_trips.row(key) }
+    if (key.0, key.1) == car {
+      are_alike(@trips.row(key), rebuilt.get(key.2))
+    } else {
+      @trips.row(key) == before.trips.row(key)
+    }
   }
 }
 
-// No stay was added or removed, and no report or disputed trip changed.
+// They differ at most in what the sweeps say.
+spec fn are_alike(one: JudgedTrip?, other: JudgedTrip?) -> Bool {
+  one?.trip == other?.trip and one?.is_contradicted == other?.is_contradicted
+}
+
+// No stay or trip was added or removed, and no report changed, nor which trips the reports dispute.
 spec fn Parking.has_same_cars_as(self, before: Parking) -> Bool {
   identical(@reports, before.reports)
-    and identical(@disputed_trips, before.disputed_trips)
+    and (every key: RowKey { are_alike(@trips.row(key), before.trips.row(key)) })
     and every key: RowKey { (@stays.row(key) is none) == (before.stays.row(key) is none) }
 }

@@ -273,21 +273,26 @@ test "after every step, in any order, a month lists just the trips that a report
 fn Parking.check_disputed(self, car: Car, sent: [SentSweep]) {
   plate = car.plate.text()
   counted = expected_counted(@standing(car.key()))
-  disputed = expected_trips(counted).filter(trip => {
-    counted.any(it => disputes(it, trip)) or expected_missed_at(plate, trip, sent) is not none
-  })
+  disputed = expected_trips(counted)
+    .map(trip => JudgedTrip {
+      trip,
+      is_contradicted: counted.any(it => disputes(it, trip)),
+      missed_at: expected_missed_at(plate, trip, sent),
+    })
+    .filter(it => it.is_contradicted or it.missed_at is not none)
 
   for month in month_of(Moment.epoch()).through(month_of(first_of_may)) {
     listed = @disputed_in(car.airline, month).filter(it => it.0 == plate).map(it => it.1)
-    expect listed.sorted_by(it => (it.exit, it.lot[..]))
-      == disputed.filter(it => month_of(it.entry) <= month <= month_of(it.exit))
+    expect listed
+      == disputed.filter(it => month_of(it.trip.entry) <= month <= month_of(it.trip.exit))
   }
 
   // This doesn't use the model, which would share a gap in the rule: nobody is billed for a time
   // when sweeps show that the car was away, with neither a flag nor a disputed trip to warn them.
   for stay in @stays_of(car).filter(it => it.flags().is_empty() and was_away(plate, it, sent)) {
-    whole = Trip { lot: stay.lot, entry: stay.began, exit: stay.last_seen }
-    expect @disputed_in(car.airline, month_of(stay.began)).has((plate, whole))
+    whole = trips.Trip { lot: stay.lot, entry: stay.began, exit: stay.last_seen }
+    expect @disputed_in(car.airline, month_of(stay.began))
+      .any(it => it.0 == plate and it.1.trip == whole)
   }
 }
 
@@ -347,11 +352,11 @@ fn change_while_stopped(change: fn(edit State)) {
 }
 
 // Restarts the server on stays that an older build might have saved for one of Kite's cars. That
-// build kept no disputed trips or open stays.
+// build kept no trips or open stays.
 fn restart_with_stays(plate: Str, saved: [Stay]) {
   change_while_stopped(state => {
     replace_rows(edit state.parking.stays, ("kite", plate), saved)
-    state.parking.disputed_trips.clear()
+    state.parking.trips.clear()
     state.parking.open_stays.clear()
   })
 }
@@ -380,6 +385,18 @@ test "a trip that was disputed under an older build is found at startup" with sc
 
     restart_with_stays("A", expected_stays(sightings))
     expect operator().get("/airlines/kite/bills").int_at("months.1.disputed_trips") == 1
+  })
+}
+
+test "a trip that sweeps missed under an older build is disputed at startup" with scenarios {
+  with_airport(() => {
+    set_spaces("2027-02", 0)
+    _ = scene.report("entry", "A", "02-01T08:00")
+    for at in ["02-02T02:00", "02-03T02:00"] { _ = scene.sweep(at, []) }
+    _ = scene.report("exit", "A", "02-04T08:00")
+    change_while_stopped(state => state.parking.trips.clear())
+    disputed = operator().get("/airlines/kite/disputed-trips/2027-02")
+    expect disputed.text_at("trips.0.missed_at") == "2027-02-02T02:00:00.000Z"
   })
 }
 

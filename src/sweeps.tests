@@ -156,7 +156,8 @@ test "sweeps fill in a missing exit, until the exit arrives" {
 
     _ = report("exit", "A1", on(8))
     expect stays_of("A1") == ["north {on(1)} {on(8)} exited []"]
-    expect total_cents("2027-02") == 16_800 and february("disputed_trips") == "0"
+    expect total_cents("2027-02") == 16_800
+    expect february("disputed_trips") == "1"  // by the sweeps of days 5 and 6
     expect unmatched_in("north") == ["", "", "", "", "", ""]
   })
 }

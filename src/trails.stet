@@ -14,6 +14,10 @@ pub fn Search.covers(self, at: Moment) -> Bool {
 // sweep after that, if any, and the plate is lost if the next one left it out too.
 pub data Trail { reached: Moment, missed_at: Moment? = none, is_lost: Bool = false }
 
+pub fn Trail.lost_at(self) -> Moment? {
+  if @is_lost { @missed_at } else { none }
+}
+
 fn Trail.pass(edit self, at: Moment, is_listed: Bool) {
   if is_listed {
     self = Trail { reached: at }

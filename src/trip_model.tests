@@ -18,13 +18,6 @@ pub fn expected_trips(sightings: [Sighting]) -> List<Trip> {
   found.sorted_by(it => (it.exit, it.lot[..]))
 }
 
-// The trips that a report disputes, by lot and then by time.
-pub fn expected_disputed(sightings: [Sighting]) -> List<Trip> {
-  expected_trips(sightings)
-    .filter(trip => sightings.any(it => disputes(it, trip)))
-    .sorted_by(it => (it.lot[..], it.entry))
-}
-
 // The time of the first of the earliest two sweeps in a row that dispute the trip.
 pub fn expected_missed_at(plate: Str, trip: Trip, sweeps: [SentSweep]) -> Moment? {
   during = sweeps.filter(it => {

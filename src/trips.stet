@@ -1,6 +1,8 @@
-// Finds the trips of one car that both gates saw, and that another sighting disputes. Such a
-// sighting can make the trip free, so the operator has to be able to find it.
+// Finds the trips of one car that both gates saw, and what disputes them. A stray sighting can make
+// a trip free, and one that sweeps dispute may be two trips, so the operator has to be able to find
+// it.
 import ./stays { Sighting }
+import ./trails { Search }
 
 // An entry to a lot and a later exit from it, with no gate event in that lot strictly between them.
 pub data Trip { lot: Text, entry: Moment, exit: Moment }
@@ -15,18 +17,39 @@ pub fn Trip.is_disputed_by(self, sighting: Sighting) -> Bool {
   }
 }
 
-// The sightings may be in any order, and may be repeated.
-pub fn disputed(sightings: [Sighting]) -> List<Trip> {
+// The search in which two sweeps in a row would dispute the trip, by losing its car.
+pub fn Trip.search(self, plate: Str) -> Search {
+  Search { plate, lot: @lot, way: :forward, start: @entry, end: @exit }
+}
+
+// A trip and what disputes it, if anything. `missed_at` is the first of the earliest two sweeps in
+// a row that left its car out.
+pub data JudgedTrip { trip: Trip, is_contradicted: Bool, missed_at: Moment? = none }
+
+pub fn JudgedTrip.is_disputed(self) -> Bool { @is_contradicted or @missed_at is not none }
+
+// How far the sweeps are known to have followed the car without losing it.
+pub fn JudgedTrip.reached(self) -> Moment { @missed_at.map(at => at - 1us) else @trip.exit }
+
+// Returns all of the trips, as the sightings alone judge them, with the latest last. The sightings
+// may be in any order, and may be repeated.
+pub fn judge(sightings: [Sighting]) -> List<JudgedTrip> {
   claim every trip: Trip {
-    result.has(trip)
-      == (is_trip(trip, sightings) and any it in sightings { trip.is_disputed_by(it) })
+    result.any(it => it.trip == trip) == is_trip(trip, sightings)
   }
 
-  claim result.strictly_sorted((a, b) => is_listed_before(a, b))
+  claim every judged in result {
+    judged.is_contradicted == any it in sightings { judged.trip.is_disputed_by(it) }
+  }
+
+  claim result.strictly_sorted(
+    (a, b) => (a.trip.exit, a.trip.lot[..]) < (b.trip.exit, b.trip.lot[..])
+  )
 
   by_time = sightings.sorted_by(it => it.at)
-  trips_in(sightings).filter(trip => {
-    trip.part_of(by_time, it => it.at).any(it => trip.is_disputed_by(it))
+  trips_in(sightings).sorted_by(it => (it.exit, it.lot[..])).map(trip => JudgedTrip {
+    trip,
+    is_contradicted: trip.part_of(by_time, it => it.at).any(it => trip.is_disputed_by(it)),
   })
 }
 

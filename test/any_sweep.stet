@@ -3,6 +3,7 @@
 // may keep them waiting for long. The parts are small, so following the cars one at a time would
 // take as long here as in a far larger lot.
 import exec
+import json { Json }
 import tasks
 import web
 import ./airport { report, start }
@@ -15,6 +16,9 @@ const nights = 120
 // A change takes about a tenth of a second, so this leaves room for a busy machine.
 const time_for_a_change = 3s
 const time_to_start = 5s
+
+data Trip is Json { plate: Text }
+data Disputed is Json { trips: List<Trip> }
 
 // The first sweep is on night 1.
 data Lot { api: web.Client, night_zero: Moment }
@@ -34,7 +38,7 @@ fn Lot.withdraw(self, id: Str) {
 
 // Of each three cars, the gates missed the first's exit and the second's entry. `gap` is the night
 // that two empty sweeps follow, if any do.
-fn Lot.check_stays(self, gap: Int?) {
+fn Lot.check_cars(self, gap: Int?) {
   (entry, exit) = (@night(0), @night(nights + 1))
   expected = [(entry, @night(gap else nights)), (@night((gap else 0) + 1), exit), (entry, exit)]
 
@@ -42,6 +46,12 @@ fn Lot.check_stays(self, gap: Int?) {
     if stays_of(@api, car).map(it => (it.began, it.last_seen)) != [expected[car % 3]] {
       panic("a stay is wrong")
     }
+  }
+
+  // The third's trip is whole, so a gap disputes it.
+  disputed = @api.get("/airlines/kite/disputed-trips/{last_month()}").parse_json<Disputed>().trips
+  if disputed.size != (if gap is none { 0 } else { cars / 3 }) {
+    panic("the disputed trips are wrong")
   }
 }
 
@@ -72,16 +82,16 @@ fn main() {
   }
 
   for night in [0, nights / 2, nights] {
-    lot.check_stays(none)
+    lot.check_cars(none)
     at = lot.night(night) + 2h
     [first, second] = lot.add_gap(at)
-    lot.check_stays(night)
+    lot.check_cars(night)
     late = lot.sweep(at, parts[0])
     for id in [late, first, second] { lot.withdraw(id) }
   }
 
   _ = exec.stop(server, :kill, 0s)
   server = in_under(time_to_start, "starting again", () => start())
-  lot.check_stays(none)
+  lot.check_cars(none)
   if exec.stop(server, :term, 10s) is not :exited(0) { panic("the server didn't stop cleanly") }
 }
