@@ -1,5 +1,5 @@
-import server/scenarios
-import ./scene { operator, with_server }
+import server/scenarios { kill, start }
+import ./scene { add_airline, key_for, operator, with_server }
 
 with scenarios
 
@@ -25,5 +25,47 @@ test "an airline's contract lists its terms by month" {
     expect shown.text_at("contract.0.from_month") == "2027-03"
     expect shown.json_at("contract.0.terms") == terms
     expect shown.int_at("contract.1.terms.spaces") == 7
+  })
+}
+
+fn set_larks_spaces(month: Str, spaces: Int) {
+  body = terms.replace(":2,", ":{spaces},").replace(":9,", ":9000,")
+  expect operator().put("/airlines/lark/contract/{month}", body).status() == 200
+}
+
+test "once a month's terms are removed, those before them run on, and its bill is outdated" {
+  with_server(() => {
+    add_airline("lark")
+    for (month, spaces) in [("2026-12", 10), ("2027-02", 99), ("2027-02", 10), ("2027-01", 20)] {
+      set_larks_spaces(month, spaces)
+    }
+
+    bills = "/airlines/lark/bills"
+    expect operator().post("{bills}/2027-02", "").int_at("total_cents") == 90_000
+    first_bill = operator().get("{bills}/2027-02").body
+
+    expect key_for("manager", "lark").delete("/airlines/lark/contract/2027-02").status() == 403
+    expect operator().delete("/airlines/lark/contract/2027-02").status() == 204
+    for _ in 0..2 {
+      expect operator().get("/airlines/lark").int_at("contract.size") == 2
+      expect operator().get(bills).text_at("months.1.status") == "outdated"
+      kill()
+      start([])
+    }
+
+    revised = operator().post("{bills}/2027-02", "")
+    expect revised.int_at("revision") == 2 and revised.int_at("total_cents") == 180_000
+    expect revised.int_at("due_cents") == 90_000
+    expect operator().get("{bills}/2027-02?revision=1").body == first_bill
+
+    for path in [
+      "lark/contract/2027-02", "lark/contract/2026-11", "lark/contract/2027-13",
+      "wren/contract/2027-01",
+    ] {
+      expect operator().delete("/airlines/{path}").status() == 404
+    }
+
+    refused = operator().delete("/airlines/lark/contract/2026-12")
+    expect refused.status() == 409 and refused.text_at("error") == "first_terms"
   })
 }
