@@ -1,6 +1,6 @@
 // Plays drawn histories on the server and on the model in model.tests, and compares their replies.
 // Events go missing, come late, come again and are read twice, lots are checked and swept, reports
-// and sweeps are withdrawn, and months are billed in between.
+// and sweeps are withdrawn, terms are set and removed, and months are billed in between.
 import json { Json }
 import random { Rng }
 import server/scenarios { Reply, TestClient, kill, start }
@@ -41,6 +41,17 @@ fn set_terms(edit airline: Airline, month: Int, edit rng: Rng) {
   path = "/airlines/{airline.name}/contract/2027-0{month + 1}"
   expect operator().put(path, json.encode(terms)).status() == 200
   airline.terms[month] = terms
+}
+
+fn remove_terms(edit airline: Airline, month: Int) {
+  reply = operator().delete("/airlines/{airline.name}/contract/2027-0{month + 1}")
+  if month == 0 {
+    expect reply.status() == 409 and reply.text_at("error") == "first_terms"
+    return
+  }
+
+  expect reply.status() == if airline.terms.has(month) { 204 } else { 404 }
+  airline.terms.swap_remove(month)
 }
 
 fn send(edit airline: Airline, plate: Str, sighting: Sighting) {
@@ -95,7 +106,15 @@ fn sweep_a_lot(edit airlines: List<Airline>, edit rng: Rng) {
   for edit airline in airlines { airline.sweeps = sweeps }
 }
 
-type Step = trip | sighting | repeat | second_read | withdrawal | new_terms | billing
+type Step =
+  | trip
+  | sighting
+  | repeat
+  | second_read
+  | withdrawal
+  | new_terms
+  | removed_terms
+  | billing
 
 const step_mix: [Step] = [
   :trip,
@@ -111,6 +130,8 @@ const step_mix: [Step] = [
   :withdrawal,
   :withdrawal,
   :new_terms,
+  :new_terms,
+  :removed_terms,
   :billing,
   :billing,
   :billing,
@@ -149,6 +170,7 @@ fn take_step(edit airline: Airline, edit rng: Rng) {
       mistake.is_withdrawn = true
     }
     :new_terms => set_terms(edit airline, rng.below(month_count), edit rng)
+    :removed_terms => remove_terms(edit airline, rng.below(month_count))
     :billing => {
       month = pick(edit rng, [0, 0, 1, 1, 2])
       if airline.status(month) == "doubtful_stays" and rng.below(4) > 0 {

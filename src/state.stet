@@ -81,7 +81,7 @@ pub State is saved_state.Stored {
 
   fn rules(before: State, after: State, edit tx: Tx) {
     // A new table won't compile until it's listed here.
-    State { lots, airlines: _, terms: _, keys: _, parking, bills } = after
+    State { lots, airlines: _, terms, keys: _, parking, bills } = after
 
     is_by_manager = before.keys.get(tx.user_id)?.grant is some(:manager(_))
     tx.guard_rule("a manager changes nothing", not is_by_manager)
@@ -89,6 +89,15 @@ pub State is saved_state.Stored {
     // A lot's zone sets the price of every stay that was ever in it.
     kept_lots = tx.keeps_rule("a lot never changes", lots.all_old_rows(before.lots, _ => false))
     proved require kept_lots
+
+    // So a month that was billed can always be worked out again.
+    kept_terms = tx.keeps_rule(
+      "a month that had terms still has some",
+      terms.all_changes(before.terms, ((airline, month), _, new_terms) => {
+        new_terms is not none or after.has_contract_in(airline, month)
+      }),
+    )
+    proved require kept_terms
 
     kept_reports =
       tx.keeps_rule("a report can only be withdrawn", parking.keeps_reports_of(before.parking))

@@ -7,17 +7,21 @@ import ./stays { Sighting }
 import ./sweep { Sweep }
 
 const february = YearMonth { year: 2027, month: 2 }
+const january = YearMonth { year: 2027, month: 1 }
+
+fn one_space_at(rent: contract.Price) -> Terms {
+  Terms { spaces: 1, rent_cents_per_space: rent, near_cents_per_day: 0, remote_cents_per_day: 0 }
+}
 
 // A bill for one space and no cars.
 fn bill_for(rent: contract.Price, billed_cents: Int) -> Bill {
-  terms = Terms {
-    spaces: 1,
-    rent_cents_per_space: rent,
-    near_cents_per_day: 0,
-    remote_cents_per_day: 0,
-  }
-
-  bill.issue([], Span { start: 0, end: 0 }, terms, billed_cents, Moment.epoch()) catch _ {
+  bill.issue(
+    [],
+    Span { start: 0, end: 0 },
+    one_space_at(rent),
+    billed_cents,
+    Moment.epoch(),
+  ) catch _ {
     panic("nothing is in doubt")
   }
 }
@@ -26,12 +30,13 @@ fn car() -> Car {
   Car { airline: "kite", plate: Plate.read("AB1") else panic("that's a plate") }
 }
 
-// Starts from a State with one lot, one report, and one bill for 100 cents.
+// Starts from a State with one lot, one report, two months' terms, and one bill for 100 cents.
 fn is_allowed(make_edit: fn(edit State)) -> Bool {
   var before = State {}
   before.lots.insert("north", Lot { zone: :near })
   sighting = Sighting { at: Moment.epoch(), lot: "north", seen: :entry }
   before.parking.add(car(), "1", Report { sighting, by: "gate", received: Moment.epoch() })
+  for month in [january, february] { before.terms.insert(("kite", month), one_space_at(100)) }
   before.bills.insert(("kite", february, 1), bill_for(100, 0))
   var after = copy before, tx = saved_state.fake_tx("operator", Moment.epoch())
   make_edit(edit after)
@@ -54,6 +59,16 @@ test "a lot never changes" {
   expect is_allowed(state => state.lots.put("field", Lot { zone: :remote }))
   expect not is_allowed(state => state.lots.put("north", Lot { zone: :remote }))
   expect not is_allowed(state => state.lots.remove("north"))
+}
+
+test "a month that had terms still has some" {
+  expect is_allowed(state => state.terms.remove(("kite", february)))
+  expect is_allowed(state => state.terms.put(("kite", january), one_space_at(120)))
+  expect not is_allowed(state => state.terms.remove(("kite", january)))
+  expect not is_allowed(state => {
+    state.terms.clear()
+    state.terms.put(("ibis", january), one_space_at(100))
+  })
 }
 
 test "a report is never removed" {
