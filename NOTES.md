@@ -22,6 +22,7 @@ None.
 10. A sweep moves an end only outward, and only to a standing sweep of that lot that lists the plate.
 11. A double read makes no stay, flag or charge, and disputes no trip.
 12. Every double read is kept, and its car's page names the event that counts for it.
+13. Removing terms never changes an issued bill, or leaves a billed month without terms.
 
 ## Other rules
 - Bills are for calendar months in UTC. A contract's spaces and rates change only as a month begins.
@@ -33,7 +34,8 @@ None.
   since their waiting still counts from arrival.
 - Overflow is priced by the minute from a daily rate, and rounded down to a cent for each stay in
   each month. Rent is for the whole month, used or not.
-- Terms may be set for a past month. If it was billed, it's then outdated.
+- Terms may be set or removed for a past month. A billed month whose terms change is then outdated.
+- When a month's terms are removed, those before them run on. An airline's earliest can't be removed.
 - Late news about a billed month calls for a revision, which charges or credits only the difference.
 - A stay with no entry begins when the car was first seen, by a report or a sweep, so an exit alone
   costs nothing.

@@ -15,6 +15,7 @@ pub fn add_routes(edit router: http.Router<Text>) {
 
   // allow(mass-assignment): The operator sets every one of the terms.
   router.write("PUT /airlines/:airline/contract/:month", set_terms)
+  router.write("DELETE /airlines/:airline/contract/:month", remove_terms)
 }
 
 data NewAirline is Json { airline: Name, title: Title }
@@ -57,5 +58,18 @@ fn set_terms(
     _ = error.found(state.airlines.get(airline))
     state.terms.put((airline, month), terms)
     http.json_of(200, DatedTerms { from_month: month, terms })
+  })
+}
+
+// The terms before them then run on, so an airline's earliest can't be removed.
+fn remove_terms(operator: Operator, request: Request, airline: Str, month: YearMonth) -> Response {
+  database.write(request, operator, (state, _) => {
+    if not state.terms.has((airline, month)) { fail error.not_found() }
+    state.terms.remove((airline, month))
+    if not state.has_contract_in(airline, month) {
+      fail error.conflict("An airline's earliest terms can't be removed.", code: "first_terms")
+    }
+
+    http.empty(204)
   })
 }

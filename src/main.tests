@@ -125,6 +125,21 @@ test "when bills race with a late exit, each minute is charged once" {
   })
 }
 
+test "when removals of terms race with a bill, the earliest terms stay and the bill has some" {
+  with_airport(() => {
+    set_spaces("2027-01", 1)
+    set_spaces("2027-02", 2)
+    replies = simulate(only: [], () => tasks.map_index(4, i => match i {
+      0 => issue_bill("2027-02")
+      1 => operator().delete("/airlines/kite/contract/2027-01")
+      else => operator().delete("/airlines/kite/contract/2027-02")
+    }))
+
+    expect replies.map(it => it.status()).sorted() == [201, 204, 404, 409]
+    expect issue_bill("2027-02").int_at("total_cents") == 9_000 and february_due() == 9_000
+  })
+}
+
 test "whatever fails, what was acknowledged is kept, and a retry charges nothing twice" {
   with_airport(() => {
     set_spaces("2027-02", 0)
@@ -155,7 +170,10 @@ fn add_disputed_trip(airline: Str, plate: Str) {
 fn set_up_airline(name: Str) -> Customer {
   add_airline(name)
   terms = `{"spaces":1,"rent_cents_per_space":9,"near_cents_per_day":5,"remote_cents_per_day":3}`
-  _ = operator().put("/airlines/{name}/contract/2027-02", terms)
+  for month in ["2027-02", "2027-03"] {
+    _ = operator().put("/airlines/{name}/contract/{month}", terms)
+  }
+
   add_disputed_trip(name, name)
   car = json.object().put("airline", name).put("plate", name)
   _ = operator().post(
@@ -191,6 +209,7 @@ fn set_up_airline(name: Str) -> Customer {
       .object("grant", json.object().put("manager", name))
       .finish(),
   )
+  expect operator().delete("/airlines/{name}/contract/2027-03").status() == 204
   revoke = operator().new_request("DELETE", "/keys/{spare.text_at("id")}", "")
   Customer {
     people: [manager],
@@ -245,6 +264,7 @@ test "nothing that a manager is sent depends on another airline, or on whether t
       billed
     })
 
+    expect manager.delete("/airlines/lark/contract/2027-02").status() == 403
     _ = report("present", "AB1", "03-01T00:00")
     expect issue_bill("2027-02").status() == 201
   })
