@@ -1,4 +1,5 @@
 import json { Json }
+import random
 import server/scenarios { day, kill, move_clock, start }
 import ./scene {
   add_airline, issue_bill, key_for, operator, report, set_no_spaces, sweep, total_cents,
@@ -77,6 +78,54 @@ test "a month's list has the lot's standing sweeps in it, by time and then arriv
     }
 
     expect operator().get("/lots/nowhere/sweeps?month=2027-02").status() == 404
+  })
+}
+
+data Page is Json { sweeps: List<Listed>, next: Text? }
+data Sent { id: Text, at: Text, is_withdrawn: Bool }
+
+// `query` is added to the one for February's list.
+fn check_page(query: Str, remaining: [Sent]) {
+  reply = operator().get("/lots/north/sweeps?month=2027-02{query}")
+  page = json.decode_strict<Page>(reply.body)
+  ids = remaining.filter(it => it.at.starts_with("02") and not it.is_withdrawn).map(it => it.id)
+  expect page.sweeps.map(it => it.id) == ids.first_items(200)
+  expect page.next == if ids.size > 200 { some(ids[199]) } else { none }
+  expect reply.body.contains(`"next"`) == (ids.size > 200)
+}
+
+test "a reply has the month's next 200 sweeps at most, after whichever sweep of the lot" (
+  seed: u32,
+) {
+  set_time_limit(240s)
+  with_airport(() => {
+    var rng = random.new(seed), sent = List<Sent>(), standing = 0
+    wanted = [3, 200, 201, 205][rng.below(4)]
+    while standing < wanted {
+      at = [
+        "01-31T23:59", "02-01T00:00", "02-09T02:00", "02-09T02:00", "02-28T23:59", "03-01T00:00",
+      ][rng.below(6)]
+      id = sweep(at, ["CAR{sent.size}"]).text_at("id")
+      is_withdrawn = rng.below(10) == 0
+      if is_withdrawn { _ = operator().delete("/lots/north/sweeps/{id}") }
+      if at.starts_with("02") and not is_withdrawn { standing += 1 }
+      sent.push(Sent { id, at, is_withdrawn })
+    }
+
+    sent.sort_by(it => it.at[..])
+    check_page("", sent)
+    for last in List.filled_by(12, _ => rng.below(sent.size)) + [0, sent.size - 1] {
+      check_page("&after={sent[last].id}", sent[last + 1..])
+    }
+  })
+}
+
+test "a list can't go on from a sweep that its lot doesn't have" {
+  with_airport(() => {
+    _ = sweep("02-02T08:00", [])
+    for id in [sweep("02-01T08:00", [], "field").text_at("id"), "1"] {
+      expect operator().get("/lots/north/sweeps?month=2027-02&after={id}").status() == 404
+    }
   })
 }
 
