@@ -102,3 +102,5 @@ None.
   judge a report by the stays as filled in.
 - A sweep's plate is unmatched if no airline's car with that plate has a stay in that lot at that
   time, on what's known now. A stay runs from `began` through `last_seen`, or onward if still parked.
+- A month's sweeps are listed 200 at a time, each part counting as one. `after` may be any sweep of the
+  lot, even a withdrawn one or one of another month, and only the month's sweeps that follow it are listed.

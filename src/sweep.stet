@@ -37,23 +37,34 @@ pub fn Sweeps.find(self, lot: Str, at: Moment, plates: Set<Text>) -> Text? {
   none
 }
 
-// Describes each of the lot's standing sweeps in the month, by time and then arrival. They may have
-// millions of plates, so they're read in place.
+// Describes up to `limit` of the lot's standing sweeps in the month, by time and then arrival, that
+// follow `after`. They may have many plates, so they're read in place.
 pub fn Sweeps.map_month<T: Owned>(
   self,
   lot: Str,
   month: YearMonth,
+  after: SweepKey?,
+  limit: Size,
   describe: fn(SweepKey, Sweep) -> T,
 ) -> List<T> {
   span = calendar.span_of(month)
-  @rows.all()
-    .from((lot, start_of_minute(span.start)))
-    .before((lot, start_of_minute(span.end)))
-    .filter_map(row => row.read(it => if it.withdrawn is none {
-      some(describe(row.key(), it))
-    } else {
-      none
-    }))
+  var rows =
+    @rows.all().from((lot, start_of_minute(span.start))).before((lot, start_of_minute(span.end)))
+  if after is some(key) { rows = rows.after(key) }
+  var described = List<T>()
+  for row in take rows {
+    if described.size == limit { break }
+    row.read(it => if it.withdrawn is none { described.push(describe(row.key(), it)) })
+  }
+
+  described
+}
+
+// Returns the sweep, even if it's withdrawn, or fails with 404 if the lot has no such sweep.
+pub fn Sweeps.get(self, lot: Str, id: Str) -> (SweepKey, Sweep) {
+  (key, sweep) = error.found(@rows.find(it => it.id, id))
+  if key.0 != lot { fail error.not_found() }
+  (key, sweep)
 }
 
 // The key's id has to be new.
@@ -61,8 +72,7 @@ pub fn Sweeps.add(edit self, key: SweepKey, take sweep: Sweep) { @rows.insert(ke
 
 // Returns the sweep, or fails with 404 if the lot has no such sweep.
 pub fn Sweeps.withdraw(edit self, lot: Str, id: Str, now: Moment) -> (SweepKey, Sweep) {
-  var (key, sweep) = error.found(@rows.find(it => it.id, id))
-  if key.0 != lot { fail error.not_found() }
+  var (key, sweep) = @get(lot, id)
   sweep.withdrawn = sweep.withdrawn else now
   @rows.put(key, sweep)
   (key, sweep)

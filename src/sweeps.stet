@@ -12,6 +12,7 @@ import ./stays { Stay }
 import ./sweep { Sweep }
 
 const max_plates = 2_000
+const max_listed = 200  // sweeps in a reply
 
 pub fn add_routes(edit router: http.Router<Text>) {
   // One sweep can change the stay of every car in its lot, and a list reads every airline's month.
@@ -54,25 +55,36 @@ fn withdraw(operator: Operator, request: Request, lot: Str, id: Str) -> Response
   })
 }
 
-data Which is http.Query { month: YearMonth }
+data Which is http.Query { month: YearMonth, after: Text? = none }
 data SweepReply is Json { id: Text, at: Moment, plates: Int, unmatched: List<Text> }
-data SweepsReply is Json { sweeps: List<SweepReply> }
+data SweepsReply is Json { sweeps: List<SweepReply>, next: Text? }
 
 // Shows each sweep's plates that no stay accounts for, which are the cars to look into.
 fn list(attendant: Attendant, request: Request, which: Which) -> SweepsReply {
   lot = attendant.lot
   database.read(request, state => {
+    after = which.after.map(id => state.parking.sweeps.get(lot, id).0)
     by_plate = stays_by_plate(state, lot, which.month)
-    sweeps = state.parking.sweeps.map_month(lot, which.month, ((_, at, id), sweep) => {
-      unmatched = sweep.plates.keys().filter(plate => {
-        stays = by_plate.get(plate) else return true
-        not stays.any(it => it.includes(at))
-      })
 
-      SweepReply { id, at, plates: sweep.plates.size, unmatched: unmatched.sorted() }
-    })
+    // One more than a reply holds shows whether any remain.
+    var sweeps = state.parking.sweeps.map_month(
+      lot,
+      which.month,
+      after,
+      max_listed + 1,
+      ((_, at, id), sweep) => {
+        unmatched = sweep.plates.keys().filter(plate => {
+          stays = by_plate.get(plate) else return true
+          not stays.any(it => it.includes(at))
+        })
 
-    SweepsReply { sweeps }
+        SweepReply { id, at, plates: sweep.plates.size, unmatched: unmatched.sorted() }
+      },
+    )
+
+    has_more = sweeps.size > max_listed
+    sweeps.truncate(max_listed)
+    SweepsReply { next: if has_more { sweeps.last()?.id } else { none }, sweeps }
   })
 }
 
