@@ -82,8 +82,8 @@ StayIndexes is store.Indexes<RowKey, Stay> {
 }
 
 data TripIndexes {
-  disputed: store.Index<(Text, YearMonth)>,  // by airline, and each month that the trip touches
-  ongoing: store.Index<(Text, YearMonth, Moment)>,  // by lot, each of those months, and exit
+  disputed: store.Index<(Text, YearMonth)>,      // by airline, and each month that the trip touches
+  span: store.Index<(Text, YearMonth, Moment)>,  // by lot, first month and exit
 }
 
 TripIndexes is store.Indexes<RowKey, JudgedTrip> {
@@ -94,16 +94,17 @@ TripIndexes is store.Indexes<RowKey, JudgedTrip> {
     }
 
     trip = judged.trip
+    @span.add((trip.lot, month_of(trip.entry), trip.exit))
+    if not judged.is_disputed() { return }
+
     months = calendar.months_between(month_of(trip.entry), month_of(trip.exit))
     for done, month in months {
       invariant every entry: (Text, YearMonth) {
         @disputed.has(entry)
-          == ((old @disputed).has(entry)
-            or (judged.is_disputed() and entry.0 == key.0 and months[..done].has(entry.1)))
+          == ((old @disputed).has(entry) or (entry.0 == key.0 and months[..done].has(entry.1)))
       }
 
-      @ongoing.add((trip.lot, month, trip.exit))
-      if judged.is_disputed() { @disputed.add((key.0, month)) }
+      @disputed.add((key.0, month))
     }
   }
 }
@@ -349,9 +350,8 @@ fn Parking.catch_up_with(edit self, key: SweepKey, plates: Set<Text>) {
   claim @has_same_cars_as(old self) and identical(@sweeps, old @sweeps)
 
   (lot, at, _) = key
-  month = month_of(at)
   var open = @open_stays.all_by(it => it.until).under(lot).after((lot, at)).keys()
-  var ongoing = @trips.all_by(it => it.ongoing).under((lot, month)).after((lot, month, at)).keys()
+  var ongoing = @trips_around(lot, at)
 
   // Leaving a plate out counts too, unless the sweep's other parts make that no news.
   if @sweeps.has_other_parts(key) {
@@ -364,6 +364,14 @@ fn Parking.catch_up_with(edit self, key: SweepKey, plates: Set<Text>) {
   }
 
   for batch in ongoing.chunks(rows_per_pass) { @rejudge(batch, lot, at) }
+}
+
+// The lot's trips that end after that time, and that had begun by the end of its month.
+fn Parking.trips_around(self, lot: Str, at: Moment) -> List<RowKey> {
+  earliest = @trips.all_by(it => it.span).under(lot).limit(1).values().first() else return []
+  calendar.months_between(month_of(earliest.trip.entry), month_of(at)).flat_map(month => {
+    @trips.all_by(it => it.span).under((lot, month)).after((lot, month, at)).keys()
+  })
 }
 
 // Brings these trips up to date, where the lot's sweeps changed at `at`.
