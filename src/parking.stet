@@ -376,6 +376,8 @@ fn Parking.trips_around(self, lot: Str, at: Moment) -> List<RowKey> {
 
 // Brings these trips up to date, where the lot's sweeps changed at `at`.
 fn Parking.rejudge(edit self, keys: [RowKey], lot: Str, at: Moment) {
+  claim @has_same_cars_as(old self) and identical(@sweeps, old @sweeps)
+
   rows = @trips.get_all(keys).filter(((_, it)) => it.trip.entry < at)
   earlier = rows.map(((key, it)) => (it.trip.search(key.1), it.reached()))
   found = trails.follow_again(earlier, lot, :forward, at, @sweeps)
@@ -389,6 +391,8 @@ fn Parking.rejudge(edit self, keys: [RowKey], lot: Str, at: Moment) {
 
 // Brings one end of each of these open stays up to date, where the lot's sweeps changed at `at`.
 fn Parking.refill(edit self, keys: [RowKey], lot: Str, way: Way, at: Moment) {
+  claim @has_same_cars_as(old self) and identical(@sweeps, old @sweeps)
+
   ends = @open_ends(keys, way).filter(it => it.search.covers(at))
   earlier = ends.map(it => (it.search, it.reached()))
   moved = @fill(ends, trails.follow_again(earlier, lot, way, at, @sweeps))

@@ -124,8 +124,19 @@ pub fn Sweeps.listed_among(
 
   var listed = List.filled(plates.size, false), found = 0
   for row in @rows.all().under((lot, at)) {
+    invariant listed.size == plates.size and every place, is_listed in listed {
+      if is_listed { @lists(plates.key_at(place), lot, at) }
+    }
+
     if found == wanted.size { break }
-    row.read(part => if part.withdrawn is none { part.mark(plates, wanted[found..], edit listed) })
+    if row.read(it => it.withdrawn is not none) { continue }
+    prove row.key().0 == lot and row.key().1 == at
+    prove @rows.entries().has((row.key(), row.value()))
+    prove every place in 0..plates.size {
+      if row.value().plates.has(plates.key_at(place)) { @lists(plates.key_at(place), lot, at) }
+    }
+
+    row.read(part => part.mark(plates, wanted[found..], edit listed))
     while wanted.get(found) is some(place) and listed[place] { found += 1 }
   }
 
@@ -134,6 +145,11 @@ pub fn Sweeps.listed_among(
 
 // This goes through whichever is shorter, the wanted plates or its own.
 fn Sweep.mark(self, plates: Set<Text>, wanted: [Int], edit listed: List<Bool>) {
+  require listed.size == plates.size
+  claim listed.size == plates.size and every place, is_listed in listed {
+    if is_listed { (old listed)[place] or @plates.has(plates.key_at(place)) }
+  }
+
   if wanted.size < @plates.size {
     for place in wanted {
       if @plates.has(plates.key_at(place)) { listed[place] = true }
