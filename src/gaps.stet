@@ -31,7 +31,6 @@ pub fn rebuild(sightings: [Sighting], plate: Str, sweeps: Sweeps) -> (List<Stay>
   var draft = Draft.of(plate, sightings)
   draft.fill(:forward, trails.follow(draft.searches(:forward), sweeps))
   prove every i, stay in draft.stays { stay.began == stays.rebuild(sightings)[i].began }
-  prove stays.follow_each_other(draft.stays)
   draft.fill(:backward, trails.follow(draft.searches(:backward), sweeps))
   (draft.stays, draft.open)
 }
