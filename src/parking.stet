@@ -1,5 +1,5 @@
-// What has been reported about each car and each lot, and the stays and trips that follow
-// from it. The tables are private, so those are rebuilt whenever the reports or the sweeps change.
+// What has been reported about each car and each lot, and the stays and trips that follow from it.
+// The tables are private, so those are rebuilt whenever the reports or the sweeps change.
 import error
 import time { YearMonth }
 import server/store
@@ -19,9 +19,7 @@ import ./trips { JudgedTrip }
 const max_ahead = 5m
 const max_delay = 24h * 366
 
-// One pass over the sweeps serves this many, which are held in memory meanwhile: cars with all of
-// their reports at startup, and rows within a request's limit.
-const cars_per_pass = 10_000
+// One pass over the sweeps serves about this many rows, which are held in memory meanwhile.
 const rows_per_pass = 50_000
 
 // These keep the work of one request small enough to finish.
@@ -444,18 +442,17 @@ pub type Rebuilt { car: CarKey, stays: List<Stay>, open: List<OpenStay>, trips: 
 // Returns the right rows for each car that was last rebuilt by a build that read its reports
 // differently.
 pub fn Parking.stale_cars(self) -> List<Rebuilt> {
-  var cars = Set<CarKey>()
+  var cars = Set<CarKey>(), passes = Map<Int, List<CarKey>>(), reports_read = 0
   for row in @reports.all() {
     (airline, plate, _) = row.key()
-    cars.add((airline, plate))
+    if cars.add((airline, plate)) {
+      passes.get_or_insert(reports_read / rows_per_pass, []).push((airline, plate))
+    }
+
+    reports_read += 1
   }
 
-  var stale = List<Rebuilt>()
-  for batch in cars.keys().chunks(cars_per_pass) {
-    stale.append(@rebuilt_afresh(batch).filter(it => not @has_rows(it)))
-  }
-
-  stale
+  passes.values().flat_map(batch => @rebuilt_afresh(batch).filter(it => not @has_rows(it)))
 }
 
 fn Parking.rebuilt_afresh(self, cars: [CarKey]) -> List<Rebuilt> {

@@ -212,6 +212,7 @@ test "after every report, sweep and withdrawal, in any order, the stays match th
     for it in cars {
       counted = expected_counted(parking.standing(it.key()))
       expect parking.stays_of(it) == expected_filled(it.plate.text(), counted, sent)
+      parking.check_disputed(it, sent)
     }
   }
 
