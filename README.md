@@ -37,9 +37,9 @@ Settle any car saved with `ẞ` in its plate before upgrading. That letter is re
 plates aren't renamed, so no event, check or withdrawal can reach such a car afterwards. One of its
 reports that's sent again would count for the plate with `ß`.
 
-Disputed trips are found in older data when the server starts. Once any is saved, a build that
-doesn't list them refuses that data, so take a backup first. The same goes for the stays that sweeps
-may fill in. Finding those adds to the first start: about 6 seconds for 50,000 parked cars.
+Trips are found in older data when the server starts, along with the reports and sweeps that dispute
+them. An older build then refuses that data, so take a backup first. The same goes for the stays that
+sweeps may fill in. Finding those adds to the first start: up to about 16 seconds for 50,000 cars.
 
 Double reads are found in older data at startup too, which can make a billed month outdated. The bills
 that were issued read as before.
@@ -56,6 +56,7 @@ Every gate event, lot check and sweep needs its `at`, so it's safe to send one a
 | `POST /lots` | operator | Adds `{lot, zone}`, where the zone is `near` or `remote` |
 | `POST /airlines` | operator | Adds `{airline, title}` |
 | `PUT /airlines/:airline/contract/:month` | operator | Sets the terms from that month on |
+| `DELETE /airlines/:airline/contract/:month` | operator | Removes the terms that begin in that month |
 | `POST /keys`, `GET /keys`, `DELETE /keys/:id` | operator | Issues, lists and revokes keys |
 | `POST /airlines/:airline/bills/:month` | operator | Issues the month's bill, or a revision |
 | `DELETE /airlines/:airline/cars/:plate/reports/:id` | operator | Withdraws a mistaken event or check |
@@ -64,12 +65,12 @@ Every gate event, lot check and sweep needs its `at`, so it's safe to send one a
 | `GET /lots/:lot/doubtful-stays` | attendant | Lists the cars to look for |
 | `POST /lots/:lot/checks` | attendant | Reports `{airline, plate, found, at}`: `present` or `absent` |
 | `POST /lots/:lot/sweeps` | attendant | Reports `{at, plates}`: all of the plates in the lot |
-| `GET /lots/:lot/sweeps?month=` | attendant | The month's sweeps, each with its unmatched plates |
+| `GET /lots/:lot/sweeps?month=` | attendant | The month's first 200 sweeps, or the next `&after=` one |
 | `GET /airlines/:airline` | manager | The contract |
 | `GET /airlines/:airline/occupancy` | manager | The parked cars in line, now or `?at=` a time |
 | `GET /airlines/:airline/cars/:plate` | manager | A car's stays, and the reports behind them |
 | `GET /airlines/:airline/statements/:month` | manager | The month's charges on what's known now |
-| `GET /airlines/:airline/disputed-trips/:month` | manager | The month's trips that another report disputes |
+| `GET /airlines/:airline/disputed-trips/:month` | manager | The month's trips that a report or two sweeps dispute |
 | `GET /airlines/:airline/bills` | manager | The status of the last 12 months, or those `?through=` one |
 | `GET /airlines/:airline/bills/:month` | manager | The latest bill, or `?revision=` an earlier one |
 | `GET /healthz` | anyone | Whether the server is up |
@@ -77,6 +78,9 @@ Every gate event, lot check and sweep needs its `at`, so it's safe to send one a
 A stay's `ending` is `exited`, `still_parked`, `found_gone` or `seen_again`, and its `flags` may have
 `no_entry`, `no_exit` and `swept`. A month's `status` is `month_not_over`, `doubtful_stays`, `ready`,
 `billed` or `outdated`.
+
+When a month's terms are removed, those before them run on, which can make billed months outdated.
+That gets 404 if no terms begin then, and 409 `first_terms` for the airline's earliest.
 
 ## Double reads
 
@@ -113,9 +117,24 @@ can make a billed month outdated. The list is `{"sweeps": [...]}`, with each sta
 `{id, at, plates, unmatched}`, by time and then arrival. `plates` is how many different plates it has.
 `unmatched` has those with no stay in that lot at that time, which are the cars to look into.
 
-Gate events wait while a sweep is saved. That takes about 10 ms for 2,000 parked cars, however many
-sweeps came before it, and under a second if it changes 50,000 stays. One that's sent or withdrawn
-long after its time takes longer, as each car that has stayed since is followed again.
+A reply has 200 sweeps at most, each part counting as one. If more remain, it also has `next`, the last
+one's id. Add `&after=` and that id for the sweeps that follow, even if that one has since been
+withdrawn. An id that the lot doesn't have gets 404.
+
+Gate events wait while a sweep is saved or withdrawn. These are the times of one request, on a
+`stet build` with 4 cores, where every night's sweep lists all of the cars in parts of 2,000:
+
+| Cars | Nights | Request | Time |
+|-|-|-|-|
+| 2,000 | 365 | A sweep that's on time, or an old one's withdrawal | 0.02 s |
+| 20,000 | 350 | A part that's on time, where no car has an entry | 0.1 s for the first, then 0.02 s |
+| 20,000 | 360 | A late part or a withdrawal that changes no stay or trip | 0.1 s |
+| 20,000 | 360 | One that changes every car's stay or trip | 0.4 to 1.5 s |
+| 50,000 | 75 | A late part or a withdrawal that changes no stay or trip | 0.2 s |
+| 50,000 | 75 | One that changes every car's stay or trip | 0.8 to 1.5 s |
+| 50,000 | 360 | One that changes every car's stay or trip | 2 to 5 s |
+
+A request is refused with 422 `over_cpu` after 10 seconds, which none of these came to.
 
 ## Disputed trips
 
@@ -124,9 +143,21 @@ lot, outweighs both of the trip's gates, since the reports can't settle who is r
 hold up the bill. So before billing a month, look at its `disputed_trips` in the list of months, which
 is the length of its list of disputed trips, and withdraw the reports that are wrong.
 
-That list is `{"trips": [...]}`, with each disputed trip that entered in or before the month and left
+**Two trips can be billed as one,** if the gates miss a car's exit and its return. So a trip is also
+disputed if two sweeps of its lot in a row, both strictly between its entry and exit, don't list the
+plate. It then has `missed_at`, the time of the first sweep of the earliest such pair. That changes no
+stay or charge, and holds up no bill. **A shorter absence, which misses only one sweep or none, goes
+unnoticed,** and is billed. To settle such a trip:
+- If the car was away and you know when, send the missing exit and entry.
+- If you don't know when, send an `absent` check timed at `missed_at`. The airline then pays only for
+  as far as the sweeps follow the car from each gate. The trip stays listed, with that check.
+- If the car was there, send another part for one of the two sweeps, with the same `at`, that lists the
+  plate. Or withdraw a sweep that was a mistake. Any later pair then shows as `missed_at`.
+
+The list is `{"trips": [...]}`, with each disputed trip that entered in or before the month and left
 in or after it. A trip is `{plate, lot, entry, exit, reports}`, and they go by entry, plate and lot.
-`reports` has each `{id, at, lot, seen}` that disputes it, in any month, by time, lot and `seen`.
+`reports` has each `{id, at, lot, seen}` that disputes it, in any month, by time, lot and `seen`. It's
+empty if only sweeps do, and there's no `missed_at` if only reports do.
 
 A stray gate event in the trip's own lot doesn't dispute it, though it can also cut the charge. Look
 for those by the stays' flags.
@@ -155,13 +186,14 @@ there will be one: a request may still panic or run out of time, and then it fai
 
 How sightings at the very same moment are read is only tested.
 
-**Proved** of sweeps (src/gaps.stet, sweep.stet and parking.stet):
-- Sending or withdrawing a sweep adds or removes no stay, and changes no report or disputed trip.
+**Proved** of sweeps (src/gaps.stet, trails.stet, sweep.stet and parking.stet):
+- Sending or withdrawing a sweep adds or removes no stay or trip. It changes no report, nor which trips
+  the reports dispute.
 - A sweep is only taken for a repeat if that lot and time already have one with just those plates.
 
 **Partly proved** of sweeps. These rules are proved when a report is added or withdrawn, which works
-out the car's stays afresh. **When a sweep is sent or withdrawn, they're only tested,** since other code
-then updates the stays.
+out the car's stays afresh. **When a sweep is sent or withdrawn, and at startup, they're only tested,**
+since other code then updates the stays.
 - No end that a gate reported moves, and a car's stays don't overlap.
 - An end moves only outward, to a standing sweep of that lot that lists the plate, and never to or past
   a check that found the car absent there.
@@ -171,13 +203,17 @@ That an end moves as far as it should, when sweeps find a car gone, and that the
 makes no difference, are only tested.
 
 **Proved** of disputed trips (src/trips.stet):
-- Each disputed trip is found once, and nothing else is, in whatever order the sightings are given.
-  Deciding whether a given sighting disputes a trip is only tested.
+- Each trip is found once, and nothing else is, in whatever order the sightings are given. It's marked
+  as disputed by a report exactly when one of them disputes it. Deciding whether a given sighting does
+  is only tested.
+
+**Which trips the sweeps dispute, and their `missed_at`, are only tested.**
 
 **Proved** of what's stored (src/parking.stet, state.stet and calendar.stet):
 - A report is only taken for a repeat if the car already has that very sighting.
-- Once a report is added or withdrawn, the car's stays and disputed trips are worked out from all of its
-  sightings that count, and its stays from the sweeps too. No other report changes, and no other car.
+- Once a report is added or withdrawn, the car's stays, its trips and which of those a report disputes
+  are worked out from all of its sightings that count, and its stays from the sweeps too. No other
+  report changes, and no other car.
 - Looking up a month finds each of the airline's stays and disputed trips in it once, and no others.
   Each stay has its lot's zone, and each minute belongs to the month that it falls in.
 - Looking up a car finds no other car's reports or stays. That it finds all of its own is only tested.
@@ -197,6 +233,8 @@ statement.stet, bill.stet and explanation.stet):
 
 **Proved** of every route, and checked again on every change (src/state.stet):
 - An issued bill never changes, and a lot keeps its zone.
+- Terms are only removed if the airline has earlier ones, so a month that had terms still has some.
+  Looking those up is only tested.
 - A report or a sweep is never edited or removed, but only withdrawn.
 - Each bill asks only for the change in its month's total, so a month's bills add up to the total on
   the last of them. That's proved from an empty store, and an older build's bills aren't checked again.
@@ -214,16 +252,19 @@ statement.stet, bill.stet and explanation.stet):
 - The `double_of` ids on a car's page.
 - The reports that are listed with a disputed trip, which leave out double reads, the list's order, and
   each month's count.
-- A month's list of sweeps, and which plates are unmatched.
+- A month's list of sweeps, its pages, and which plates are unmatched. How long a sweep takes.
 - That an older build's stays are rebuilt, and its disputed trips and double reads found, when the
   server starts.
 - Races and crashes.
 
 src/history.tests compares the server with a plain model through drawn histories, in which events go
 missing, come late, come again and are read twice, lots are checked and swept, reports and sweeps are
-withdrawn and months are billed. src/parking.tests compares the stored stays with the model after
-every step.
-src/stays.tests tries every tie in two lots, and test/largest.stet runs a month of 50,000 stays on the
-built server. test/most_disputed.stet does so with 25,000 disputed trips, and test/most_swept.stet
-with a year of nightly sweeps of 2,000 plates. slow/most_doubled.stet, which is run by hand, does so
-with a month in which every event is read twice.
+withdrawn, terms are set and removed, and months are billed. src/parking.tests compares the stored
+stays and disputed trips with the model after every step. src/stays.tests tries every tie in two lots.
+
+The scripts run the built server:
+- test/largest.stet has a month of 50,000 stays, and test/most_disputed.stet 25,000 disputed trips.
+- test/most_swept.stet has a year of nightly sweeps of 2,000 plates, and test/most_unmatched.stet a
+  month of 5.6 million unmatched plates. test/any_sweep.stet times each kind of change to the sweeps.
+- Those in slow/ are run by hand. most_doubled.stet has a month in which every event is read twice.
+  old_sweeps.stet and no_entries.stet time sweeps of 20,000 and 50,000 cars.
