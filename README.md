@@ -4,7 +4,7 @@ An HTTP service that meters each airline's cars against its contracted number of
 Gates report entries and exits, in any order. Cars beyond the contracted number pay a near or remote
 overflow rate until a space is freed. Attendants settle doubtful stays with lot checks, and sweep whole
 lots to fill in what the gates missed. Managers get a monthly bill that explains each car's minutes.
-NOTES.md has the rules in full.
+NOTES.md has the rules that must always hold, and the details that this page leaves out.
 
 ## Running it
 

@@ -1,4 +1,4 @@
-// A slow, plain reading of NOTES.md's rules for double reads, for tests to compare the real ones
+// A slow, plain reading of README.md's rules for double reads, for tests to compare the real ones
 // with. It shares their types, and none of their code.
 import ./stays { Sighting }
 

@@ -1,6 +1,6 @@
-// A slow, plain model of the whole service, written from SPEC.md and NOTES.md. It keeps only a list
-// of reports and one of sweeps, and works out each reply from the start. history.tests compares the
-// server with it.
+// A slow, plain model of the whole service, written from SPEC.md, README.md and NOTES.md. It keeps
+// only a list of reports and one of sweeps, and works out each reply from the start. history.tests
+// compares the server with it.
 import json { Json }
 import time
 import ./contract { Terms, Zone }

@@ -1,5 +1,5 @@
-// A slow, plain reading of NOTES.md's rules for disputed trips, for tests to compare the real ones
-// with. It shares their types, and none of their code.
+// A slow, plain reading of the rules for disputed trips in NOTES.md and README.md, for tests to
+// compare the real ones with. It shares their types, and none of their code.
 import ./gap_model { SentSweep }
 import ./stays { Sighting }
 import ./trips { Trip }
