@@ -14,44 +14,31 @@ pub fn OpenStay.open_until(self) -> Moment {
   if @reported.ending is :exited { @reported.began } else { @before else end_of_time }
 }
 
-// Returns all of the car's stays, as filled in, and those that are open to sweeps, as reported.
-pub fn rebuild(sightings: [Sighting], plate: Str, sweeps: Sweeps) -> (List<Stay>, List<OpenStay>) {
-  claim result.0.size == stays.rebuild(sightings).size
-  claim every position, reported in stays.rebuild(sightings) {
-    is_filled_from(result.0[position], reported, plate, sweeps)
+// A car's plate, and the sightings of it that count.
+pub data SeenCar { plate: Text, sightings: List<Sighting> }
+
+// Returns each car's stays, as filled in. The sweeps are read once for all of the cars.
+pub fn rebuild(cars: [SeenCar], sweeps: Sweeps) -> List<Draft> {
+  claim result.size == cars.size
+  claim every i, car in cars {
+    are_filled_from(result[i].stays, stays.rebuild(car.sightings), car, sweeps)
   }
 
-  claim stays.follow_each_other(result.0)
+  var drafts = cars.map(it => Draft.of(it.plate, it.sightings))
 
-  // Nobody pays for a time that a sweep filled in, if a check then found the car absent.
-  claim every position, reported in stays.rebuild(sightings) {
-    respects_absences(result.0[position], reported, sightings)
-  }
-
-  var draft = Draft.of(plate, sightings)
-  draft.fill(:forward, trails.follow(draft.searches(:forward), sweeps))
-  prove every i, stay in draft.stays { stay.began == stays.rebuild(sightings)[i].began }
-  draft.fill(:backward, trails.follow(draft.searches(:backward), sweeps))
-  (draft.stays, draft.open)
+  // Forward comes first, since a stay may begin no earlier than the one before it ends.
+  fill_all(edit drafts, :forward, sweeps)
+  fill_all(edit drafts, :backward, sweeps)
+  drafts
 }
 
-// The same for many cars at once, each given by its plate and its sightings.
-pub fn rebuild_all(
-  cars: [(Text, List<Sighting>)],
-  sweeps: Sweeps,
-) -> List<(List<Stay>, List<OpenStay>)> {
-  var drafts = cars.map(((plate, sightings)) => Draft.of(plate, sightings))
-  for way in [Way.forward, :backward] {
-    found = trails.follow(drafts.flat_map(it => it.searches(way)), sweeps)
-    for edit draft in drafts { draft.fill(way, found) }
-  }
-
-  drafts.map(it => (it.stays, it.open))
+fn fill_all(edit drafts: List<Draft>, way: Way, sweeps: Sweeps) {
+  found = trails.follow(drafts.flat_map(it => it.searches(way)), sweeps)
+  for edit draft in drafts { draft.fill(way, found) }
 }
 
-// A car's stays while they're being filled in. That goes forward first, since a stay may begin no
-// earlier than the one before it ends.
-data Draft { plate: Text, stays: List<Stay>, open: List<OpenStay> }
+// All of a car's stays, as filled in so far, and those that are open to sweeps, as reported.
+pub data Draft { plate: Text, stays: List<Stay>, open: List<OpenStay> }
 
 fn Draft.of(plate: Str, sightings: [Sighting]) -> Draft {
   reported = stays.rebuild(sightings)
@@ -161,6 +148,20 @@ pub fn OpenStay.fill(self, edit stay: Stay, way: Way, trail: Trail) {
   }
 
   stay.is_swept = stay.began != @reported.began or stay.last_seen != @reported.last_seen
+}
+
+// They're the reported stays, filled in so that they don't overlap. Nobody pays for a time that a
+// sweep filled in, if a check then found the car absent.
+pub spec fn are_filled_from(
+  filled: [Stay],
+  reported: [Stay],
+  car: SeenCar,
+  sweeps: Sweeps,
+) -> Bool {
+  filled.size == reported.size
+    and (every i, stay in filled { is_filled_from(stay, reported[i], car.plate, sweeps) })
+    and stays.follow_each_other(filled)
+    and every i, stay in filled { respects_absences(stay, reported[i], car.sightings) }
 }
 
 // Only an end that no gate saw has moved, outward, to a sweep of the lot that lists the plate.

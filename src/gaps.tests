@@ -13,7 +13,7 @@ fn filled_stays(sightings: [Sighting], sent: [SentSweep]) -> List<Stay> {
     sweeps.add((it.lot, it.at, "{id}"), kept)
   }
 
-  rebuild(sightings, "A", sweeps).0
+  rebuild([SeenCar { plate: "A", sightings }], sweeps)[0].stays
 }
 
 // Reads a story such as "entry a 0, listed a 5, missed a 6", each part with its lot and its minute.

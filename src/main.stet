@@ -33,8 +33,8 @@ fn add_routes(edit router: http.Router<Text>) {
 
 // So a change to how stays are rebuilt also reaches the cars that aren't reported again.
 fn rebuild_stale_cars() {
-  for rebuilt in database.state().parking.stale_cars() {
-    database.change(rules.no_caller(), (state, _) => state.parking.put_rows(rebuilt))
+  for stale in database.state().parking.stale_cars() {
+    database.change(rules.no_caller(), (state, _) => state.parking.rebuild(stale, :all_trips))
   }
 }
 

@@ -6,7 +6,7 @@ import server/store
 import ./calendar { month_of }
 import ./doubles
 import ./doubts
-import ./gaps { OpenStay }
+import ./gaps { OpenStay, SeenCar }
 import ./lookups
 import ./names { Plate }
 import ./stays { Sighting, Stay }
@@ -264,7 +264,7 @@ pub fn Parking.add(edit self, car: Car, id: Str, report: Report, limits: Limits 
   }
 
   claim if succeeds {
-    @has_stays_from(old self, car.key(), gaps.rebuild(@counted(car.key()), car.key().1, @sweeps).0)
+    @has_stays_from(old self, car.key(), gaps.rebuild([@seen(car.key())], @sweeps)[0].stays)
   }
 
   claim if succeeds {
@@ -274,7 +274,7 @@ pub fn Parking.add(edit self, car: Car, id: Str, report: Report, limits: Limits 
   check_time(report.sighting.at, report.received)
   before = @stays_of(car)
   @reports.insert((car.airline, "{car.plate}", id), report)
-  @rebuild(car.key())
+  @rebuild([car.key()], :new_trips)
   after = @stays_of(car)
 
   // A stay can always be settled, or a car at its limit would hold up its airline's bills.
@@ -311,7 +311,7 @@ pub fn Parking.withdraw(edit self, car: Car, id: Str, now: Moment) {
   }
 
   claim if succeeds {
-    @has_stays_from(old self, car.key(), gaps.rebuild(@counted(car.key()), car.key().1, @sweeps).0)
+    @has_stays_from(old self, car.key(), gaps.rebuild([@seen(car.key())], @sweeps)[0].stays)
   }
 
   claim if succeeds {
@@ -323,7 +323,7 @@ pub fn Parking.withdraw(edit self, car: Car, id: Str, now: Moment) {
   })
 
   if not is_found { fail error.not_found() }
-  @rebuild(car.key())
+  @rebuild([car.key()], :new_trips)
 }
 
 // The key's id has to be new.
@@ -436,47 +436,6 @@ fn Parking.fill(edit self, ends: [OpenEnd], found: Trails) -> List<RowKey> {
   changed
 }
 
-// The rows that follow from a car's reports and from the sweeps.
-pub type Rebuilt { car: CarKey, stays: List<Stay>, open: List<OpenStay>, trips: List<JudgedTrip> }
-
-// Returns the right rows for each car that was last rebuilt by a build that read its reports
-// differently.
-pub fn Parking.stale_cars(self) -> List<Rebuilt> {
-  var cars = Set<CarKey>(), passes = Map<Int, List<CarKey>>(), reports_read = 0
-  for row in @reports.all() {
-    (airline, plate, _) = row.key()
-    if cars.add((airline, plate)) {
-      passes.get_or_insert(reports_read / rows_per_pass, []).push((airline, plate))
-    }
-
-    reports_read += 1
-  }
-
-  passes.values().flat_map(batch => @rebuilt_afresh(batch).filter(it => not @has_rows(it)))
-}
-
-fn Parking.rebuilt_afresh(self, cars: [CarKey]) -> List<Rebuilt> {
-  seen = cars.map(car => (copy car.1, @counted(car)))
-  var rebuilt = List<Rebuilt>()
-  for i, (filled, open) in gaps.rebuild_all(seen, @sweeps) {
-    rebuilt.push(Rebuilt { car: cars[i], stays: filled, open, trips: trips.judge(seen[i].1) })
-  }
-
-  searches = rebuilt.flat_map(rows => rows.trips.map(it => it.trip.search(rows.car.1)))
-  found = trails.follow(searches, @sweeps)
-  for edit rows in rebuilt {
-    for edit it in rows.trips { it.missed_at = found[it.trip.search(rows.car.1)].lost_at() }
-  }
-
-  rebuilt
-}
-
-fn Parking.has_rows(self, rebuilt: Rebuilt) -> Bool {
-  @stays.all().under(rebuilt.car).values() == rebuilt.stays
-    and @open_stays.all().under(rebuilt.car).values() == rebuilt.open
-    and @trips.all().under(rebuilt.car).values() == rebuilt.trips
-}
-
 pub fn Parking.keeps_reports_of(self, before: Parking) -> Bool {
   @reports.all_changes(before.reports, (_, old_report, new_report) => {
     was = old_report else return true
@@ -558,29 +517,89 @@ pub fn Parking.double_reads(self, car: Car) -> Map<Text, Text> {
   found
 }
 
-fn Parking.rebuild(edit self, car: CarKey) {
-  sightings = @counted(car)
-  (filled, open) = gaps.rebuild(sightings, car.1, @sweeps)
-  @put_rows(Rebuilt { car, stays: filled, open, trips: @with_misses(car, trips.judge(sightings)) })
+fn Parking.seen(self, car: CarKey) -> SeenCar { SeenCar { plate: car.1, sightings: @counted(car) } }
+
+// Which of a car's trips to follow through the sweeps.
+pub type Following =
+  | new_trips  // after a report, since a gate may be waiting, and the car may have years of trips
+  | all_trips  // at startup, since an older build may have stored them
+
+// Works out the cars' rows afresh, and stores them. A report and startup both go through this.
+pub fn Parking.rebuild(edit self, cars: [CarKey], following: Following) {
+  claim every car in cars {
+    any rows in (old self).rows_for(cars, following) {
+      @has_stays(car, rows.stays)
+        and gaps.are_filled_from(rows.stays, stays.rebuild(@counted(car)), @seen(car), @sweeps)
+    }
+  }
+
+  for rows in @rows_for(cars, following) {
+    replace_rows(edit @stays, rows.car, rows.stays)
+    replace_rows(edit @open_stays, rows.car, rows.open)
+    replace_rows(edit @trips, rows.car, rows.trips)
+  }
 }
 
-// Says when the sweeps missed the car in each trip. Only a new trip is followed through them, since
-// a gate may be waiting, and the car may have years of trips.
-fn Parking.with_misses(self, car: CarKey, judged: [JudgedTrip]) -> List<JudgedTrip> {
-  known = Map.of(@trips.all().under(car).values(), it => (it.trip, it.missed_at))
-  searches = judged.filter(it => not known.has(it.trip)).map(it => it.trip.search(car.1))
-  found = trails.follow(searches, @sweeps)
-  judged.map(it => JudgedTrip {
-    ..it,
-    missed_at: known.get(it.trip) else found[it.trip.search(car.1)].lost_at(),
+// The rows that follow from a car's reports and from the sweeps.
+data CarRows { car: CarKey, stays: List<Stay>, open: List<OpenStay>, trips: List<JudgedTrip> }
+
+fn Parking.rows_for(self, cars: [CarKey], following: Following) -> List<CarRows> {
+  seen = cars.map(car => @seen(car))
+  drafts = List.filled_by(cars.size, i => trips.Draft {
+    plate: seen[i].plate,
+    trips: trips.judge(seen[i].sightings),
+    known: @known_trips(cars[i], following),
   })
+
+  found = trails.follow(drafts.flat_map(it => it.searches()), @sweeps)
+  var rows = List<CarRows>()
+  for i, filled in take gaps.rebuild(seen, @sweeps) {
+    rows.push(CarRows {
+      car: cars[i],
+      stays: filled.stays,
+      open: filled.open,
+      trips: drafts[i].judged(found),
+    })
+  }
+
+  rows
 }
 
-// Neither the car's reports nor the sweeps may have changed since its rows were worked out.
-pub fn Parking.put_rows(edit self, rebuilt: Rebuilt) {
-  replace_rows(edit @stays, rebuilt.car, rebuilt.stays)
-  replace_rows(edit @open_stays, rebuilt.car, rebuilt.open)
-  replace_rows(edit @trips, rebuilt.car, rebuilt.trips)
+// The stored trips that won't be followed again, each with its `missed_at`.
+fn Parking.known_trips(self, car: CarKey, following: Following) -> Map<trips.Trip, Moment?> {
+  match following {
+    :new_trips => Map.of(@trips.all().under(car).values(), it => (it.trip, it.missed_at))
+    :all_trips => Map()
+  }
+}
+
+// Returns the cars that were last rebuilt by a build that read their reports differently. They come
+// in batches, each small enough to rebuild in one change.
+pub fn Parking.stale_cars(self) -> List<List<CarKey>> {
+  @cars_in_batches()
+    .map(cars => @rows_for(cars, :all_trips).filter(it => not @has_rows(it)).map(it => it.car))
+    .filter(stale => not stale.is_empty())
+}
+
+// A batch is sized by its reports, since a car may have thousands.
+fn Parking.cars_in_batches(self) -> List<List<CarKey>> {
+  var cars = Set<CarKey>(), batches = Map<Int, List<CarKey>>(), reports_read = 0
+  for row in @reports.all() {
+    (airline, plate, _) = row.key()
+    if cars.add((airline, plate)) {
+      batches.get_or_insert(reports_read / rows_per_pass, []).push((airline, plate))
+    }
+
+    reports_read += 1
+  }
+
+  batches.values()
+}
+
+fn Parking.has_rows(self, rows: CarRows) -> Bool {
+  @stays.all().under(rows.car).values() == rows.stays
+    and @open_stays.all().under(rows.car).values() == rows.open
+    and @trips.all().under(rows.car).values() == rows.trips
 }
 
 // Only writes the rows that differ.
@@ -619,6 +638,12 @@ fn replace_rows<T: Copy + Owned + Equal, By: store.Indexes<RowKey, T>>(
 
     place = (car.0, car.1, position)
     if rows.get(place) != row { rows.put(place, row) }
+  }
+}
+
+spec fn Parking.has_stays(self, car: CarKey, rebuilt: [Stay]) -> Bool {
+  every key: RowKey {
+    if (key.0, key.1) == car { @stays.row(key) == rebuilt.get(key.2) }
   }
 }
 

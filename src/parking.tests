@@ -401,6 +401,19 @@ test "a trip that sweeps missed under an older build is disputed at startup" wit
   })
 }
 
+test "at startup, a stored trip is followed through the sweeps again" with scenarios {
+  with_airport(() => {
+    set_spaces("2027-02", 0)
+    _ = scene.report("entry", "A", "02-01T08:00")
+    _ = scene.report("exit", "A", "02-04T08:00")
+    change_while_stopped(state => {
+      _ = state.parking.trips.update(("kite", "A", 0), it => it.missed_at = it.trip.entry + 1h)
+    })
+
+    expect operator().get("/airlines/kite/bills").int_at("months.1.disputed_trips") == 0
+  })
+}
+
 test "a sweep reaches a car that was parked under an older build" with scenarios {
   with_airport(() => {
     _ = scene.report("entry", "A", "02-01T08:00")

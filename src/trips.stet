@@ -2,7 +2,7 @@
 // a trip free, and one that sweeps dispute may be two trips, so the operator has to be able to find
 // it.
 import ./stays { Sighting }
-import ./trails { Search }
+import ./trails { Search, Trails }
 
 // An entry to a lot and a later exit from it, with no gate event in that lot strictly between them.
 pub data Trip { lot: Text, entry: Moment, exit: Moment }
@@ -30,6 +30,22 @@ pub fn JudgedTrip.is_disputed(self) -> Bool { @is_contradicted or @missed_at is 
 
 // How far the sweeps are known to have followed the car without losing it.
 pub fn JudgedTrip.reached(self) -> Moment { @missed_at.map(at => at - 1us) else @trip.exit }
+
+// A car's trips, before the sweeps have judged them. `known` has the `missed_at` of each trip that
+// needn't be followed through the sweeps again.
+pub data Draft { plate: Text, trips: List<JudgedTrip>, known: Map<Trip, Moment?> }
+
+pub fn Draft.searches(self) -> List<Search> {
+  @trips.filter(it => not @known.has(it.trip)).map(it => it.trip.search(@plate))
+}
+
+// `found` has a trail for each of its searches.
+pub fn Draft.judged(self, found: Trails) -> List<JudgedTrip> {
+  @trips.map(it => JudgedTrip {
+    ..it,
+    missed_at: @known.get(it.trip) else found[it.trip.search(@plate)].lost_at(),
+  })
+}
 
 // Returns all of the trips, as the sightings alone judge them, with the latest last. The sightings
 // may be in any order, and may be repeated.
