@@ -37,13 +37,14 @@ fn list(manager: Manager, request: Request, month: YearMonth) -> TripsReply {
     var found = List<TripReply>()
     for plate, rows in state.parking.disputed_in(manager.airline, month).group_by(it => it.0) {
       // Two sweeps can dispute a trip of every car, whose reports then needn't be read.
-      var reports = List<(Text, Sighting)>()
+      var by_time = List<Sighting>(), ids = Map<Sighting, Text>()
       if rows.any(((_, it)) => it.is_contradicted) {
-        reports = state.parking.counted_reports((manager.airline, plate))
+        by_time = state.parking.counted((manager.airline, plate))
+        by_time.sort_by(it => (it.at, it.lot[..], it.seen.name))
+        ids = state.parking.report_ids((manager.airline, plate))
       }
 
-      reports.sort_by(((_, it)) => (it.at, it.lot[..], it.seen.name))
-      for (_, judged) in rows { found.push(describe(plate, judged, reports)) }
+      for (_, judged) in rows { found.push(describe(plate, judged, by_time, ids)) }
     }
 
     found.sort_by(it => (it.entry, it.plate[..], it.lot[..]))
@@ -51,12 +52,16 @@ fn list(manager: Manager, request: Request, month: YearMonth) -> TripsReply {
   })
 }
 
-// `by_time` has the car's reports that count, with their ids, in the order that they're shown.
-fn describe(plate: Str, judged: JudgedTrip, by_time: [(Text, Sighting)]) -> TripReply {
+// `by_time` has the car's sightings that count, in the order that they're shown.
+fn describe(
+  plate: Str,
+  judged: JudgedTrip,
+  by_time: [Sighting],
+  ids: Map<Sighting, Text>,
+) -> TripReply {
   JudgedTrip { trip, missed_at, .. } = judged
-  reports = trip
-    .part_of(by_time, ((_, it)) => it.at)
-    .filter(((_, it)) => trip.is_disputed_by(it))
-    .map(((id, it)) => ReportReply { id, at: it.at, lot: it.lot, seen: it.seen })
+  reports = trip.part_of(by_time)
+    .filter(it => trip.is_disputed_by(it))
+    .map(it => ReportReply { id: ids[it], at: it.at, lot: it.lot, seen: it.seen })
   TripReply { plate, lot: trip.lot, entry: trip.entry, exit: trip.exit, reports, missed_at }
 }

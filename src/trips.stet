@@ -65,15 +65,15 @@ pub fn judge(sightings: [Sighting]) -> List<JudgedTrip> {
   by_time = sightings.sorted_by(it => it.at)
   trips_in(sightings).sorted_by(it => (it.exit, it.lot[..])).map(trip => JudgedTrip {
     trip,
-    is_contradicted: trip.part_of(by_time, it => it.at).any(it => trip.is_disputed_by(it)),
+    is_contradicted: trip.part_of(by_time).any(it => trip.is_disputed_by(it)),
   })
 }
 
-// The items from the trip's entry until just before its exit, which are all that could dispute it.
-// A car may have thousands of trips, so each can't afford to read all of its reports.
-pub fn Trip.part_of<T>(self, by_time: [T], time_of: fn(T) -> Moment) -> [T] {
-  since_entry = by_time[by_time.partition_point(it => time_of(it) < @entry)..]
-  since_entry[..since_entry.partition_point(it => time_of(it) < @exit)]
+// The sightings from the trip's entry until just before its exit, which are all that could dispute
+// it. A car may have thousands of trips, so each can't afford to read all of its reports.
+pub fn Trip.part_of(self, by_time: [Sighting]) -> [Sighting] {
+  since_entry = by_time[by_time.partition_point(it => it.at < @entry)..]
+  since_entry[..since_entry.partition_point(it => it.at < @exit)]
 }
 
 fn trips_in(sightings: [Sighting]) -> List<Trip> {

@@ -17,14 +17,8 @@ fn Parking.standing(self, car: CarKey) -> List<Sighting> {
   reports.filter(it => it.withdrawn is none).map(it => it.sighting)
 }
 
-// The same sightings, each with the id of its report.
-fn Parking.standing_reports(self, car: CarKey) -> List<(Text, Sighting)> {
-  rows = @reports.all().under(car).to_list().filter(((_, report)) => report.withdrawn is none)
-  rows.map((((_, _, id), report)) => (id, report.sighting))
-}
-
 // The standing sightings that aren't double reads. The stays and disputed trips follow from these.
-fn Parking.counted(self, car: CarKey) -> List<Sighting> {
+pub fn Parking.counted(self, car: CarKey) -> List<Sighting> {
   claim doubles.has_no_doubles(result) and every it in result { @standing(car).has(it) }
   claim every it in @standing(car) {
     result.has(it) or any first in result { doubles.is_double_of(it, first, result) }
@@ -33,22 +27,18 @@ fn Parking.counted(self, car: CarKey) -> List<Sighting> {
   doubles.read(@standing(car)).counted
 }
 
-// The same sightings, each with the id of its report.
-pub fn Parking.counted_reports(self, car: CarKey) -> List<(Text, Sighting)> {
-  var reports = @standing_reports(car)
-  double_of = doubles.read(reports.map(((_, sighting)) => sighting)).double_of
-  reports.retain(((_, sighting)) => not double_of.has(sighting))
-  reports
+// The id of the report of each of the car's sightings. There's only one, since a repeat isn't
+// saved.
+pub fn Parking.report_ids(self, car: CarKey) -> Map<Sighting, Text> {
+  var ids = Map<Sighting, Text>()
+  for row in @reports.all().under(car) { ids.put(row.read(it => copy it.sighting), row.key().2) }
+
+  ids
 }
 
 // Returns the id of each of the car's double reads, with that of the event that counts for it.
 pub fn Parking.double_reads(self, car: Car) -> Map<Text, Text> {
-  ids = Map.of(@standing_reports(car.key()), ((id, sighting)) => (sighting, id))
-  var found = Map<Text, Text>()
-  for double, first in doubles.read(ids.keys()).double_of {
-    (some(id), some(first_id)) = (ids.get(double), ids.get(first)) else panic("both were reported")
-    found[id] = first_id
-  }
-
-  found
+  ids = @report_ids(car.key())
+  double_of = doubles.read(@standing(car.key())).double_of
+  Map.of_pairs(double_of.map((double, first) => (copy ids[double], copy ids[first])))
 }
