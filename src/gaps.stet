@@ -33,8 +33,9 @@ pub fn rebuild(cars: [SeenCar], sweeps: Sweeps) -> List<Draft> {
 }
 
 fn fill_all(edit drafts: List<Draft>, way: Way, sweeps: Sweeps) {
-  found = trails.follow(drafts.flat_map(it => it.searches(way)), sweeps)
-  for edit draft in drafts { draft.fill(way, found) }
+  ends = drafts.map(it => it.ends(way))
+  found = trails.follow(ends.flat_map(of_car => of_car.map(it => copy it.search)), sweeps)
+  for i, of_car in ends { drafts[i].fill(of_car, found) }
 }
 
 // All of a car's stays, as filled in so far, and those that are open to sweeps, as reported.
@@ -45,18 +46,13 @@ fn Draft.of(plate: Str, sightings: [Sighting]) -> Draft {
   Draft { plate, open: open_stays(reported, sightings), stays: reported }
 }
 
-fn Draft.search(self, open: OpenStay, way: Way) -> Search? {
-  open.search(way, @plate, @stays.get(open.position - 1)?.last_seen)
+fn Draft.ends(self, way: Way) -> List<OpenEnd> {
+  @open.filter_map(it => it.end(way, @plate, position => @stays.get(position)))
 }
 
-fn Draft.searches(self, way: Way) -> List<Search> { @open.filter_map(it => @search(it, way)) }
-
-// `found` has a trail for each of its searches that way.
-fn Draft.fill(edit self, way: Way, found: Trails) {
-  for open in @open {
-    search = @search(open, way) else continue
-    open.fill(edit @stays[open.position], way, found[search])
-  }
+// `found` has a trail for each of the ends.
+fn Draft.fill(edit self, ends: [OpenEnd], found: Trails) {
+  for end in ends { @stays[end.open.position] = end.filled(found[end.search]) }
 }
 
 // `reported` are the stays that follow from the sightings alone.
@@ -120,34 +116,43 @@ fn earlier_of(one: Moment?, other: Moment?) -> Moment? {
   min(one else return other, other else return one)
 }
 
-// The search for the stay's end that lies this way, unless a gate saw that end. `previous` is the
-// `last_seen` of the car's previous stay, as filled in.
-pub fn OpenStay.search(self, way: Way, plate: Str, previous: Moment?) -> Search? {
+// An end of a stay that no gate saw, with the stay as filled in so far, and the search for that
+// end.
+pub data OpenEnd { open: OpenStay, stay: Stay, search: Search }
+
+// Returns the stay's end that lies this way, unless a gate saw that end. `stay_at` looks up the
+// car's stays by their positions, as filled in so far.
+pub fn OpenStay.end(self, way: Way, plate: Str, stay_at: fn(Int) -> Stay?) -> OpenEnd? {
   Stay { lot, began, last_seen, has_entry, ending, .. } = @reported
-  match way {
-    :forward if ending is not :exited => Search { plate, lot, way, start: last_seen, end: @before }
-    :backward if not has_entry => Search {
-      plate,
-      lot,
-      way,
-      start: began,
-      end: later_of(previous, @after),
-    }
-    else => none
+  (start, end) = match way {
+    :forward if ending is not :exited => (last_seen, @before)
+    :backward if not has_entry => (began, later_of(stay_at(@position - 1)?.last_seen, @after))
+    else => return none
   }
+
+  stay = stay_at(@position) else panic("an open stay is one of its car's stays")
+  OpenEnd { open: self, stay, search: Search { plate, lot, way, start, end } }
 }
 
-// Moves that end of the stay to where its search's trail reached.
-pub fn OpenStay.fill(self, edit stay: Stay, way: Way, trail: Trail) {
-  match way {
+// Where the end is now.
+pub fn OpenEnd.reached(self) -> Moment {
+  if @search.way is :forward { @stay.last_seen } else { @stay.began }
+}
+
+// Returns the stay with this end moved to where its search's trail reached.
+pub fn OpenEnd.filled(self, trail: Trail) -> Stay {
+  reported = @open.reported
+  var stay = copy @stay
+  match @search.way {
     :forward => {
       stay.last_seen = trail.reached
-      stay.ending = if trail.is_lost { :found_gone } else { @reported.ending }
+      stay.ending = if trail.is_lost { :found_gone } else { reported.ending }
     }
     :backward => stay.began = trail.reached
   }
 
-  stay.is_swept = stay.began != @reported.began or stay.last_seen != @reported.last_seen
+  stay.is_swept = stay.began != reported.began or stay.last_seen != reported.last_seen
+  stay
 }
 
 // They're the reported stays, filled in so that they don't overlap. Nobody pays for a time that a

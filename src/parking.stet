@@ -10,12 +10,12 @@ import server/store
 import ./calendar { month_of }
 import ./doubles
 import ./doubts
-import ./gaps { OpenStay, SeenCar }
+import ./gaps { OpenEnd, OpenStay, SeenCar }
 import ./lookups
 import ./names { Plate }
 import ./stays { Sighting, Stay }
 import ./sweep { Sweep, SweepKey, Sweeps, Way }
-import ./trails { Search, Trails }
+import ./trails { Trails }
 import ./trips { JudgedTrip }
 
 // One pass over the sweeps serves about this many rows, which are held in memory meanwhile.

@@ -50,45 +50,33 @@ fn Parking.rejudge(edit self, keys: [RowKey], lot: Str, at: Moment) {
 fn Parking.refill(edit self, keys: [RowKey], lot: Str, way: Way, at: Moment) {
   claim @has_same_cars_as(old self) and identical(@sweeps, old @sweeps)
 
-  ends = @open_ends(keys, way).filter(it => it.search.covers(at))
-  earlier = ends.map(it => (it.search, it.reached()))
-  moved = @fill(ends, trails.follow_again(earlier, lot, way, at, @sweeps))
+  ends = @stored_ends(keys, way).filter(((_, end)) => end.search.covers(at))
+  earlier = ends.map(((_, end)) => (end.search, end.reached()))
+  moved = @store_filled(ends, trails.follow_again(earlier, lot, way, at, @sweeps))
   if way is :backward { return }
 
   // A car's next stay, in any lot, may begin no earlier than that one now ends.
   next_keys = moved.map(((airline, plate, number)) => (airline, plate, number + 1))
-  next = @open_ends(next_keys, :backward)
-  _ = @fill(next, trails.follow(next.map(it => it.search), @sweeps))
+  next = @stored_ends(next_keys, :backward)
+  _ = @store_filled(next, trails.follow(next.map(((_, end)) => end.search), @sweeps))
 }
 
-// An end of a stay that no gate saw. `key` is that of `open`, and `stay` is as it's stored.
-data OpenEnd { key: RowKey, open: OpenStay, stay: Stay, search: Search }
-
-fn OpenEnd.reached(self) -> Moment {
-  if @search.way is :forward { @stay.last_seen } else { @stay.began }
-}
-
-// Each key is that of an open stay, if its car has that many.
-fn Parking.open_ends(self, keys: [RowKey], way: Way) -> List<OpenEnd> {
+// Each key is that of an open stay, if its car has that many. Each end comes with its key.
+fn Parking.stored_ends(self, keys: [RowKey], way: Way) -> List<(RowKey, OpenEnd)> {
   keys.filter_map(key => {
-    open = try @open_stays.get(key)
     (airline, plate, _) = key
-    previous = @stays.get((airline, plate, open.position - 1))?.last_seen
-    search = try open.search(way, plate, previous)
-    stay = @stays.get((airline, plate, open.position))
-      else panic("an open stay is one of its car's stays")
-    OpenEnd { key, open, stay, search }
+    open = try @open_stays.get(key)
+    (key, try open.end(way, plate, position => @stays.get((airline, plate, position))))
   })
 }
 
-// Fills in each of the ends that has a trail, and returns the keys of those that changed.
-fn Parking.fill(edit self, ends: [OpenEnd], found: Trails) -> List<RowKey> {
+// Stores each stay that a trail changes, and returns the keys of those ends.
+fn Parking.store_filled(edit self, ends: [(RowKey, OpenEnd)], found: Trails) -> List<RowKey> {
   var changed = List<RowKey>()
-  for OpenEnd { key, open, stay, search } in ends {
-    var filled = stay
-    open.fill(edit filled, search.way, found.get(search) else continue)
-    if filled == stay { continue }
-    @stays.put((key.0, key.1, open.position), filled)
+  for (key, end) in ends {
+    filled = end.filled(found.get(end.search) else continue)
+    if filled == end.stay { continue }
+    @stays.put((key.0, key.1, end.open.position), filled)
     changed.push(key)
   }
 
