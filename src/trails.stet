@@ -64,47 +64,76 @@ pub fn follow_again(
   changed: Moment,
   sweeps: Sweeps,
 ) -> Trails {
-  behind = nearest_times(3, lot, changed, way.opposite(), sweeps)
-  ahead = nearest_times(2, lot, changed, way, sweeps)
-  var shortened = List<(Search, Search)>()
-  for (search, reached) in earlier {
-    // Two sweeps had lost it before it got here.
-    if behind.get(1) is some(at) and way.leads(reached, at) { continue }
+  change = Change.of(lot, way, changed, sweeps)
+  affected = earlier.filter_map(((search, reached)) => {
+    (search, try change.part_affected(search, reached))
+  })
 
-    // If it got here, one of the two sweeps before listed it. If it got past, only this sweep and
-    // the next can have lost it.
-    var short = search
-    if way.leads(reached, changed) {
-      short.start = reached
-    } else if behind.get(2) is some(at) and search.covers(at) {
-      short.start = at
-    }
-
-    if way.leads(changed, reached) and ahead.get(1) is some(at) and search.covers(at) {
-      short.end = at
-    }
-
-    shortened.push((search, short))
-  }
-
-  found = follow(shortened.map(((_, short)) => short), sweeps)
+  found = follow(affected.map(((_, part)) => part), sweeps)
   var trails = Trails()
-  for (search, short) in shortened {
-    trail = found[short]
-    if trail.is_lost or short.end == search.end { trails[search] = trail }
+  for (search, part) in affected {
+    // If the plate gets through a part that stops early, the rest of its trail is as it was. The
+    // part's own trail would end too soon, so it's left out.
+    trail = found[part]
+    stops_early = part.end != search.end
+    if trail.is_lost or not stops_early { trails[search] = trail }
   }
 
   trails
 }
 
-// The times of up to `count` of the lot's sweeps, going on from `start`.
-fn nearest_times(count: Int, lot: Str, start: Moment, way: Way, sweeps: Sweeps) -> List<Moment> {
-  var times = List<Moment>()
-  while times.size < count and sweeps.next_time(lot, times.last() else start, way) is some(at) {
-    times.push(at)
+// A time at which a lot's sweeps have changed, with the times of the standing sweeps near it, where
+// there are that many. "Before" and "after" are as a search that goes this way meets them.
+data Change {
+  way: Way,
+  at: Moment,
+  second_before: Moment?,
+  third_before: Moment?,
+  second_after: Moment?,
+}
+
+fn Change.of(lot: Str, way: Way, at: Moment, sweeps: Sweeps) -> Change {
+  second_before = second_beyond(at, lot, way.opposite(), sweeps)
+  Change {
+    way,
+    at,
+    second_before,
+    third_before: if second_before is some(second) {
+      sweeps.next_time(lot, second, way.opposite())
+    } else {
+      none
+    },
+    second_after: second_beyond(at, lot, way, sweeps),
+  }
+}
+
+fn second_beyond(at: Moment, lot: Str, way: Way, sweeps: Sweeps) -> Moment? {
+  first = try sweeps.next_time(lot, at, way)
+  sweeps.next_time(lot, first, way)
+}
+
+// The part of the search that has to be followed again, if any, given where its trail had reached.
+fn Change.part_affected(self, search: Search, reached: Moment) -> Search? {
+  // The two sweeps before the change both left the plate out, so it was already lost.
+  if @second_before is some(second) and @way.leads(reached, second) { return none }
+
+  var part = copy search
+  if @way.leads(reached, @at) {
+    // Nothing has changed up to the last sweep that listed the plate.
+    part.start = reached
+  } else if @third_before is some(third) and search.covers(third) {
+    // The plate got this far, so one of the two sweeps before lists it, and nothing earlier
+    // matters. A search leaves out its start, so starting at the third reads just those two.
+    part.start = third
   }
 
-  times
+  // If the plate got past the change, it can now only be lost by two sweeps in a row that end with
+  // the next one at the latest. A search leaves out its end, so it stops at the second.
+  if @way.leads(@at, reached) and @second_after is some(second) and search.covers(second) {
+    part.end = second
+  }
+
+  part
 }
 
 // The searches are in the order that they start. This only reads a sweep if one of them needs it.

@@ -28,8 +28,13 @@ pub data JudgedTrip { trip: Trip, is_contradicted: Bool, missed_at: Moment? = no
 
 pub fn JudgedTrip.is_disputed(self) -> Bool { @is_contradicted or @missed_at is not none }
 
-// How far the sweeps are known to have followed the car without losing it.
-pub fn JudgedTrip.reached(self) -> Moment { @missed_at.map(at => at - 1us) else @trip.exit }
+// A time that stands in for the `reached` of the trip's trail, which isn't stored. If the car was
+// lost, any time from the last sweep that listed it until just before the first that didn't will
+// do, since no sweep lies between. It can't be the miss itself, as a search leaves out its start.
+pub fn JudgedTrip.followed_until(self) -> Moment { just_before(@missed_at else return @trip.exit) }
+
+// Times are kept to the microsecond, so nothing falls between the two.
+fn just_before(at: Moment) -> Moment { at - 1us }
 
 // A car's trips, before the sweeps have judged them. `known` has the `missed_at` of each trip that
 // needn't be followed through the sweeps again.

@@ -36,7 +36,7 @@ fn Parking.rejudge(edit self, keys: [RowKey], lot: Str, at: Moment) {
   claim @has_same_cars_as(old self) and identical(@sweeps, old @sweeps)
 
   rows = @trips.get_all(keys).filter(((_, it)) => it.trip.entry < at)
-  earlier = rows.map(((key, it)) => (it.trip.search(key.1), it.reached()))
+  earlier = rows.map(((key, it)) => (it.trip.search(key.1), it.followed_until()))
   found = trails.follow_again(earlier, lot, :forward, at, @sweeps)
   for (key, was) in rows {
     trail = found.get(was.trip.search(key.1)) else continue
