@@ -108,27 +108,21 @@ pub fn Sweeps.next_time(self, lot: Str, at: Moment, way: Way) -> Moment? {
   none
 }
 
-// Says whether the lot's sweep at that time lists each of the plates. Only the answers at the
-// `wanted` positions are complete. It copies no sweep, since a gate event may be waiting.
-pub fn Sweeps.listed_among(
-  self,
-  plates: Set<Text>,
-  wanted: [Int],
-  lot: Str,
-  at: Moment,
-) -> List<Bool> {
+// Says of each of the map's plates, in its order, whether the lot's sweep at that time lists it. It
+// copies no sweep, since a gate event may be waiting.
+pub fn Sweeps.lists_each<T>(self, plates: Map<Text, T>, lot: Str, at: Moment) -> List<Bool> {
   claim result.size == plates.size
   claim every place, is_listed in result {
     if is_listed { @lists(plates.key_at(place), lot, at) }
   }
 
-  var listed = List.filled(plates.size, false), found = 0
+  var listed = List.filled(plates.size, false)
   for row in @rows.all().under((lot, at)) {
     invariant listed.size == plates.size and every place, is_listed in listed {
       if is_listed { @lists(plates.key_at(place), lot, at) }
     }
 
-    if found == wanted.size { break }
+    if not listed.has(false) { break }
     if row.read(it => it.withdrawn is not none) { continue }
     prove row.key().0 == lot and row.key().1 == at
     prove @rows.entries().has((row.key(), row.value()))
@@ -136,23 +130,22 @@ pub fn Sweeps.listed_among(
       if row.value().plates.has(plates.key_at(place)) { @lists(plates.key_at(place), lot, at) }
     }
 
-    row.read(part => part.mark(plates, wanted[found..], edit listed))
-    while wanted.get(found) is some(place) and listed[place] { found += 1 }
+    row.read(part => part.mark(plates, edit listed))
   }
 
   listed
 }
 
-// This goes through whichever is shorter, the wanted plates or its own.
-fn Sweep.mark(self, plates: Set<Text>, wanted: [Int], edit listed: List<Bool>) {
+// Marks the plates that it lists. This goes through whichever are fewer, those or its own.
+fn Sweep.mark<T>(self, plates: Map<Text, T>, edit listed: List<Bool>) {
   require listed.size == plates.size
   claim listed.size == plates.size and every place, is_listed in listed {
     if is_listed { (old listed)[place] or @plates.has(plates.key_at(place)) }
   }
 
-  if wanted.size < @plates.size {
-    for place in wanted {
-      if @plates.has(plates.key_at(place)) { listed[place] = true }
+  if plates.size < @plates.size {
+    for place in 0..plates.size {
+      if not listed[place] and @plates.has(plates.key_at(place)) { listed[place] = true }
     }
   } else {
     for plate in @plates {

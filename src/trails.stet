@@ -142,23 +142,32 @@ fn follow_together(searches: [Search], lot: Str, way: Way, sweeps: Sweeps) -> Li
   claim result.size == searches.size
   claim every i, trail in result { is_backed(trail, searches[i], sweeps) }
 
-  plates = Set.of(searches.map(it => copy it.plate))
-  places = searches.map(it => plates.position(it.plate) else panic("that's one of the plates"))
   var trails = searches.map(it => Trail { reached: it.start })
-  var started = 0, active = List<Size>(), at = Moment.epoch()
+  var started = 0, active = ActiveSearches(), at = Moment.epoch()
   loop {
     if active.is_empty() { at = searches.get(started)?.start else break }
     at = sweeps.next_time(lot, at, way) else break
     while searches.get(started) is some(search) and way.leads(search.start, at) {
-      active.push(started)
+      active.get_or_insert(search.plate, []).push(started)
       started += 1
     }
 
-    active.retain(i => searches[i].covers(at))
-    is_listed = sweeps.listed_among(plates, active.map(i => places[i]), lot, at)
-    for i in active { trails[i].pass(at, is_listed[places[i]]) }
-    active.retain(i => not trails[i].is_lost)
+    drop_finished(edit active, i => trails[i].is_lost or not searches[i].covers(at))
+    for place, is_listed in sweeps.lists_each(active, lot, at) {
+      for i in active.value_at(place) { trails[i].pass(at, is_listed) }
+    }
   }
 
   trails
+}
+
+// The positions of the searches that are under way, by their plates.
+type ActiveSearches = Map<Text, List<Size>>
+
+// A plate goes with its last search, so that no sweep is read for it.
+fn drop_finished(edit active: ActiveSearches, is_finished: fn(Size) -> Bool) {
+  for place in reverse 0..active.size {
+    active.value_at(place).retain(i => not is_finished(i))
+    if active.value_at(place).is_empty() { active.swap_remove(copy active.key_at(place)) }
+  }
 }
