@@ -59,9 +59,16 @@ fn describe(
   by_time: [Sighting],
   ids: Map<Sighting, Text>,
 ) -> TripReply {
-  JudgedTrip { trip, missed_at, .. } = judged
+  JudgedTrip { trip, lost_at, .. } = judged
   reports = trip.part_of(by_time)
     .filter(it => trip.is_disputed_by(it))
     .map(it => ReportReply { id: ids[it], at: it.at, lot: it.lot, seen: it.seen })
-  TripReply { plate, lot: trip.lot, entry: trip.entry, exit: trip.exit, reports, missed_at }
+  TripReply {
+    plate,
+    lot: trip.lot,
+    entry: trip.entry,
+    exit: trip.exit,
+    reports,
+    missed_at: lost_at,
+  }
 }

@@ -16,7 +16,7 @@ import ./names { Plate }
 import ./stays { Sighting, Stay }
 import ./sweep { Sweep, SweepKey, Sweeps, Way }
 import ./trails { Trails }
-import ./trips { JudgedTrip }
+import ./trips { FoundTrip, JudgedTrip, Trip }
 
 // One pass over the sweeps serves about this many rows, which are held in memory meanwhile.
 const rows_per_pass = 50_000
@@ -66,7 +66,7 @@ pub fn Parking.add(edit self, car: Car, id: Str, report: Report, limits: Limits 
   }
 
   claim if succeeds {
-    @has_trips_from(old self, car.key(), trips.judge(@counted(car.key())))
+    @has_trips_from(old self, car.key(), trips.find(@counted(car.key())))
   }
 
   check_time(report.sighting.at, report.received)
@@ -92,7 +92,7 @@ pub fn Parking.withdraw(edit self, car: Car, id: Str, now: Moment) {
   }
 
   claim if succeeds {
-    @has_trips_from(old self, car.key(), trips.judge(@counted(car.key())))
+    @has_trips_from(old self, car.key(), trips.find(@counted(car.key())))
   }
 
   is_found = @reports.update((car.airline, "{car.plate}", id), report => {
@@ -136,10 +136,11 @@ spec fn Parking.has_stays_from(self, before: Parking, car: CarKey, rebuilt: [Sta
 }
 
 // The same, for its trips and which of them a sighting disputes.
-spec fn Parking.has_trips_from(self, before: Parking, car: CarKey, rebuilt: [JudgedTrip]) -> Bool {
+spec fn Parking.has_trips_from(self, before: Parking, car: CarKey, found: [FoundTrip]) -> Bool {
   every key: RowKey {
     if (key.0, key.1) == car {
-      are_alike(@trips.row(key), rebuilt.get(key.2))
+      @trips.row(key)?.trip == found.get(key.2)?.trip
+        and @trips.row(key)?.is_contradicted == found.get(key.2)?.is_contradicted
     } else {
       @trips.row(key) == before.trips.row(key)
     }

@@ -278,9 +278,9 @@ fn Parking.check_disputed(self, car: Car, sent: [SentSweep]) {
     .map(trip => JudgedTrip {
       trip,
       is_contradicted: counted.any(it => disputes(it, trip)),
-      missed_at: expected_missed_at(plate, trip, sent),
+      lost_at: expected_missed_at(plate, trip, sent),
     })
-    .filter(it => it.is_contradicted or it.missed_at is not none)
+    .filter(it => it.is_contradicted or it.lost_at is not none)
 
   for month in month_of(Moment.epoch()).through(month_of(first_of_may)) {
     listed = @disputed_in(car.airline, month).filter(it => it.0 == plate).map(it => it.1)
@@ -407,7 +407,7 @@ test "at startup, a stored trip is followed through the sweeps again" with scena
     _ = scene.report("entry", "A", "02-01T08:00")
     _ = scene.report("exit", "A", "02-04T08:00")
     change_while_stopped(state => {
-      _ = state.parking.trips.update(("kite", "A", 0), it => it.missed_at = it.trip.entry + 1h)
+      _ = state.parking.trips.update(("kite", "A", 0), it => it.lost_at = it.trip.entry + 1h)
     })
 
     expect operator().get("/airlines/kite/bills").int_at("months.1.disputed_trips") == 0

@@ -10,19 +10,20 @@ pub fn Search.covers(self, at: Moment) -> Bool {
   @way.leads(@start, at) and not (@end is some(end) and not @way.leads(at, end))
 }
 
-// `reached` is the last sweep that listed the plate, or else the search's start. `missed_at` is the
-// sweep after that, if any, and the plate is lost if the next one left it out too.
-pub data Trail { reached: Moment, missed_at: Moment? = none, is_lost: Bool = false }
+// `reached` is the last sweep that listed the plate, or else the search's start. `first_miss` is
+// the sweep after that, if any, and the plate is lost if the next one left it out too.
+pub data Trail { reached: Moment, first_miss: Moment? = none, is_lost: Bool = false }
 
+// The first of the two sweeps in a row that left the plate out, if two did.
 pub fn Trail.lost_at(self) -> Moment? {
-  if @is_lost { @missed_at } else { none }
+  if @is_lost { @first_miss } else { none }
 }
 
 fn Trail.pass(edit self, at: Moment, is_listed: Bool) {
   if is_listed {
     self = Trail { reached: at }
-  } else if @missed_at is none {
-    @missed_at = at
+  } else if @first_miss is none {
+    @first_miss = at
   } else {
     @is_lost = true
   }

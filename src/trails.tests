@@ -56,7 +56,7 @@ fn expected_trail(search: Search, sent: [SentSweep]) -> Trail {
     }
   }
 
-  Trail { reached, missed_at: missed.first(), is_lost: missed.size == 2 }
+  Trail { reached, first_miss: missed.first(), is_lost: missed.size == 2 }
 }
 
 test "a plate's trail is the same whichever others are followed with it" (seed: u32) {

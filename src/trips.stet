@@ -1,6 +1,7 @@
 // Finds the trips of one car that both gates saw, and what disputes them. A stray sighting can make
 // a trip free, and one that sweeps dispute may be two trips, so the operator has to be able to find
 // it.
+import server/store
 import ./stays { Sighting }
 import ./trails { Search, Trails }
 
@@ -22,23 +23,28 @@ pub fn Trip.search(self, plate: Str) -> Search {
   Search { plate, lot: @lot, way: :forward, start: @entry, end: @exit }
 }
 
-// A trip and what disputes it, if anything. `missed_at` is the first of the earliest two sweeps in
-// a row that left its car out.
-pub data JudgedTrip { trip: Trip, is_contradicted: Bool, missed_at: Moment? = none }
+// A trip as the sightings show it, before anyone has looked at the sweeps.
+pub data FoundTrip { trip: Trip, is_contradicted: Bool }
 
-pub fn JudgedTrip.is_disputed(self) -> Bool { @is_contradicted or @missed_at is not none }
+// A trip and what disputes it, if anything. `lost_at` is the first of the earliest two sweeps in a
+// row that left its car out, and is none if no two did. Replies and saved rows call it `missed_at`.
+pub data JudgedTrip { trip: Trip, is_contradicted: Bool, lost_at: Moment? = none }
+
+pub JudgedTrip is store.Row { lost_at as "missed_at" }
+
+pub fn JudgedTrip.is_disputed(self) -> Bool { @is_contradicted or @lost_at is not none }
 
 // A time that stands in for the `reached` of the trip's trail, which isn't stored. If the car was
 // lost, any time from the last sweep that listed it until just before the first that didn't will
 // do, since no sweep lies between. It can't be the miss itself, as a search leaves out its start.
-pub fn JudgedTrip.followed_until(self) -> Moment { just_before(@missed_at else return @trip.exit) }
+pub fn JudgedTrip.followed_until(self) -> Moment { just_before(@lost_at else return @trip.exit) }
 
 // Times are kept to the microsecond, so nothing falls between the two.
 fn just_before(at: Moment) -> Moment { at - 1us }
 
-// A car's trips, before the sweeps have judged them. `known` has the `missed_at` of each trip that
+// A car's trips, before the sweeps have judged them. `known` has the `lost_at` of each trip that
 // needn't be followed through the sweeps again.
-pub data Draft { plate: Text, trips: List<JudgedTrip>, known: Map<Trip, Moment?> }
+pub data Draft { plate: Text, trips: List<FoundTrip>, known: Map<Trip, Moment?> }
 
 pub fn Draft.searches(self) -> List<Search> {
   @trips.filter(it => not @known.has(it.trip)).map(it => it.trip.search(@plate))
@@ -47,20 +53,21 @@ pub fn Draft.searches(self) -> List<Search> {
 // `found` has a trail for each of its searches.
 pub fn Draft.judged(self, found: Trails) -> List<JudgedTrip> {
   @trips.map(it => JudgedTrip {
-    ..it,
-    missed_at: @known.get(it.trip) else found[it.trip.search(@plate)].lost_at(),
+    trip: it.trip,
+    is_contradicted: it.is_contradicted,
+    lost_at: @known.get(it.trip) else found[it.trip.search(@plate)].lost_at(),
   })
 }
 
-// Returns all of the trips, as the sightings alone judge them, with the latest last. The sightings
-// may be in any order, and may be repeated.
-pub fn judge(sightings: [Sighting]) -> List<JudgedTrip> {
+// Returns all of the trips, with the latest last. The sightings may be in any order, and may be
+// repeated.
+pub fn find(sightings: [Sighting]) -> List<FoundTrip> {
   claim every trip: Trip {
     result.any(it => it.trip == trip) == is_trip(trip, sightings)
   }
 
-  claim every judged in result {
-    judged.is_contradicted == any it in sightings { judged.trip.is_disputed_by(it) }
+  claim every found in result {
+    found.is_contradicted == any it in sightings { found.trip.is_disputed_by(it) }
   }
 
   claim result.strictly_sorted(
@@ -68,7 +75,7 @@ pub fn judge(sightings: [Sighting]) -> List<JudgedTrip> {
   )
 
   by_time = sightings.sorted_by(it => it.at)
-  trips_in(sightings).sorted_by(it => (it.exit, it.lot[..])).map(trip => JudgedTrip {
+  trips_in(sightings).sorted_by(it => (it.exit, it.lot[..])).map(trip => FoundTrip {
     trip,
     is_contradicted: trip.part_of(by_time).any(it => trip.is_disputed_by(it)),
   })

@@ -6,14 +6,14 @@ fn sighting_at(minute: Int, lot: Str, seen: Seen) -> Sighting {
   Sighting { at: Moment.epoch() + 1m * minute, lot, seen }
 }
 
-fn expected_judged(sightings: [Sighting]) -> List<JudgedTrip> {
+fn expected_found(sightings: [Sighting]) -> List<FoundTrip> {
   expected_trips(sightings).map(trip => {
-    JudgedTrip { trip, is_contradicted: sightings.any(it => disputes(it, trip)) }
+    FoundTrip { trip, is_contradicted: sightings.any(it => disputes(it, trip)) }
   })
 }
 
 fn disputed(sightings: [Sighting]) -> List<Trip> {
-  judge(sightings).filter(it => it.is_disputed()).map(it => it.trip)
+  find(sightings).filter(it => it.is_contradicted).map(it => it.trip)
 }
 
 fn possible_sightings() -> List<Sighting> {
@@ -32,7 +32,7 @@ test "disputed trips match the model, whatever two sightings fall in, on or arou
   for one in possible {
     for other in possible {
       sightings = [one, sighting_at(3, "b", :exit), sighting_at(1, "b", :entry), other]
-      expect judge(sightings) == expected_judged(sightings)
+      expect find(sightings) == expected_found(sightings)
     }
   }
 }
@@ -43,7 +43,7 @@ test "disputed trips match the model in any order, and with repeats" (seed: u32)
     lot = ["a", "b", "c"][rng.below(3)]
     sightings.push(sighting_at(rng.below(8), lot, Seen.all[rng.below(4)]))
     rng.shuffle(edit sightings)
-    expect judge(sightings) == expected_judged(sightings)
+    expect find(sightings) == expected_found(sightings)
   }
 }
 

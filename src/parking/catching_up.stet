@@ -40,8 +40,8 @@ fn Parking.rejudge(edit self, keys: [RowKey], lot: Str, at: Moment) {
   found = trails.follow_again(earlier, lot, :forward, at, @sweeps)
   for (key, was) in rows {
     trail = found.get(was.trip.search(key.1)) else continue
-    if trail.lost_at() != was.missed_at {
-      @trips.put(key, JudgedTrip { ..was, missed_at: trail.lost_at() })
+    if trail.lost_at() != was.lost_at {
+      @trips.put(key, JudgedTrip { ..was, lost_at: trail.lost_at() })
     }
   }
 }

@@ -92,9 +92,9 @@ pub fn Parking.disputed_in(self, airline: Str, month: YearMonth) -> List<(Text, 
 }
 
 spec fn is_listed(row: (RowKey, JudgedTrip), airline: Str, month: YearMonth) -> Bool {
-  JudgedTrip { trip, is_contradicted, missed_at } = row.1
+  JudgedTrip { trip, is_contradicted, lost_at } = row.1
   row.0.0 == airline
-    and (is_contradicted or missed_at is not none)
+    and (is_contradicted or lost_at is not none)
     and month_of(trip.entry) <= month <= month_of(trip.exit)
 }
 

@@ -31,7 +31,7 @@ fn Parking.rows_for(self, cars: [CarKey], following: Following) -> List<CarRows>
   seen = cars.map(car => @seen(car))
   drafts = List.filled_by(cars.size, i => trips.Draft {
     plate: seen[i].plate,
-    trips: trips.judge(seen[i].sightings),
+    trips: trips.find(seen[i].sightings),
     known: @known_trips(cars[i], following),
   })
 
@@ -49,10 +49,10 @@ fn Parking.rows_for(self, cars: [CarKey], following: Following) -> List<CarRows>
   rows
 }
 
-// The stored trips that won't be followed again, each with its `missed_at`.
-fn Parking.known_trips(self, car: CarKey, following: Following) -> Map<trips.Trip, Moment?> {
+// The stored trips that won't be followed again, each with its `lost_at`.
+fn Parking.known_trips(self, car: CarKey, following: Following) -> Map<Trip, Moment?> {
   match following {
-    :new_trips => Map.of(@trips.all().under(car).values(), it => (it.trip, it.missed_at))
+    :new_trips => Map.of(@trips.all().under(car).values(), it => (it.trip, it.lost_at))
     :all_trips => Map()
   }
 }
