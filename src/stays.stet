@@ -58,7 +58,7 @@ pub fn rebuild(sightings: [Sighting]) -> List<Stay> {
   claim every stay in result { not stay.is_swept }
 
   // Those would allow a stay that's too short, or that ends for no reason. These rule that out.
-  claim keeps_trips_whole(result, sightings)
+  claim keeps_stretches_whole(result, sightings)
   claim keeps_cars_parked(result, sightings)
   claim every stay in result { ends_for_a_reason(stay, sightings) }
 
@@ -142,7 +142,7 @@ fn follow(edit stays: List<Stay>, sighting: Sighting, earlier: ProofOnly<List<Si
   proved require explains(stays, earlier), every it in earlier { it.at <= sighting.at }
   proved require loses_no_time(stays, earlier)
   claim explains(stays, earlier + [sighting])
-  claim keeps_trips_whole(stays, earlier + [sighting])
+  claim keeps_stretches_whole(stays, earlier + [sighting])
   claim keeps_cars_parked(stays, earlier + [sighting])
   claim every stay in stays { ends_for_a_reason(stay, earlier + [sighting]) }
 
@@ -237,17 +237,17 @@ pub spec fn follow_each_other(stays: [Stay]) -> Bool {
 }
 
 spec fn loses_no_time(stays: [Stay], sightings: [Sighting]) -> Bool {
-  keeps_trips_whole(stays, sightings)
+  keeps_stretches_whole(stays, sightings)
     and keeps_cars_parked(stays, sightings)
     and (every stay in stays { ends_for_a_reason(stay, sightings) })
 }
 
-// One stay runs through both ends of each trip. So an entry and the exit after it are the ends of
-// one stay, which has no flags.
-spec fn keeps_trips_whole(stays: [Stay], sightings: [Sighting]) -> Bool {
+// One stay runs through both ends of each unbroken stretch. So an entry and the exit after it are
+// the ends of one stay, which has no flags.
+spec fn keeps_stretches_whole(stays: [Stay], sightings: [Sighting]) -> Bool {
   every first in sightings {
     every last in sightings {
-      if is_trip(first, last, sightings) {
+      if is_unbroken_stretch(first, last, sightings) {
         any stay in stays { runs_from(stay, first) and runs_to(stay, last) }
       }
     }
@@ -255,7 +255,8 @@ spec fn keeps_trips_whole(stays: [Stay], sightings: [Sighting]) -> Bool {
 }
 
 // The car was in a lot, and later was still there or left it, and nothing between says otherwise.
-spec fn is_trip(first: Sighting, last: Sighting, sightings: [Sighting]) -> Bool {
+// Unlike a trip, this may begin or end at a lot check.
+spec fn is_unbroken_stretch(first: Sighting, last: Sighting, sightings: [Sighting]) -> Bool {
   first.seen is :entry | :present
     and last.seen is :present | :exit
     and first.lot == last.lot

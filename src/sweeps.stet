@@ -12,7 +12,7 @@ import ./stays { Stay }
 import ./sweep { Sweep }
 
 const max_plates = 2_000
-const max_listed = 200  // sweeps in a reply
+const sweeps_per_reply = 200
 
 pub fn add_routes(edit router: http.Router<Text>) {
   // One sweep can change the stay of every car in its lot, and a list reads every airline's month.
@@ -71,7 +71,7 @@ fn list(attendant: Attendant, request: Request, which: Which) -> SweepsReply {
       lot,
       which.month,
       after,
-      max_listed + 1,
+      sweeps_per_reply + 1,
       ((_, at, id), sweep) => {
         unmatched = sweep.plates.keys().filter(plate => {
           stays = by_plate.get(plate) else return true
@@ -82,8 +82,8 @@ fn list(attendant: Attendant, request: Request, which: Which) -> SweepsReply {
       },
     )
 
-    has_more = sweeps.size > max_listed
-    sweeps.truncate(max_listed)
+    has_more = sweeps.size > sweeps_per_reply
+    sweeps.truncate(sweeps_per_reply)
     SweepsReply { next: if has_more { sweeps.last()?.id } else { none }, sweeps }
   })
 }

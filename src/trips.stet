@@ -90,7 +90,7 @@ pub fn Trip.part_of(self, by_time: [Sighting]) -> [Sighting] {
 
 fn trips_in(sightings: [Sighting]) -> List<Trip> {
   claim every trip: Trip { result.has(trip) == is_trip(trip, sightings) }
-  claim result.strictly_sorted((a, b) => is_listed_before(a, b))
+  claim result.strictly_sorted((a, b) => is_earlier_by_lot_and_exit(a, b))
 
   events = gate_events(sightings)
   var trips = List<Trip>()
@@ -133,7 +133,9 @@ spec fn is_trip(trip: Trip, sightings: [Sighting]) -> Bool {
 spec fn Trip.entry_event(self) -> Sighting { Sighting { at: @entry, lot: @lot, seen: :entry } }
 spec fn Trip.exit_event(self) -> Sighting { Sighting { at: @exit, lot: @lot, seen: :exit } }
 
-spec fn is_listed_before(a: Trip, b: Trip) -> Bool { (a.lot[..], a.exit) < (b.lot[..], b.exit) }
+spec fn is_earlier_by_lot_and_exit(a: Trip, b: Trip) -> Bool {
+  (a.lot[..], a.exit) < (b.lot[..], b.exit)
+}
 
 spec fn are_gate_events_in_order(events: [Sighting]) -> Bool {
   (every it in events { it.seen is :entry | :exit }) and every later, b in events {

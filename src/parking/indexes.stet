@@ -49,7 +49,7 @@ TripIndexes is store.Indexes<RowKey, JudgedTrip> {
   fn add_keys(edit self, key: RowKey, judged: JudgedTrip) {
     claim every entry: (Text, YearMonth) {
       @disputed.has(entry)
-        == ((old @disputed).has(entry) or is_listed((key, judged), entry.0, entry.1))
+        == ((old @disputed).has(entry) or is_disputed_in((key, judged), entry.0, entry.1))
     }
 
     trip = judged.trip

@@ -82,16 +82,18 @@ pub fn Parking.parked_in(self, lot: Str) -> List<(Text, Text, Stay)> {
 pub fn Parking.disputed_in(self, airline: Str, month: YearMonth) -> List<(Text, JudgedTrip)> {
   claim is_permutation(
     result,
-    @trips.entries().filter(row => is_listed(row, airline, month)).map(row => (row.0.1, row.1)),
+    @trips.entries()
+      .filter(row => is_disputed_in(row, airline, month))
+      .map(row => (row.0.1, row.1)),
   )
 
   rows = @trips.all_with_key(it => it.disputed, (airline, month)).to_list()
 
-  proof lookups.finds_each_once(rows, @trips.entries(), row => is_listed(row, airline, month))
+  proof lookups.finds_each_once(rows, @trips.entries(), row => is_disputed_in(row, airline, month))
   rows.map((((_, plate, _), trip)) => (plate, trip))
 }
 
-spec fn is_listed(row: (RowKey, JudgedTrip), airline: Str, month: YearMonth) -> Bool {
+spec fn is_disputed_in(row: (RowKey, JudgedTrip), airline: Str, month: YearMonth) -> Bool {
   JudgedTrip { trip, is_contradicted, lost_at } = row.1
   row.0.0 == airline
     and (is_contradicted or lost_at is not none)

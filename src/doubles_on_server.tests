@@ -1,4 +1,5 @@
-// Tests of double reads on the whole server.
+// Tests of what the server shows and bills when a car is read twice. doubles.tests has those of the
+// rule by itself.
 import json { Json }
 import server/scenarios { kill, start }
 import ./model { DisputedTrip, ShownStay, Statement }
@@ -86,7 +87,7 @@ test "a read 60 seconds later is a double, and one 61 seconds later isn't" {
   })
 }
 
-// The ticket's case is the first order. The others keep to rule 5 of NOTES.md.
+// By rule 5 of NOTES.md, each order gives the same stays.
 test "a double read has no double of its own, in whatever order the reads arrive" {
   clocks = ["08:00:00", "08:00:40", "08:01:20"]
   order = each([0, 1, 2], [0, 2, 1], [1, 0, 2], [1, 2, 0], [2, 0, 1], [2, 1, 0])
