@@ -191,8 +191,8 @@ How sightings at the very same moment are read is only tested.
   the reports dispute.
 - A sweep is only taken for a repeat if that lot and time already have one with just those plates.
 
-**Partly proved** of sweeps. These rules are proved when a report is added or withdrawn, which works
-out the car's stays afresh. **When a sweep is sent or withdrawn, and at startup, they're only tested,**
+**Partly proved** of sweeps. These rules are proved when a report is added or withdrawn, and at startup,
+which work out a car's stays afresh. **When a sweep is sent or withdrawn, they're only tested,**
 since other code then updates the stays.
 - No end that a gate reported moves, and a car's stays don't overlap.
 - An end moves only outward, to a standing sweep of that lot that lists the plate, and never to or past

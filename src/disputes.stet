@@ -39,7 +39,7 @@ fn list(manager: Manager, request: Request, month: YearMonth) -> TripsReply {
       // Two sweeps can dispute a trip of every car, whose reports then needn't be read.
       var by_time = List<Sighting>(), ids = Map<Sighting, Text>()
       if rows.any(((_, it)) => it.is_contradicted) {
-        by_time = state.parking.counted((manager.airline, plate))
+        by_time = state.parking.sightings_of((manager.airline, plate))
         by_time.sort_by(it => (it.at, it.lot[..], it.seen.name))
         ids = state.parking.report_ids((manager.airline, plate))
       }

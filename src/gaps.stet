@@ -21,10 +21,10 @@ pub data SeenCar { plate: Text, sightings: List<Sighting> }
 pub fn rebuild(cars: [SeenCar], sweeps: Sweeps) -> List<Draft> {
   claim result.size == cars.size
   claim every i, car in cars {
-    are_filled_from(result[i].stays, stays.rebuild(car.sightings), car, sweeps)
+    are_filled_from(result[i].stays, stays.rebuild(car.sightings), car.sightings, car.plate, sweeps)
   }
 
-  var drafts = cars.map(it => Draft.of(it.plate, it.sightings))
+  var drafts = cars.map(it => Draft.of(it))
 
   // Forward comes first, since a stay may begin no earlier than the one before it ends.
   fill_all(edit drafts, :forward, sweeps)
@@ -33,26 +33,65 @@ pub fn rebuild(cars: [SeenCar], sweeps: Sweeps) -> List<Draft> {
 }
 
 fn fill_all(edit drafts: List<Draft>, way: Way, sweeps: Sweeps) {
+  proved require every it in drafts { it.is_ready(way, sweeps) }
+  claim drafts.size == (old drafts).size
+  claim every i, it in drafts { it.is_sound(sweeps) and it.has_source_of((old drafts)[i]) }
+
   ends = drafts.map(it => it.ends(way))
   found = trails.follow(ends.flat_map(of_car => of_car.map(it => copy it.search)), sweeps)
-  for i, of_car in ends { drafts[i].fill(of_car, found) }
+  for done, of_car in ends {
+    invariant drafts.size == (old drafts).size
+    invariant every i in 0..done {
+      drafts[i].is_sound(sweeps) and drafts[i].has_source_of((old drafts)[i])
+    }
+
+    invariant every i in done..drafts.size { identical(drafts[i], (old drafts)[i]) }
+
+    drafts[done].fill(of_car, way, found, sweeps)
+  }
 }
 
-// All of a car's stays, as filled in so far, and those that are open to sweeps, as reported.
-pub data Draft { plate: Text, stays: List<Stay>, open: List<OpenStay> }
+// All of a car's stays, as filled in so far, and those that are open to sweeps, as reported. The
+// last two fields are what it was made from.
+pub data Draft {
+  plate: Text,
+  stays: List<Stay>,
+  open: List<OpenStay>,
+  sightings: ProofOnly<List<Sighting>>,
+  reported: ProofOnly<List<Stay>>,
+}
 
-fn Draft.of(plate: Str, sightings: [Sighting]) -> Draft {
-  reported = stays.rebuild(sightings)
-  Draft { plate, open: open_stays(reported, sightings), stays: reported }
+fn Draft.of(car: SeenCar) -> Draft {
+  reported = stays.rebuild(car.sightings)
+  Draft {
+    plate: car.plate,
+    open: open_stays(reported, car.sightings),
+    sightings: proof_only(car.sightings),
+    reported: proof_only(reported),
+    stays: reported,
+  }
 }
 
 fn Draft.ends(self, way: Way) -> List<OpenEnd> {
+  claim every it in result { @has_end(it, way) }
+
   @open.filter_map(it => it.end(way, @plate, position => @stays.get(position)))
 }
 
-// `found` has a trail for each of the ends.
-fn Draft.fill(edit self, ends: [OpenEnd], found: Trails) {
-  for end in ends { @stays[end.open.position] = end.filled(found[end.search]) }
+// `found` has a trail for each of the ends. Only the proof uses `way` and `sweeps`.
+fn Draft.fill(edit self, ends: [OpenEnd], way: Way, found: Trails, sweeps: Sweeps) {
+  proved require @is_ready(way, sweeps), trails.are_backed(found, sweeps)
+  proved require every it in ends { @has_end(it, way) }
+  claim @is_sound(sweeps) and @has_source_of(old self)
+
+  for end in ends {
+    invariant @is_ready(way, sweeps) and @has_source_of(old self)
+    invariant if way is :backward {
+      every i, it in @stays { it.last_seen == (old @stays)[i].last_seen }
+    }
+
+    @stays[end.open.position] = end.filled(found[end.search])
+  }
 }
 
 // `reported` are the stays that follow from the sightings alone.
@@ -160,13 +199,14 @@ pub fn OpenEnd.filled(self, trail: Trail) -> Stay {
 pub spec fn are_filled_from(
   filled: [Stay],
   reported: [Stay],
-  car: SeenCar,
+  sightings: [Sighting],
+  plate: Str,
   sweeps: Sweeps,
 ) -> Bool {
   filled.size == reported.size
-    and (every i, stay in filled { is_filled_from(stay, reported[i], car.plate, sweeps) })
+    and (every i, stay in filled { is_filled_from(stay, reported[i], plate, sweeps) })
     and stays.follow_each_other(filled)
-    and every i, stay in filled { respects_absences(stay, reported[i], car.sightings) }
+    and every i, stay in filled { respects_absences(stay, reported[i], sightings) }
 }
 
 // Only an end that no gate saw has moved, outward, to a sweep of the lot that lists the plate.
@@ -208,4 +248,47 @@ spec fn OpenStay.leaves_out_absences(self, sightings: [Sighting]) -> Bool {
         and (it.at <= @reported.last_seen or (@before is some(at) and at <= it.at))
     }
   }
+}
+
+// What `rebuild` claims holds of it, and its open stays are limited as its sightings call for.
+spec fn Draft.is_sound(self, sweeps: Sweeps) -> Bool {
+  are_filled_from(@stays, @reported, @sightings, @plate, sweeps)
+    and stays.follow_each_other(@reported)
+    and every it in @open {
+      it.is_among(@reported) and it.leaves_out_absences(@sightings)
+    }
+}
+
+// Going forward, a stay may reach to where the next was reported to begin, so that can't have
+// moved.
+spec fn Draft.is_ready(self, way: Way, sweeps: Sweeps) -> Bool {
+  @is_sound(sweeps)
+    and if way is :forward {
+      every i, it in @stays { it.began == @reported[i].began }
+    }
+}
+
+// They differ at most in their stays.
+spec fn Draft.has_source_of(self, other: Draft) -> Bool {
+  @plate == other.plate
+    and @open == other.open
+    and @sightings == other.sightings
+    and @reported == other.reported
+}
+
+// The end is one of its own that lies this way, with the right search.
+spec fn Draft.has_end(self, end: OpenEnd, way: Way) -> Bool {
+  OpenEnd { open, stay, search } = end
+  @open.has(open)
+    and @stays.get(open.position) == stay
+    and (search.plate, search.lot, search.way) == (@plate, open.reported.lot, way)
+    and if way is :forward {
+      open.reported.ending is not :exited
+        and search.start == open.reported.last_seen
+        and search.end == open.before
+    } else {
+      not open.reported.has_entry
+        and search.start == open.reported.began
+        and search.end == later_of(@stays.get(open.position - 1)?.last_seen, open.after)
+    }
 }

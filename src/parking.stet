@@ -27,6 +27,8 @@ pub data Car { airline: Text, plate: Plate }
 // bill can still be explained, and so that it doesn't count again if its gate repeats it.
 pub data Report { sighting: Sighting, by: Text, received: Moment, withdrawn: Moment? = none }
 
+type Reports = store.Table<(Text, Text, Text), Report>  // by airline, plate and id
+
 // the airline and the plate
 pub type CarKey = (Text, Text)
 
@@ -34,7 +36,7 @@ pub type CarKey = (Text, Text)
 pub type RowKey = (Text, Text, Int)
 
 pub type Parking {
-  reports: store.Table<(Text, Text, Text), Report> = store.Table(),  // by airline, plate and id
+  reports: Reports = store.Table(),
   stays: store.Table<RowKey, Stay, store.InMemory, StayIndexes> = store.Table(),
 
   // These are kept so that listing a month needn't read every report and sweep. A late sweep may
@@ -62,11 +64,15 @@ pub fn Parking.add(edit self, car: Car, id: Str, report: Report, limits: Limits 
   }
 
   claim if succeeds {
-    @has_stays_from(old self, car.key(), gaps.rebuild([@seen(car.key())], @sweeps)[0].stays)
+    @has_stays_from(
+      old self,
+      car.key(),
+      gaps.rebuild(seen_in(@reports, [car.key()]), @sweeps)[0].stays,
+    )
   }
 
   claim if succeeds {
-    @has_trips_from(old self, car.key(), trips.find(@counted(car.key())))
+    @has_trips_from(old self, car.key(), trips.find(counted(@reports, car.key())))
   }
 
   check_time(report.sighting.at, report.received)
@@ -88,11 +94,15 @@ pub fn Parking.withdraw(edit self, car: Car, id: Str, now: Moment) {
   }
 
   claim if succeeds {
-    @has_stays_from(old self, car.key(), gaps.rebuild([@seen(car.key())], @sweeps)[0].stays)
+    @has_stays_from(
+      old self,
+      car.key(),
+      gaps.rebuild(seen_in(@reports, [car.key()]), @sweeps)[0].stays,
+    )
   }
 
   claim if succeeds {
-    @has_trips_from(old self, car.key(), trips.find(@counted(car.key())))
+    @has_trips_from(old self, car.key(), trips.find(counted(@reports, car.key())))
   }
 
   is_found = @reports.update((car.airline, "{car.plate}", id), report => {

@@ -210,8 +210,8 @@ test "after every report, sweep and withdrawal, in any order, the stays match th
     }
 
     for it in cars {
-      counted = expected_counted(parking.standing(it.key()))
-      expect parking.stays_of(it) == expected_filled(it.plate.text(), counted, sent)
+      sightings = expected_counted(standing(parking.reports, it.key()))
+      expect parking.stays_of(it) == expected_filled(it.plate.text(), sightings, sent)
       parking.check_disputed(it, sent)
     }
   }
@@ -273,11 +273,11 @@ test "after every step, in any order, a month lists just the trips that a report
 
 fn Parking.check_disputed(self, car: Car, sent: [SentSweep]) {
   plate = car.plate.text()
-  counted = expected_counted(@standing(car.key()))
-  disputed = expected_trips(counted)
+  sightings = expected_counted(standing(@reports, car.key()))
+  disputed = expected_trips(sightings)
     .map(trip => JudgedTrip {
       trip,
-      is_contradicted: counted.any(it => disputes(it, trip)),
+      is_contradicted: sightings.any(it => disputes(it, trip)),
       lost_at: expected_missed_at(plate, trip, sent),
     })
     .filter(it => it.is_contradicted or it.lost_at is not none)
@@ -434,7 +434,11 @@ test "double reads that an older build billed are found at startup, and its bill
 
     change_while_stopped(state => {
       (car, february): (CarKey, YearMonth) = (("kite", "A"), YearMonth { year: 2027, month: 2 })
-      replace_rows(edit state.parking.stays, car, expected_stays(state.parking.standing(car)))
+      replace_rows(
+        edit state.parking.stays,
+        car,
+        expected_stays(standing(state.parking.reports, car)),
+      )
       (cars, terms) = (state.stays_in("kite", february), state.terms_in("kite", february))
       period = calendar.span_of(february)
       issued = bill.issue(cars, period, terms, 0, calendar.start_of_minute(period.end))

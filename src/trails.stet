@@ -146,14 +146,18 @@ fn follow_together(searches: [Search], lot: Str, way: Way, sweeps: Sweeps) -> Li
   var trails = searches.map(it => Trail { reached: it.start })
   var started = 0, active = ActiveSearches(), at = Moment.epoch()
   loop {
+    invariant are_under_their_plates(active, searches)
+
     if active.is_empty() { at = searches.get(started)?.start else break }
     at = sweeps.next_time(lot, at, way) else break
     while searches.get(started) is some(search) and way.leads(search.start, at) {
+      invariant are_under_their_plates(active, searches)
+
       active.get_or_insert(search.plate, []).push(started)
       started += 1
     }
 
-    drop_finished(edit active, i => trails[i].is_lost or not searches[i].covers(at))
+    retain_searches(edit active, i => searches[i].covers(at) and not trails[i].is_lost)
     for place, is_listed in sweeps.lists_each(active, lot, at) {
       for i in active.value_at(place) { trails[i].pass(at, is_listed) }
     }
@@ -165,10 +169,31 @@ fn follow_together(searches: [Search], lot: Str, way: Way, sweeps: Sweeps) -> Li
 // The positions of the searches that are under way, by their plates.
 type ActiveSearches = Map<Text, List<Size>>
 
-// A plate goes with its last search, so that no sweep is read for it.
-fn drop_finished(edit active: ActiveSearches, is_finished: fn(Size) -> Bool) {
+spec fn are_under_their_plates(active: ActiveSearches, searches: [Search]) -> Bool {
+  every plate, positions in active {
+    every i in positions { searches.get(i)?.plate == plate }
+  }
+}
+
+// A plate is removed along with its last search, so that no sweep is read for it.
+fn retain_searches(edit active: ActiveSearches, goes_on: fn(Size) -> Bool) {
+  claim every plate, positions in active {
+    every i in positions {
+      (old active).has(plate) and (old active)[plate].has(i) and goes_on(i)
+    }
+  }
+
   for place in reverse 0..active.size {
-    active.value_at(place).retain(i => not is_finished(i))
+    invariant place <= active.size
+    invariant every plate, positions in active {
+      every i in positions { (old active).has(plate) and (old active)[plate].has(i) }
+    }
+
+    invariant every done in place..active.size {
+      every i in active.value_at(done) { goes_on(i) }
+    }
+
+    active.value_at(place).retain(goes_on)
     if active.value_at(place).is_empty() { active.swap_remove(copy active.key_at(place)) }
   }
 }

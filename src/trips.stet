@@ -52,6 +52,8 @@ pub fn Draft.searches(self) -> List<Search> {
 
 // `found` has a trail for each of its searches.
 pub fn Draft.judged(self, found: Trails) -> List<JudgedTrip> {
+  claim are_judged_from(result, @trips)
+
   @trips.map(it => JudgedTrip {
     trip: it.trip,
     is_contradicted: it.is_contradicted,
@@ -119,6 +121,12 @@ fn gate_events(sightings: [Sighting]) -> List<Sighting> {
   var events = sightings.filter(it => it.seen is :entry | :exit)
   events.sort_by(it => (it.lot[..], it.at, it.seen is :entry))
   events
+}
+
+pub spec fn are_judged_from(judged: [JudgedTrip], found: [FoundTrip]) -> Bool {
+  judged.size == found.size and every i, it in judged {
+    it.trip == found[i].trip and it.is_contradicted == found[i].is_contradicted
+  }
 }
 
 spec fn is_trip(trip: Trip, sightings: [Sighting]) -> Bool {

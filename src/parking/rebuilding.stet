@@ -1,7 +1,10 @@
 // Works out a car's stays and trips afresh, from all of its reports and the sweeps.
 part of parking
 
-fn Parking.seen(self, car: CarKey) -> SeenCar { SeenCar { plate: car.1, sightings: @counted(car) } }
+// This takes just the reports, so that a proof can tell that storing rows leaves its result alone.
+fn seen_in(reports: Reports, cars: [CarKey]) -> List<SeenCar> {
+  cars.map(car => SeenCar { plate: car.1, sightings: counted(reports, car) })
+}
 
 // Which of a car's trips to follow through the sweeps.
 pub type Following =
@@ -12,12 +15,28 @@ pub type Following =
 pub fn Parking.rebuild(edit self, cars: [CarKey], following: Following) {
   claim every car in cars {
     any rows in (old self).rows_for(cars, following) {
-      @has_stays(car, rows.stays)
-        and gaps.are_filled_from(rows.stays, stays.rebuild(@counted(car)), @seen(car), @sweeps)
+      rows.car == car
+        and @holds(rows)
+        and gaps.are_filled_from(
+          rows.stays,
+          stays.rebuild(counted(@reports, car)),
+          counted(@reports, car),
+          car.1,
+          @sweeps,
+        )
     }
   }
 
-  for rows in @rows_for(cars, following) {
+  claim @differs_only_for(old self, cars)
+
+  rebuilt = @rows_for(cars, following)
+  for done, rows in rebuilt {
+    invariant every car in cars[..done] {
+      any it in rebuilt { it.car == car and @holds(it) }
+    }
+
+    invariant @differs_only_for(old self, cars)
+
     replace_rows(edit @stays, rows.car, rows.stays)
     replace_rows(edit @open_stays, rows.car, rows.open)
     replace_rows(edit @trips, rows.car, rows.trips)
@@ -28,7 +47,16 @@ pub fn Parking.rebuild(edit self, cars: [CarKey], following: Following) {
 data CarRows { car: CarKey, stays: List<Stay>, open: List<OpenStay>, trips: List<JudgedTrip> }
 
 fn Parking.rows_for(self, cars: [CarKey], following: Following) -> List<CarRows> {
-  seen = cars.map(car => @seen(car))
+  claim result.size == cars.size
+  claim every i, rows in result {
+    rows.car == cars[i] and rows.stays == gaps.rebuild(seen_in(@reports, cars), @sweeps)[i].stays
+  }
+
+  claim every rows in result {
+    trips.are_judged_from(rows.trips, trips.find(counted(@reports, rows.car)))
+  }
+
+  seen = seen_in(@reports, cars)
   drafts = List.filled_by(cars.size, i => trips.Draft {
     plate: seen[i].plate,
     trips: trips.find(seen[i].sightings),
@@ -96,8 +124,19 @@ fn replace_rows<T: Copy + Owned + Equal, By: store.Indexes<RowKey, T>>(
   }
 }
 
-spec fn Parking.has_stays(self, car: CarKey, rebuilt: [Stay]) -> Bool {
+// The car's stored stays and trips are just these.
+spec fn Parking.holds(self, rows: CarRows) -> Bool {
   every key: RowKey {
-    if (key.0, key.1) == car { @stays.row(key) == rebuilt.get(key.2) }
+    if (key.0, key.1) == rows.car {
+      @stays.row(key) == rows.stays.get(key.2) and @trips.row(key) == rows.trips.get(key.2)
+    }
+  }
+}
+
+// No report or sweep changed, nor any other car's stays or trips.
+spec fn Parking.differs_only_for(self, before: Parking, cars: [CarKey]) -> Bool {
+  identical(@reports, before.reports) and identical(@sweeps, before.sweeps) and every key: RowKey {
+    cars.has((key.0, key.1))
+      or (@stays.row(key) == before.stays.row(key) and @trips.row(key) == before.trips.row(key))
   }
 }
