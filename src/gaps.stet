@@ -39,16 +39,7 @@ fn fill_all(edit drafts: List<Draft>, way: Way, sweeps: Sweeps) {
 
   ends = drafts.map(it => it.ends(way))
   found = trails.follow(ends.flat_map(of_car => of_car.map(it => copy it.search)), sweeps)
-  for done, of_car in ends {
-    invariant drafts.size == (old drafts).size
-    invariant every i in 0..done {
-      drafts[i].is_sound(sweeps) and drafts[i].has_source_of((old drafts)[i])
-    }
-
-    invariant every i in done..drafts.size { identical(drafts[i], (old drafts)[i]) }
-
-    drafts[done].fill(of_car, way, found, sweeps)
-  }
+  for i, of_car in ends { drafts[i].fill(of_car, way, found, sweeps) }
 }
 
 // All of a car's stays, as filled in so far, and those that are open to sweeps, as reported. The

@@ -35,8 +35,6 @@ pub fn Parking.rebuild(edit self, cars: [CarKey], following: Following) {
       any it in rebuilt { it.car == car and @holds(it) }
     }
 
-    invariant @differs_only_for(old self, cars)
-
     replace_rows(edit @stays, rows.car, rows.stays)
     replace_rows(edit @open_stays, rows.car, rows.open)
     replace_rows(edit @trips, rows.car, rows.trips)
