@@ -1,5 +1,5 @@
 import server/scenarios { kill, start }
-import ./scene { add_airline, key_for, operator, with_server }
+import ./scene { add_airline, issue_bill, key_for, operator, rented, with_server }
 
 with scenarios
 
@@ -28,20 +28,15 @@ test "an airline's contract lists its terms by month" {
   })
 }
 
-fn set_larks_spaces(month: Str, spaces: Int) {
-  body = terms.replace(":2,", ":{spaces},").replace(":9,", ":9000,")
-  expect operator().put("/airlines/lark/contract/{month}", body).status() == 200
-}
-
 test "once a month's terms are removed, those before them run on, and its bill is outdated" {
   with_server(() => {
     add_airline("lark")
     for (month, spaces) in [("2026-12", 10), ("2027-02", 99), ("2027-02", 10), ("2027-01", 20)] {
-      set_larks_spaces(month, spaces)
+      scene.set_terms(month, rented(spaces), "lark")
     }
 
     bills = "/airlines/lark/bills"
-    expect operator().post("{bills}/2027-02", "").int_at("total_cents") == 90_000
+    expect issue_bill("2027-02", "lark").int_at("total_cents") == 90_000
     first_bill = operator().get("{bills}/2027-02").body
 
     expect key_for("manager", "lark").delete("/airlines/lark/contract/2027-02").status() == 403
@@ -53,7 +48,7 @@ test "once a month's terms are removed, those before them run on, and its bill i
       start([])
     }
 
-    revised = operator().post("{bills}/2027-02", "")
+    revised = issue_bill("2027-02", "lark")
     expect revised.int_at("revision") == 2 and revised.int_at("total_cents") == 180_000
     expect revised.int_at("due_cents") == 90_000
     expect operator().get("{bills}/2027-02?revision=1").body == first_bill

@@ -1,5 +1,5 @@
 import server/scenarios
-import ./scene { issue_bill, key_for, operator, report, set_spaces, with_airport }
+import ./scene { issue_bill, key_for, operator, rented, report, set_terms, with_airport }
 
 with scenarios
 
@@ -10,7 +10,7 @@ fn park(plate: Str, entry: Str, exit: Str, lot: Str = "north") {
 
 test "a statement explains each car's minutes, at the rate for its lot" {
   with_airport(() => {
-    set_spaces("2027-02", 1)
+    set_terms("2027-02", rented(1))
     park("A", "02-01T08:00", "02-01T10:00")
     park("B", "02-01T08:30", "02-01T12:00", lot: "field")
     park("C", "02-01T09:00", "02-01T11:00")
@@ -32,7 +32,7 @@ test "a statement explains each car's minutes, at the rate for its lot" {
 
 test "a stay is shared among its months, and this month's runs until now" {
   with_airport(() => {
-    set_spaces("2027-01", 0)
+    set_terms("2027-01", rented(0))
     _ = report("entry", "A", "01-31T23:00")
     for (month, minutes) in [("01", 60), ("02", 28 * 1440), ("03", 9 * 60)] {
       shown = operator().get("/airlines/kite/statements/2027-{month}")
@@ -47,7 +47,7 @@ test "a stay is shared among its months, and this month's runs until now" {
 
 test "a bill waits for its month to end, and for each doubtful stay to be settled" {
   with_airport(() => {
-    set_spaces("2027-02", 0)
+    set_terms("2027-02", rented(0))
     _ = report("entry", "GONE", "02-01T08:00")
     _ = report("present", "GONE", "02-01T09:00")
     _ = report("entry", "HERE", "02-28T23:00")
@@ -77,7 +77,7 @@ test "a bill waits for its month to end, and for each doubtful stay to be settle
 
 test "late news leaves a bill as it was, and the next revision is for the difference" {
   with_airport(() => {
-    set_spaces("2027-02", 1)
+    set_terms("2027-02", rented(1))
     park("B", "02-01T09:00", "02-01T11:00")
     expect issue_bill("2027-02").int_at("due_cents") == 9_000
     first = operator().get("/airlines/kite/bills/2027-02").body
@@ -97,7 +97,7 @@ test "late news leaves a bill as it was, and the next revision is for the differ
 
 test "late news that only reorders the line needs no revision" {
   with_airport(() => {
-    set_spaces("2027-01", 2)
+    set_terms("2027-01", rented(2))
     park("A", "01-15T08:00", "02-02T08:00")
     _ = report("present", "B", "01-20T08:00")
     _ = report("exit", "B", "02-03T08:00")
@@ -111,7 +111,7 @@ test "late news that only reorders the line needs no revision" {
 
 test "a stay that turns out to have been in another zone needs a revision" {
   with_airport(() => {
-    set_spaces("2027-02", 0)
+    set_terms("2027-02", rented(0))
     mistakes = [report("entry", "A", "02-01T08:00"), report("exit", "A", "02-01T09:00")]
     expect issue_bill("2027-02").int_at("due_cents") == 120
     for mistake in mistakes {
@@ -131,7 +131,7 @@ fn statuses(query: Str = "") -> Text {
 test "the list of months says which need a check, a bill or a revision" {
   with_airport(() => {
     expect statuses() == ""
-    set_spaces("2027-01", 0)
+    set_terms("2027-01", rented(0))
     _ = report("entry", "A", "01-31T23:00")
     expect statuses() == "month_not_over doubtful_stays doubtful_stays"
     _ = report("present", "A", "02-01T01:00")
@@ -139,13 +139,13 @@ test "the list of months says which need a check, a bill or a revision" {
     _ = issue_bill("2027-01")
     expect statuses("?through=2027-01") == "billed"
 
-    set_spaces("2027-01", 1)
+    set_terms("2027-01", rented(1))
     expect statuses("?through=9999-12") == "month_not_over doubtful_stays outdated"
     listed = operator().get("/airlines/kite/bills")
     expect listed.int_at("months.2.billed_cents") == 120
       and listed.int_at("months.2.total_cents") == 9_000
 
-    set_spaces("0000-01", 1)
+    set_terms("0000-01", rented(1))
     expect operator().get("/airlines/kite/bills").int_at("months.size") == 12
     expect statuses("?through=0000-02") == "ready ready"
   })

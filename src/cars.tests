@@ -1,5 +1,5 @@
 import server/scenarios
-import ./scene { operator, report, set_spaces, with_airport }
+import ./scene { operator, rented, report, set_terms, with_airport }
 
 with scenarios
 
@@ -16,7 +16,7 @@ fn line_at(at: Str) -> Text {
 
 test "overflow cars move under cover as others leave, whichever lot they're in" {
   with_airport(() => {
-    set_spaces("2027-02", 1)
+    set_terms("2027-02", rented(1))
     _ = report("entry", "C", "02-01T08:00")
     _ = report("entry", "B", "02-02T08:00", lot: "field")
     _ = report("entry", "A", "02-03T08:00")
@@ -32,7 +32,7 @@ test "overflow cars move under cover as others leave, whichever lot they're in" 
 
 test "a late entry takes its place in the line" {
   with_airport(() => {
-    set_spaces("2027-02", 1)
+    set_terms("2027-02", rented(1))
     _ = report("entry", "B", "02-02T08:00")
     expect line_at("02-03T08:00") == "B*"
     _ = report("entry", "A", "02-01T08:00")
@@ -42,8 +42,8 @@ test "a late entry takes its place in the line" {
 
 test "when a contract shrinks, the last to arrive loses its cover" {
   with_airport(() => {
-    set_spaces("2027-01", 2)
-    set_spaces("2027-02", 1)
+    set_terms("2027-01", rented(2))
+    set_terms("2027-02", rented(1))
     _ = report("entry", "A", "01-20T08:00")
     _ = report("entry", "B", "01-21T08:00")
     _ = report("exit", "A", "03-01T08:00")
@@ -55,7 +55,7 @@ test "when a contract shrinks, the last to arrive loses its cover" {
 test "occupancy needs a contract, and a time that has come" {
   with_airport(() => {
     expect operator().get("/airlines/kite/occupancy").text_at("error") == "no_contract"
-    set_spaces("2027-03", 1)
+    set_terms("2027-03", rented(1))
     future = operator().get("/airlines/kite/occupancy?at=9999-12-31T23:59:59Z")
     expect future.text_at("error") == "in_the_future"
   })

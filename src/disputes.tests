@@ -1,7 +1,7 @@
 import json { Json }
 import server/scenarios { kill, start }
 import ./scene {
-  add_airline, issue_bill, key_for, operator, report, set_no_spaces, sweep, total_cents,
+  add_airline, issue_bill, key_for, operator, rent_free, report, set_terms, sweep, total_cents,
   with_airport,
 }
 
@@ -35,7 +35,7 @@ fn february() -> Text {
 
 test "a mistaken check makes a trip free, and is listed until it's withdrawn" {
   with_airport(() => {
-    set_no_spaces()
+    set_terms("2027-01", rent_free(0))
     _ = saw("entry", "A1", 1)
     _ = saw("exit", "A1", 11)
     mistake = saw("absent", "A1", 9)
@@ -56,7 +56,7 @@ test "a mistaken check makes a trip free, and is listed until it's withdrawn" {
 
 test "checks that agree with a trip don't dispute it" {
   with_airport(() => {
-    set_no_spaces()
+    set_terms("2027-01", rent_free(0))
     _ = saw("entry", "C1", 1)
     _ = saw("absent", "C1", 2, lot: "field")
     stray = saw("entry", "C1", 3, lot: "field")
@@ -68,7 +68,7 @@ test "checks that agree with a trip don't dispute it" {
 
 test "a check between two entries, or just as the car leaves, disputes nothing" {
   with_airport(() => {
-    set_no_spaces()
+    set_terms("2027-01", rent_free(0))
     for (seen, day) in [("entry", 1), ("absent", 3), ("entry", 5), ("exit", 7), ("absent", 7)] {
       _ = saw(seen, "D1", day)
     }
@@ -79,7 +79,7 @@ test "a check between two entries, or just as the car leaves, disputes nothing" 
 
 test "an entry to another lot at the very same moment disputes a trip" {
   with_airport(() => {
-    set_no_spaces()
+    set_terms("2027-01", rent_free(0))
     stray = saw("entry", "E1", 1)
     _ = saw("entry", "E1", 1, lot: "field")
     _ = saw("exit", "E1", 4, lot: "field")
@@ -91,7 +91,7 @@ test "an entry to another lot at the very same moment disputes a trip" {
 
 test "a trip is listed once in each of its months, with all of its reports" {
   with_airport(() => {
-    set_no_spaces()
+    set_terms("2027-01", rent_free(0))
     _ = report("entry", "F1", "01-28T08:00")
     checks = [saw("absent", "F1", 1), saw("absent", "F1", 2)]
     _ = saw("exit", "F1", 3)
@@ -105,7 +105,7 @@ test "a trip is listed once in each of its months, with all of its reports" {
 
 test "trips that tie go by plate and lot, and reports by lot and kind" {
   with_airport(() => {
-    set_no_spaces()
+    set_terms("2027-01", rent_free(0))
     north_entry = saw("entry", "B", 1)
     field_entry = saw("entry", "B", 1, lot: "field")
     for lot in ["north", "field"] { _ = saw("exit", "B", 3, lot) }
@@ -121,7 +121,7 @@ test "trips that tie go by plate and lot, and reports by lot and kind" {
 
 test "the list has the same callers and failures as the statement" {
   with_airport(() => {
-    set_no_spaces()
+    set_terms("2027-01", rent_free(0))
     add_airline("lark")
     manager = key_for("manager", "kite")
     for (caller, airline, month, status) in [
@@ -166,7 +166,7 @@ fn sweep_while_a1_is_away() {
 test "sweeps that miss a car for weeks dispute its trip, and a check then cuts its charge" {
   are_sweeps_first = each(true, false)
   with_airport(() => {
-    set_no_spaces()
+    set_terms("2027-01", rent_free(0))
     if are_sweeps_first { sweep_while_a1_is_away() }
     _ = saw("entry", "A1", 1)
     _ = saw("exit", "A1", 28)
@@ -192,7 +192,7 @@ test "sweeps that miss a car for weeks dispute its trip, and a check then cuts i
 
 test "late and withdrawn sweeps dispute a trip and clear it, and its bill stands" {
   with_airport(() => {
-    set_no_spaces()
+    set_terms("2027-01", rent_free(0))
     _ = saw("entry", "B1", 1)
     _ = saw("exit", "B1", 9)
     ids = List.filled_by(8, i => swept(i + 2, if i + 2 is 4 | 6 { [] } else { ["B1"] }))
@@ -211,7 +211,7 @@ test "late and withdrawn sweeps dispute a trip and clear it, and its bill stands
 
 test "sweeps at a trip's ends, in another lot or in parts don't make two that miss it" {
   with_airport(() => {
-    set_no_spaces()
+    set_terms("2027-01", rent_free(0))
     _ = saw("entry", "C1", 1)
     _ = saw("exit", "C1", 3)
     for at in ["02-01T08:00", "02-02T02:00", "02-03T08:00"] { _ = sweep(at, []) }
@@ -226,7 +226,7 @@ test "sweeps at a trip's ends, in another lot or in parts don't make two that mi
 
 test "a trip that sweeps dispute is listed and counted in each of its months" {
   with_airport(() => {
-    set_no_spaces()
+    set_terms("2027-01", rent_free(0))
     _ = report("entry", "D1", "01-20T08:00")
     _ = saw("exit", "D1", 2)
     for at in ["01-21T02:00", "01-22T02:00"] { _ = sweep(at, []) }

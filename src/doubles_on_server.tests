@@ -3,13 +3,13 @@
 import json { Json }
 import server/scenarios { kill, start }
 import ./model { DisputedTrip, ShownStay, Statement }
-import ./scene { issue_bill, operator, report_exactly, set_no_spaces, total_cents, with_airport }
+import ./scene { issue_bill, operator, rent_free, report, set_terms, total_cents, with_airport }
 
 with scenarios
 
 // Reports a new sighting on a day of February, and returns its id.
 fn saw(seen: Str, plate: Str, day: Int, clock: Str = "08:00:00", lot: Str = "north") -> Text {
-  reply = report_exactly(seen, plate, "02-0{day}T{clock}", lot)
+  reply = report(seen, plate, "02-0{day}T{clock}", lot)
   expect reply.status() == 201
   reply.text_at("id")
 }
@@ -49,7 +49,7 @@ fn cents_of(plate: Str) -> List<Int> {
 
 test "a car that's read twice at both gates has one stay, even after a restart" {
   with_airport(() => {
-    set_no_spaces()
+    set_terms("2027-01", rent_free(0))
     ids = [
       saw("entry", "A1", 1),
       saw("entry", "A1", 1, "08:00:05"),
@@ -59,7 +59,7 @@ test "a car that's read twice at both gates has one stay, even after a restart" 
 
     expect Set.of(ids).size == 4
     for _ in 0..2 {
-      again = report_exactly("entry", "A1", "02-01T08:00:05")
+      again = report("entry", "A1", "02-01T08:00:05")
       expect again.status() == 200 and again.text_at("id") == ids[1]
       expect stays_of("A1") == ["north 1T08:00:00 3T08:00:00 exited"]
       expect total_cents("2027-02") == 4_800
@@ -73,7 +73,7 @@ test "a car that's read twice at both gates has one stay, even after a restart" 
 
 test "a read 60 seconds later is a double, and one 61 seconds later isn't" {
   with_airport(() => {
-    set_no_spaces()
+    set_terms("2027-01", rent_free(0))
     for (plate, second_read) in [("B1", "08:01:00"), ("B2", "08:01:01")] {
       _ = saw("entry", plate, 1)
       _ = saw("entry", plate, 1, second_read)
@@ -92,7 +92,7 @@ test "a double read has no double of its own, in whatever order the reads arrive
   clocks = ["08:00:00", "08:00:40", "08:01:20"]
   order = each([0, 1, 2], [0, 2, 1], [1, 0, 2], [1, 2, 0], [2, 0, 1], [2, 1, 0])
   with_airport(() => {
-    set_no_spaces()
+    set_terms("2027-01", rent_free(0))
     for which in order { _ = saw("entry", "C1", 1, clocks[which]) }
     _ = saw("exit", "C1", 2)
     expect stays_of("C1")
@@ -136,9 +136,7 @@ test "a late exit between two reads makes the second count, until it's withdrawn
 
 test "a double read doesn't cost a car its space, and counts once the first read is withdrawn" {
   with_airport(() => {
-    terms =
-      `{"spaces":1,"rent_cents_per_space":0,"near_cents_per_day":2400,"remote_cents_per_day":1200}`
-    expect operator().put("/airlines/kite/contract/2027-01", terms).status() == 200
+    set_terms("2027-01", rent_free(1))
     first = saw("entry", "E1", 1)
     _ = saw("entry", "E2", 1, "08:00:10", "field")
     _ = saw("entry", "E1", 1, "08:00:20")
@@ -169,7 +167,7 @@ data DisputedTrips is Json { trips: List<DisputedTrip> }
 
 test "a double read neither begins a trip nor disputes one" {
   with_airport(() => {
-    set_no_spaces()
+    set_terms("2027-01", rent_free(0))
     for clock in ["08:00:00", "08:00:30"] { _ = saw("entry", "F1", 1, clock) }
     strays = ["08:00:00", "08:00:05"].map(clock => saw("entry", "F1", 3, clock, "field"))
     _ = saw("exit", "F1", 5)

@@ -1,6 +1,6 @@
 import json
 import server/scenarios { day, move_clock }
-import ./scene { issue_bill, key_for, operator, report, set_spaces, with_airport }
+import ./scene { issue_bill, key_for, operator, rented, report, set_terms, with_airport }
 
 with scenarios
 
@@ -29,7 +29,7 @@ test "a parked car is doubtful after a week, or once the month has turned" {
 
 test "a lot check settles a doubt either way, and a car that's gone frees its space" {
   with_airport(() => {
-    set_spaces("2027-02", 1)
+    set_terms("2027-02", rented(1))
     _ = report("entry", "GONE", "02-01T08:00")
     _ = report("entry", "HERE", "02-02T08:00")
     attendant = key_for("attendant", "north")
@@ -54,7 +54,7 @@ test "a lot check settles a doubt either way, and a car that's gone frees its sp
 
 test "a doubt is settled by the plate that the attendant was shown" {
   with_airport(() => {
-    set_spaces("2027-02", 1)
+    set_terms("2027-02", rented(1))
     expect report("entry", "12 ㄱ ㅏ 3456", "02-01T08:00").status() == 201
     shown = operator().get("/lots/north/doubtful-stays").text_at("stays.0.plate")
     expect report("absent", shown, "03-01T08:00").status() == 201

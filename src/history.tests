@@ -9,7 +9,9 @@ import ./gap_model { SentSweep }
 import ./model {
   Airline, ParkedCar, Report, ShownStay, Statement, drop_seconds, month_count, month_start,
 }
-import ./scene { add_airline, key_for, operator, with_airport }
+import ./scene {
+  add_airline, issue_bill, key_for, operator, send_report, send_sweep, set_terms, with_airport,
+}
 import ./stays { Seen, Sighting }
 
 with scenarios
@@ -30,7 +32,7 @@ fn draw_time(edit rng: Rng) -> Moment {
   midnight + 1m * minutes + pick(edit rng, [0s, 0s, 20s, 59_999ms])
 }
 
-fn set_terms(edit airline: Airline, month: Int, edit rng: Rng) {
+fn draw_terms(edit airline: Airline, month: Int, edit rng: Rng) {
   terms = Terms {
     spaces: pick<contract.Spaces>(edit rng, [0, 1, 1, 2, 3]),
     rent_cents_per_space: 9_000,
@@ -38,8 +40,7 @@ fn set_terms(edit airline: Airline, month: Int, edit rng: Rng) {
     remote_cents_per_day: 1_000,
   }
 
-  path = "/airlines/{airline.name}/contract/2027-0{month + 1}"
-  expect operator().put(path, json.encode(terms)).status() == 200
+  set_terms("2027-0{month + 1}", terms, airline.name)
   airline.terms[month] = terms
 }
 
@@ -55,14 +56,7 @@ fn remove_terms(edit airline: Airline, month: Int) {
 }
 
 fn send(edit airline: Airline, plate: Str, sighting: Sighting) {
-  is_event = sighting.seen is :entry | :exit
-  body = json.object()
-    .put("airline", airline.name)
-    .put("plate", plate)
-    .put("at", "{sighting.at}")
-    .put(if is_event { "direction" } else { "found" }, sighting.seen.name)
-  route = if is_event { "events" } else { "checks" }
-  reply = operator().post("/lots/{sighting.lot}/{route}", body.finish())
+  reply = send_report(sighting.seen.name, plate, "{sighting.at}", sighting.lot, airline.name)
   if airline.reports.first_where(it => it.plate == plate and it.sighting == sighting)
       is some(first) {
     expect reply.status() == 200 and reply.text_at("id") == first.id
@@ -85,8 +79,7 @@ fn sweep_a_lot(edit airlines: List<Airline>, edit rng: Rng) {
 
   var shuffled = copy sweep.plates
   rng.shuffle(edit shuffled)
-  body = json.object().put("at", "{sweep.at}").put("plates", shuffled)
-  reply = operator().post("/lots/{sweep.lot}/sweeps", body.finish())
+  reply = send_sweep("{sweep.at}", shuffled, sweep.lot)
   repeated =
     sweeps.filter((_, it) => (it.lot, it.at, it.plates) == (sweep.lot, sweep.at, sweep.plates))
   if repeated.is_empty() {
@@ -169,7 +162,7 @@ fn take_step(edit airline: Airline, edit rng: Rng) {
       expect operator().delete("{cars}/{mistake.plate}/reports/{mistake.id}").status() == 204
       mistake.is_withdrawn = true
     }
-    :new_terms => set_terms(edit airline, rng.below(month_count), edit rng)
+    :new_terms => draw_terms(edit airline, rng.below(month_count), edit rng)
     :removed_terms => remove_terms(edit airline, rng.below(month_count))
     :billing => {
       month = pick(edit rng, [0, 0, 1, 1, 2])
@@ -196,7 +189,7 @@ fn check_lots(edit airline: Airline, edit rng: Rng) {
 }
 
 fn request_bill(airline: Airline, month: Int) -> Reply {
-  operator().post("/airlines/{airline.name}/bills/2027-0{month + 1}", "")
+  issue_bill("2027-0{month + 1}", airline.name)
 }
 
 fn bill(edit airline: Airline, month: Int) {
@@ -326,7 +319,7 @@ test "the server agrees with the model through any history" (seed: u32) {
     add_airline("kite-2")
     managers = airline_names.map(name => key_for("manager", name))
     var airlines = airline_names.map(name => Airline { name, terms: Map() })
-    for edit airline in airlines { set_terms(edit airline, 0, edit rng) }
+    for edit airline in airlines { draw_terms(edit airline, 0, edit rng) }
 
     // Some airports never sweep their lots.
     sweeps_in_four_steps = rng.below(4)

@@ -6,14 +6,15 @@ import server/request_search
 import server/scenarios { anonymous, as_user }
 import server/two_worlds
 import ./scene {
-  add_airline, issue_bill, key_for, operator, report, set_spaces, sweep, total_cents, with_airport,
+  add_airline, issue_bill, key_for, operator, rent_free, rented, report, set_terms, sweep,
+  total_cents, with_airport,
 }
 
 with scenarios
 
 test "when events race, each is saved once and one car gets the last space" {
   with_airport(() => {
-    set_spaces("2027-02", 1)
+    set_terms("2027-02", rented(1))
     statuses = simulate(
       only: [],
       () => tasks.map_index(4, i => report("entry", "CAR{i / 2}", "02-01T08:00").status()),
@@ -28,7 +29,7 @@ test "when events race, each is saved once and one car gets the last space" {
 test "when a gate's reads of a car race, each is kept and the earliest counts" {
   with_airport(() => {
     ids = simulate(only: [], () => tasks.map_index(3, i => {
-      scene.report_exactly("entry", "A", "02-01T08:00:0{i}").text_at("id")
+      report("entry", "A", "02-01T08:00:0{i}").text_at("id")
     }))
 
     car = operator().get("/airlines/kite/cars/A")
@@ -40,7 +41,7 @@ test "when a gate's reads of a car race, each is kept and the earliest counts" {
 
 test "when a trip's reports race with a withdrawal, it's listed once, with the one that stands" {
   with_airport(() => {
-    set_spaces("2027-02", 0)
+    set_terms("2027-02", rented(0))
     mistake = report("absent", "A", "02-02T08:00").text_at("id")
     replies = simulate(only: [], () => tasks.map_index(4, i => match i {
       0 => report("absent", "A", "02-03T08:00")
@@ -73,7 +74,7 @@ test "when sweeps race with a gate event and a withdrawal, each counts once" {
 
 test "when sweeps race with a trip's exit and a withdrawal, the two that stand dispute it" {
   with_airport(() => {
-    set_spaces("2027-02", 0)
+    set_terms("2027-02", rented(0))
     _ = report("entry", "A", "02-01T08:00")
     mistake = sweep("02-03T02:00", ["A"]).text_at("id")
     _ = simulate(only: [], () => tasks.map_index(4, i => match i {
@@ -91,7 +92,7 @@ test "when sweeps race with a trip's exit and a withdrawal, the two that stand d
 
 test "whatever fails, a sweep is saved along with all that it fills in, or not at all" {
   with_airport(() => {
-    set_spaces("2027-02", 0)
+    set_terms("2027-02", rented(0))
     for plate in ["A", "B"] { _ = report("exit", plate, "02-01T09:00") }
     sent = simulate(() => sweep("02-01T08:00", ["A", "B"]))
 
@@ -113,7 +114,7 @@ fn february_due() -> Int {
 
 test "when bills race with a late exit, each minute is charged once" {
   with_airport(() => {
-    set_spaces("2027-02", 0)
+    set_terms("2027-02", rented(0))
     _ = report("entry", "A", "02-01T08:00")
     _ = report("exit", "A", "02-01T10:00")
     _ = simulate(only: [], () => tasks.map_index(3, i => {
@@ -127,8 +128,8 @@ test "when bills race with a late exit, each minute is charged once" {
 
 test "when removals of terms race with a bill, the earliest terms stay and the bill has some" {
   with_airport(() => {
-    set_spaces("2027-01", 1)
-    set_spaces("2027-02", 2)
+    set_terms("2027-01", rented(1))
+    set_terms("2027-02", rented(2))
     replies = simulate(only: [], () => tasks.map_index(4, i => match i {
       0 => issue_bill("2027-02")
       1 => operator().delete("/airlines/kite/contract/2027-01")
@@ -142,7 +143,7 @@ test "when removals of terms race with a bill, the earliest terms stay and the b
 
 test "whatever fails, what was acknowledged is kept, and a retry charges nothing twice" {
   with_airport(() => {
-    set_spaces("2027-02", 0)
+    set_terms("2027-02", rented(0))
     _ = report("entry", "A", "02-01T08:00")
     (left, billed) = simulate(() => (report("exit", "A", "02-01T09:00"), issue_bill("2027-02")))
 
@@ -155,36 +156,22 @@ test "whatever fails, what was acknowledged is kept, and a retry charges nothing
 }
 
 fn add_disputed_trip(airline: Str, plate: Str) {
-  car = json.object().put("airline", airline).put("plate", plate)
-  for hour, (route, field, seen) in [
-    ("events", "direction", "entry"),
-    ("checks", "found", "absent"),
-    ("events", "direction", "exit"),
-  ] {
-    body = (copy car).put(field, seen).put("at", "2027-02-01T0{hour}:00:00Z")
-    expect operator().post("/lots/north/{route}", body.finish()).status() == 201
+  for hour, seen in ["entry", "absent", "exit"] {
+    expect report(seen, plate, "02-01T0{hour}:00", airline: airline).status() == 201
   }
 }
 
 // An airline with a car, a bill and two managers, one of whom loses their key.
 fn set_up_airline(name: Str) -> Customer {
   add_airline(name)
-  terms = `{"spaces":1,"rent_cents_per_space":9,"near_cents_per_day":5,"remote_cents_per_day":3}`
-  for month in ["2027-02", "2027-03"] {
-    _ = operator().put("/airlines/{name}/contract/{month}", terms)
-  }
+  for month in ["2027-02", "2027-03"] { set_terms(month, rented(1), name) }
 
   add_disputed_trip(name, name)
-  car = json.object().put("airline", name).put("plate", name)
-  _ = operator().post(
-    "/lots/north/events",
-    (copy car).put("direction", "entry").put("at", "2027-02-01T08:00:00Z").finish(),
-  )
-  check = car.put("at", "2027-03-01T09:00:00Z")
-  mistake = operator().post("/lots/north/checks", (copy check).put("found", "absent").finish())
+  _ = report("entry", name, "02-01T08:00", airline: name)
+  mistake = report("absent", name, "03-01T09:00", airline: name)
   _ = operator().delete("/airlines/{name}/cars/{name}/reports/{mistake.text_at("id")}")
-  _ = operator().post("/lots/north/checks", check.put("found", "present").finish())
-  expect operator().post("/airlines/{name}/bills/2027-02", "").status() == 201
+  _ = report("present", name, "03-01T09:00", airline: name)
+  expect issue_bill("2027-02", name).status() == 201
 
   swept = sweep("02-02T08:00", [name]).text_at("id")
   expect operator().get("/lots/north/sweeps?month=2027-02").status() == 200
@@ -248,18 +235,15 @@ test "no key but the airline's own manager's can read about it" {
 test "nothing that a manager is sent depends on another airline, or on whether there is one" {
   set_time_limit(5m)
   two_worlds.run(with_airport, worlds => {
-    set_spaces("2027-02", 1)
+    set_terms("2027-02", rented(1))
     manager = key_for("manager", "kite")
     _ = report("entry", "AB1", "02-01T09:00")
     _ = worlds.secretly(owner: operator(), outsiders: [manager], () => {
       add_airline("lark")
-      terms =
-        `{"spaces":0,"rent_cents_per_space":9,"near_cents_per_day":5,"remote_cents_per_day":3}`
-      _ = operator().put("/airlines/lark/contract/2027-02", terms)
-      event = `{"airline":"lark","plate":"AB1","direction":"exit","at":"2027-02-01T09:00:00Z"}`
-      _ = operator().post("/lots/north/events", event)
+      set_terms("2027-02", rent_free(0), "lark")
+      _ = report("exit", "AB1", "02-01T09:00", airline: "lark")
       expect sweep("02-01T08:00", ["AB1", "LARK1"]).status() == 201
-      billed = operator().post("/airlines/lark/bills/2027-02", "")
+      billed = issue_bill("2027-02", "lark")
       expect billed.status() == 201
       billed
     })
@@ -272,7 +256,7 @@ test "nothing that a manager is sent depends on another airline, or on whether t
 
 test "another airline's car with the same plate neither adds a disputed trip nor disputes one" {
   with_airport(() => {
-    set_spaces("2027-02", 1)
+    set_terms("2027-02", rented(1))
     _ = report("entry", "AB1", "02-01T00:00")
     _ = report("exit", "AB1", "02-01T09:00")
     paths = ["/airlines/kite/disputed-trips/2027-02", "/airlines/kite/bills"]

@@ -5,7 +5,7 @@ import server/scenarios { kill, main_host, start }
 import ./bill
 import ./double_model { expected_counted }
 import ./gap_model { SentSweep, expected_filled }
-import ./scene { issue_bill, operator, set_spaces, with_airport }
+import ./scene { issue_bill, operator, rent_free, rented, set_terms, with_airport }
 import ./state { database, State }
 import ./stay_model { expected_stays }
 import ./trip_model { disputes, expected_missed_at, expected_trips }
@@ -364,7 +364,7 @@ fn restart_with_stays(plate: Str, saved: [Stay]) {
 
 test "a stay that an older build cut short is billed in full" with scenarios {
   with_airport(() => {
-    set_spaces("2027-02", 0)
+    set_terms("2027-02", rented(0))
     _ = scene.report("entry", "A", "02-01T08:00")
     _ = scene.report("exit", "A", "02-01T09:00")
     began = time.parse("2027-02-01T08:00:00Z") else panic("that's a time")
@@ -376,7 +376,7 @@ test "a stay that an older build cut short is billed in full" with scenarios {
 
 test "a trip that was disputed under an older build is found at startup" with scenarios {
   with_airport(() => {
-    set_spaces("2027-02", 0)
+    set_terms("2027-02", rented(0))
     var sightings = List<Sighting>()
     for day, seen in [stays.Seen.entry, :absent, :exit] {
       _ = scene.report(seen.name, "A", "02-1{day}T08:00")
@@ -391,7 +391,7 @@ test "a trip that was disputed under an older build is found at startup" with sc
 
 test "a trip that sweeps missed under an older build is disputed at startup" with scenarios {
   with_airport(() => {
-    set_spaces("2027-02", 0)
+    set_terms("2027-02", rented(0))
     _ = scene.report("entry", "A", "02-01T08:00")
     for at in ["02-02T02:00", "02-03T02:00"] { _ = scene.sweep(at, []) }
     _ = scene.report("exit", "A", "02-04T08:00")
@@ -403,7 +403,7 @@ test "a trip that sweeps missed under an older build is disputed at startup" wit
 
 test "at startup, a stored trip is followed through the sweeps again" with scenarios {
   with_airport(() => {
-    set_spaces("2027-02", 0)
+    set_terms("2027-02", rented(0))
     _ = scene.report("entry", "A", "02-01T08:00")
     _ = scene.report("exit", "A", "02-04T08:00")
     change_while_stopped(state => {
@@ -427,7 +427,7 @@ test "a sweep reaches a car that was parked under an older build" with scenarios
 test "double reads that an older build billed are found at startup, and its bill stands"
     with scenarios {
   with_airport(() => {
-    scene.set_no_spaces()
+    set_terms("2027-01", rent_free(0))
     for (seen, at) in [("entry", "01T08:00"), ("entry", "01T08:01"), ("exit", "02T08:00")] {
       _ = scene.report(seen, "A", "02-{at}")
     }
@@ -470,7 +470,7 @@ test "whatever stays were saved, a restart leaves those that follow from the rep
   })
 
   with_airport(() => {
-    set_spaces("2027-02", 1)
+    set_terms("2027-02", rented(1))
     for plate in ["A", "B"] { _ = scene.report("entry", plate, "01-08T00:00") }
     paths = [
       "/airlines/kite/cars/B", "/airlines/kite/statements/2027-02", "/lots/north/doubtful-stays",

@@ -1,6 +1,6 @@
 import json
 import server/scenarios { day, kill, move_clock, start }
-import ./scene { key_for, operator, report, set_no_spaces, total_cents, with_airport }
+import ./scene { key_for, operator, rent_free, report, set_terms, total_cents, with_airport }
 
 with scenarios
 
@@ -31,7 +31,7 @@ test "an event that's sent again, however its plate is spelled, is saved once" {
 
 test "a car that enters with a small ß and leaves with a capital one is one car" {
   with_airport(() => {
-    set_no_spaces()
+    set_terms("2027-01", rent_free(0))
     _ = report("entry", "aß1", "02-01T08:00")
     _ = report("exit", "Aẞ1", "02-03T08:00")
     shown = operator().get("/airlines/kite/statements/2027-02")
@@ -101,7 +101,7 @@ test "a withdrawn report stops counting, even if it's sent again" {
 
 test "a lot check that's sent again doesn't park a car that has left" {
   with_airport(() => {
-    set_no_spaces()
+    set_terms("2027-01", rent_free(0))
     _ = report("entry", "B1", "02-01T08:00")
     first = report("present", "B1", "02-02T08:00")
     _ = report("exit", "B1", "02-03T08:00")

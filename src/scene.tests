@@ -2,6 +2,7 @@
 // those begins just after 09:00 on 2027-03-01.
 import json
 import server/scenarios { Reply, TestClient, as_user }
+import ./contract { Spaces, Terms }
 import ./main
 
 const operator_token = "the-operators-long-token"
@@ -36,14 +37,14 @@ pub fn with_airport(scene: fn()) {
   })
 }
 
-// Reports a sighting of one of Kite's cars. `at` is a time in 2027, such as "02-01T08:00".
-pub fn report(seen: Str, plate: Str, at: Str, lot: Str = "north") -> Reply {
-  report_exactly(seen, plate, "{at}:00", lot)
+// Tests write a time in 2027 as "02-01T08:00", or with its seconds as "02-01T08:00:05".
+fn in_full(at: Str) -> Text {
+  if at.count(":") == 1 { "2027-{at}:00Z" } else { "2027-{at}Z" }
 }
 
-// The same, where `at` has its seconds.
-pub fn report_exactly(seen: Str, plate: Str, at: Str, lot: Str = "north") -> Reply {
-  body = json.object().put("airline", "kite").put("plate", plate).put("at", "2027-{at}Z")
+// Sends a gate event or a lot check. `at` is in RFC 3339.
+pub fn send_report(seen: Str, plate: Str, at: Str, lot: Str, airline: Str) -> Reply {
+  body = json.object().put("airline", airline).put("plate", plate).put("at", at)
   (route, field) = if seen is "entry" | "exit" {
     ("events", "direction")
   } else {
@@ -53,31 +54,43 @@ pub fn report_exactly(seen: Str, plate: Str, at: Str, lot: Str = "north") -> Rep
   operator().post("/lots/{lot}/{route}", body.put(field, seen).finish())
 }
 
-// Sends a sweep. `at` is as for a report.
+pub fn report(seen: Str, plate: Str, at: Str, lot: Str = "north", airline: Str = "kite") -> Reply {
+  send_report(seen, plate, in_full(at), lot, airline)
+}
+
+// `at` is in RFC 3339.
+pub fn send_sweep(at: Str, plates: [Text], lot: Str) -> Reply {
+  operator().post("/lots/{lot}/sweeps", json.object().put("at", at).put("plates", plates).finish())
+}
+
 pub fn sweep(at: Str, plates: [Text], lot: Str = "north") -> Reply {
-  body = json.object().put("at", "2027-{at}:00Z").put("plates", plates)
-  operator().post("/lots/{lot}/sweeps", body.finish())
+  send_sweep(in_full(at), plates, lot)
 }
 
-// Kite then pays $90 for each space, and for overflow 2 cents a minute if near, or 1 if remote.
-pub fn set_spaces(from_month: Str, spaces: Int) {
-  terms = json.object()
-    .put("spaces", spaces)
-    .put("rent_cents_per_space", 9_000)
-    .put("near_cents_per_day", 2_880)
-    .put("remote_cents_per_day", 1_440)
-  expect operator().put("/airlines/kite/contract/{from_month}", terms.finish()).status() == 200
+// $90 for each space, and for overflow 2 cents a minute if near, or 1 if remote.
+pub fn rented(spaces: Spaces) -> Terms {
+  Terms {
+    spaces,
+    rent_cents_per_space: 9_000,
+    near_cents_per_day: 2_880,
+    remote_cents_per_day: 1_440,
+  }
 }
 
-// From January, Kite has no spaces and no rent, and pays $24 a day if near, or $12 if remote.
-pub fn set_no_spaces() {
-  terms =
-    `{"spaces":0,"rent_cents_per_space":0,"near_cents_per_day":2400,"remote_cents_per_day":1200}`
-  expect operator().put("/airlines/kite/contract/2027-01", terms).status() == 200
+// No rent, and for overflow $24 a day if near, or $12 if remote.
+pub fn rent_free(spaces: Spaces) -> Terms {
+  Terms { spaces, rent_cents_per_space: 0, near_cents_per_day: 2_400, remote_cents_per_day: 1_200 }
 }
 
-pub fn total_cents(month: Str) -> Int {
-  operator().get("/airlines/kite/statements/{month}").int_at("total_cents")
+pub fn set_terms(from_month: Str, terms: Terms, airline: Str = "kite") {
+  reply = operator().put("/airlines/{airline}/contract/{from_month}", json.encode(terms))
+  expect reply.status() == 200
 }
 
-pub fn issue_bill(month: Str) -> Reply { operator().post("/airlines/kite/bills/{month}", "") }
+pub fn total_cents(month: Str, airline: Str = "kite") -> Int {
+  operator().get("/airlines/{airline}/statements/{month}").int_at("total_cents")
+}
+
+pub fn issue_bill(month: Str, airline: Str = "kite") -> Reply {
+  operator().post("/airlines/{airline}/bills/{month}", "")
+}

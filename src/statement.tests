@@ -2,7 +2,7 @@
 import json { Json }
 import random
 import server/scenarios
-import ./scene { operator, report, set_spaces, with_airport }
+import ./scene { operator, rented, report, set_terms, with_airport }
 
 // The trips all happen around the midnight between January and February.
 const minutes_per_side = 10
@@ -78,7 +78,7 @@ test "statements match the model, whatever order the events arrive in" (
   with_airport(() => {
     for (seen, plate, at, lot) in events { expect report(seen, plate, at, lot).status() == 201 }
     for month, tallies in play_out(trips, spaces) {
-      set_spaces("2027-0{month + 1}", spaces[month])
+      set_terms("2027-0{month + 1}", rented(spaces[month]))
       shown =
         json.decode<ShownMonth>(operator().get("/airlines/kite/statements/2027-0{month + 1}").body)
       expect shown.total_cents == 9_000 * spaces[month] + tallies.sum(it => it.cents)

@@ -2,7 +2,7 @@ import json { Json }
 import random
 import server/scenarios { day, kill, move_clock, start }
 import ./scene {
-  add_airline, issue_bill, key_for, operator, report, set_no_spaces, sweep, total_cents,
+  add_airline, issue_bill, key_for, operator, rent_free, report, set_terms, sweep, total_cents,
   with_airport,
 }
 
@@ -185,18 +185,9 @@ fn february(field: Str) -> Text {
   operator().get("/airlines/kite/bills").text_at("months.1.{field}")
 }
 
-fn set_terms(airline: Str, spaces: Int) {
-  terms = json.object()
-    .put("spaces", spaces)
-    .put("rent_cents_per_space", 0)
-    .put("near_cents_per_day", 2_400)
-    .put("remote_cents_per_day", 1_200)
-  expect operator().put("/airlines/{airline}/contract/2027-01", terms.finish()).status() == 200
-}
-
 test "sweeps fill in a missing exit, until the exit arrives" {
   with_airport(() => {
-    set_no_spaces()
+    set_terms("2027-01", rent_free(0))
     _ = report("entry", "A1", on(1))
     sweep_a_week("A1", [2, 4, 7])
     expect stays_of("A1") == ["north {on(1)} {on(4)} found_gone [no_exit,swept]"]
@@ -213,7 +204,7 @@ test "sweeps fill in a missing exit, until the exit arrives" {
 
 test "sweeps make no stay by themselves, but fill in a missing entry" {
   with_airport(() => {
-    set_no_spaces()
+    set_terms("2027-01", rent_free(0))
     sweep_a_week("B1", [2, 5, 7])
     expect operator().get("/airlines/kite/cars/B1").status() == 404
 
@@ -229,7 +220,7 @@ test "sweeps make no stay by themselves, but fill in a missing entry" {
 
 test "a late sweep makes a billed month outdated, and so does withdrawing it" {
   with_airport(() => {
-    set_terms("kite", 1)
+    set_terms("2027-01", rent_free(1))
     _ = report("entry", "C1", on(1))
     _ = report("absent", "C1", on(10))
     _ = report("entry", "C2", on(2), "field")
@@ -258,7 +249,7 @@ test "a late sweep makes a billed month outdated, and so does withdrawing it" {
 
 test "two sweeps settle all of a month's doubts" {
   with_airport(() => {
-    set_terms("kite", 1)
+    set_terms("2027-01", rent_free(1))
     for plate in ["D1", "D2"] { _ = report("entry", plate, on(1)) }
     _ = sweep("03-01T00:00", ["D1"])
     doubts = operator().get("/lots/north/doubtful-stays")
@@ -274,7 +265,7 @@ test "two sweeps settle all of a month's doubts" {
 
 test "a car that's listed in two lots at once is in the one that it was in first" {
   with_airport(() => {
-    set_no_spaces()
+    set_terms("2027-01", rent_free(0))
     _ = report("entry", "E1", on(1))
     _ = report("exit", "E1", on(7), "field")
     for date in [3, 4, 5] { _ = sweep(on(date), ["E1"], "field") }
@@ -290,7 +281,7 @@ test "a car that's listed in two lots at once is in the one that it was in first
 
 test "a check outweighs a sweep, and only the check disputes the trip" {
   with_airport(() => {
-    set_no_spaces()
+    set_terms("2027-01", rent_free(0))
     _ = report("entry", "F1", on(1))
     check = report("absent", "F1", on(9)).text_at("id")
     _ = report("exit", "F1", on(11))
@@ -312,19 +303,14 @@ test "a sweep in parts counts for every airline, and shows a manager no other pl
   with_airport(() => {
     add_airline("lark")
     for (airline, plate) in [("kite", "G1"), ("lark", "H1")] {
-      set_terms(airline, 0)
-      car = json.object().put("airline", airline).put("plate", plate)
-      entry = (copy car).put("direction", "entry").put("at", "2027-{on(1)}:00Z")
-      _ = operator().post("/lots/north/events", entry.finish())
-      absent = car.put("found", "absent").put("at", "2027-{on(5)}:00Z")
-      _ = operator().post("/lots/north/checks", absent.finish())
+      set_terms("2027-01", rent_free(0), airline)
+      _ = report("entry", plate, on(1), airline: airline)
+      _ = report("absent", plate, on(5), airline: airline)
     }
 
     parts = [sweep(on(3), ["ZZ9"]), sweep(on(3), ["g-1", "G1"]), sweep(on(3), ["H1"])]
     expect parts.all(it => it.status() == 201)
-    for airline in ["kite", "lark"] {
-      expect operator().get("/airlines/{airline}/statements/2027-02").int_at("total_cents") == 4_800
-    }
+    for airline in ["kite", "lark"] { expect total_cents("2027-02", airline) == 4_800 }
 
     expect listed_in("north").map(it => (it.id, it.plates))
       == parts.map(it => (it.text_at("id"), 1))
