@@ -1,5 +1,7 @@
 import server/scenarios
-import ./scene { issue_bill, key_for, operator, rented, report, set_terms, with_airport }
+import ./scene {
+  issue_bill, key_for, operator, rented, report, set_terms, with_airport, withdraw_report,
+}
 
 with scenarios
 
@@ -114,9 +116,7 @@ test "a stay that turns out to have been in another zone needs a revision" {
     set_terms("2027-02", rented(0))
     mistakes = [report("entry", "A", "02-01T08:00"), report("exit", "A", "02-01T09:00")]
     expect issue_bill("2027-02").int_at("due_cents") == 120
-    for mistake in mistakes {
-      _ = operator().delete("/airlines/kite/cars/A/reports/{mistake.text_at("id")}")
-    }
+    for mistake in mistakes { withdraw_report("A", mistake.text_at("id")) }
 
     park("A", "02-01T08:00", "02-01T09:00", lot: "field")
     expect issue_bill("2027-02").int_at("due_cents") == -60

@@ -1,23 +1,14 @@
 import json { Json }
 import server/scenarios { kill, start }
 import ./scene {
-  add_airline, issue_bill, key_for, operator, rent_free, report, set_terms, sweep, total_cents,
-  with_airport,
+  add_airline, february, issue_bill, key_for, operator, rent_free, report, saw, set_terms, sweep,
+  swept, total_cents, with_airport, withdraw_report, withdraw_sweep,
 }
 
 with scenarios
 
-// Reports a sighting at 08:00 on a day of February, and returns its id.
-fn saw(seen: Str, plate: Str, day: Int, lot: Str = "north") -> Text {
-  report(seen, plate, "02-{day.zero_pad(2)}T08:00", lot).text_at("id")
-}
-
-fn withdraw(plate: Str, id: Str) {
-  expect operator().delete("/airlines/kite/cars/{plate}/reports/{id}").status() == 204
-}
-
 // Each trip's plate, lot and days, and the ids of its reports.
-fn listed(month: Str = "2027-02") -> Text {
+fn disputed_trips(month: Str = "2027-02") -> Text {
   reply = operator().get("/airlines/kite/disputed-trips/{month}")
   json.decode<TripsReply>(reply.body).trips
     .map(trip => {
@@ -25,12 +16,6 @@ fn listed(month: Str = "2027-02") -> Text {
       "{trip.plate} {trip.lot} {days} {trip.reports.map(it => it.id).join(" ")}"
     })
     .join(", ")
-}
-
-// February's status, and its count of disputed trips.
-fn february() -> Text {
-  reply = operator().get("/airlines/kite/bills?through=2027-02")
-  "{reply.text_at("months.0.status")} {reply.int_at("months.0.disputed_trips")}"
 }
 
 test "a mistaken check makes a trip free, and is listed until it's withdrawn" {
@@ -43,12 +28,12 @@ test "a mistaken check makes a trip free, and is listed until it's withdrawn" {
       == `{"trips":[{"plate":"A1","lot":"north",`
         + `"entry":"2027-02-01T08:00:00.000Z","exit":"2027-02-11T08:00:00.000Z",`
         + `"reports":[{"id":"ID","at":"2027-02-09T08:00:00.000Z","lot":"north","seen":"absent"}]}]}`
-    expect february() == "ready 1"
+    expect february() == "ready, 1 disputed"
     free = issue_bill("2027-02")
     expect free.status() == 201 and free.int_at("due_cents") == 0
 
-    withdraw("A1", mistake)
-    expect listed() == "" and february() == "outdated 0"
+    withdraw_report("A1", mistake)
+    expect disputed_trips() == "" and february() == "outdated, 0 disputed"
     revised = issue_bill("2027-02")
     expect revised.int_at("revision") == 2 and revised.int_at("due_cents") == 24_000
   })
@@ -62,7 +47,7 @@ test "checks that agree with a trip don't dispute it" {
     stray = saw("entry", "C1", 3, lot: "field")
     _ = saw("present", "C1", 4)
     _ = saw("exit", "C1", 5)
-    expect listed() == "C1 north 1-5 {stray}" and total_cents("2027-02") == 2_400
+    expect disputed_trips() == "C1 north 1-5 {stray}" and total_cents("2027-02") == 2_400
   })
 }
 
@@ -73,7 +58,7 @@ test "a check between two entries, or just as the car leaves, disputes nothing" 
       _ = saw(seen, "D1", day)
     }
 
-    expect listed() == "" and total_cents("2027-02") == 4_800
+    expect disputed_trips() == "" and total_cents("2027-02") == 4_800
   })
 }
 
@@ -83,9 +68,9 @@ test "an entry to another lot at the very same moment disputes a trip" {
     stray = saw("entry", "E1", 1)
     _ = saw("entry", "E1", 1, lot: "field")
     _ = saw("exit", "E1", 4, lot: "field")
-    expect listed() == "E1 field 1-4 {stray}" and total_cents("2027-02") == 0
-    withdraw("E1", stray)
-    expect listed() == "" and total_cents("2027-02") == 3_600
+    expect disputed_trips() == "E1 field 1-4 {stray}" and total_cents("2027-02") == 0
+    withdraw_report("E1", stray)
+    expect disputed_trips() == "" and total_cents("2027-02") == 3_600
   })
 }
 
@@ -96,10 +81,10 @@ test "a trip is listed once in each of its months, with all of its reports" {
     checks = [saw("absent", "F1", 1), saw("absent", "F1", 2)]
     _ = saw("exit", "F1", 3)
     for month in ["2027-01", "2027-02"] {
-      expect listed(month) == "F1 north 28-3 {checks.join(" ")}"
+      expect disputed_trips(month) == "F1 north 28-3 {checks.join(" ")}"
     }
 
-    expect listed("2027-03") == ""
+    expect disputed_trips("2027-03") == ""
   })
 }
 
@@ -108,12 +93,12 @@ test "trips that tie go by plate and lot, and reports by lot and kind" {
     set_terms("2027-01", rent_free(0))
     north_entry = saw("entry", "B", 1)
     field_entry = saw("entry", "B", 1, lot: "field")
-    for lot in ["north", "field"] { _ = saw("exit", "B", 3, lot) }
+    for lot in ["north", "field"] { _ = saw("exit", "B", 3, lot: lot) }
     _ = saw("entry", "A", 1)
     _ = saw("exit", "A", 4)
     absent = saw("absent", "A", 2)
     in_field = ["present", "exit", "entry"].map(seen => saw(seen, "A", 2, lot: "field"))
-    expect listed()
+    expect disputed_trips()
       == "A north 1-4 {in_field.reversed().join(" ")} {absent}, "
         + "B field 1-3 {north_entry}, B north 1-3 {field_entry}"
   })
@@ -143,11 +128,6 @@ test "the list has the same callers and failures as the statement" {
   })
 }
 
-// Sweeps north at 02:00 on a day of February, and returns the sweep's id.
-fn swept(day: Int, plates: [Text]) -> Text {
-  sweep("02-{day.zero_pad(2)}T02:00", plates).text_at("id")
-}
-
 data Missed is Json { missed_at: Text = "never" }
 data AllMissed is Json { trips: List<Missed> }
 
@@ -175,7 +155,7 @@ test "sweeps that miss a car for weeks dispute its trip, and a check then cuts i
     for _ in 0..2 {
       car = operator().get("/airlines/kite/cars/A1")
       expect car.int_at("stays.size") == 1 and car.json_at("stays.0.flags") == "[]"
-      expect february() == "ready 1" and total_cents("2027-02") == 64_800
+      expect february() == "ready, 1 disputed" and total_cents("2027-02") == 64_800
       expect operator().get("/airlines/kite/disputed-trips/2027-02").body
         == `{"trips":[{"plate":"A1","lot":"north",`
           + `"entry":"2027-02-01T08:00:00.000Z","exit":"2027-02-28T08:00:00.000Z",`
@@ -185,7 +165,7 @@ test "sweeps that miss a car for weeks dispute its trip, and a check then cuts i
     }
 
     check = report("absent", "A1", "02-04T02:00").text_at("id")
-    expect total_cents("2027-02") == 7_200 and listed() == "A1 north 1-28 {check}"
+    expect total_cents("2027-02") == 7_200 and disputed_trips() == "A1 north 1-28 {check}"
     expect missed_in() == ["2027-02-04T02:00:00.000Z"]
   })
 }
@@ -196,16 +176,17 @@ test "late and withdrawn sweeps dispute a trip and clear it, and its bill stands
     _ = saw("entry", "B1", 1)
     _ = saw("exit", "B1", 9)
     ids = List.filled_by(8, i => swept(i + 2, if i + 2 is 4 | 6 { [] } else { ["B1"] }))
-    expect february() == "ready 0" and issue_bill("2027-02").int_at("total_cents") == 19_200
+    expect february() == "ready, 0 disputed"
+      and issue_bill("2027-02").int_at("total_cents") == 19_200
 
-    expect operator().delete("/lots/north/sweeps/{ids[3]}").status() == 204
-    expect february() == "billed 1" and missed_in() == ["2027-02-04T02:00:00.000Z"]
+    withdraw_sweep(ids[3])
+    expect february() == "billed, 1 disputed" and missed_in() == ["2027-02-04T02:00:00.000Z"]
     _ = swept(6, ["B1"])
-    expect february() == "billed 0" and missed_in().is_empty()
+    expect february() == "billed, 0 disputed" and missed_in().is_empty()
     _ = sweep("02-04T03:00", [])
-    expect february() == "billed 1" and missed_in() == ["2027-02-04T02:00:00.000Z"]
+    expect february() == "billed, 1 disputed" and missed_in() == ["2027-02-04T02:00:00.000Z"]
     _ = sweep("02-04T02:30", ["B1"])
-    expect february() == "billed 0" and missed_in().is_empty()
+    expect february() == "billed, 0 disputed" and missed_in().is_empty()
   })
 }
 
@@ -217,10 +198,10 @@ test "sweeps at a trip's ends, in another lot or in parts don't make two that mi
     for at in ["02-01T08:00", "02-02T02:00", "02-03T08:00"] { _ = sweep(at, []) }
     _ = swept(2, ["ZZ9"])
     for at in ["02-02T09:00", "02-02T10:00"] { _ = sweep(at, [], "field") }
-    expect february() == "ready 0" and listed() == ""
+    expect february() == "ready, 0 disputed" and disputed_trips() == ""
 
     check = saw("absent", "C1", 2)
-    expect listed() == "C1 north 1-3 {check}" and missed_in() == ["never"]
+    expect disputed_trips() == "C1 north 1-3 {check}" and missed_in() == ["never"]
   })
 }
 

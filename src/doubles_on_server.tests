@@ -3,20 +3,12 @@
 import json { Json }
 import server/scenarios { kill, start }
 import ./model { DisputedTrip, ShownStay, Statement }
-import ./scene { issue_bill, operator, rent_free, report, set_terms, total_cents, with_airport }
+import ./scene {
+  february, issue_bill, operator, rent_free, report, saw, set_terms, stays_of, total_cents,
+  with_airport, withdraw_report,
+}
 
 with scenarios
-
-// Reports a new sighting on a day of February, and returns its id.
-fn saw(seen: Str, plate: Str, day: Int, clock: Str = "08:00:00", lot: Str = "north") -> Text {
-  reply = report(seen, plate, "02-0{day}T{clock}", lot)
-  expect reply.status() == 201
-  reply.text_at("id")
-}
-
-fn withdraw(plate: Str, id: Str) {
-  expect operator().delete("/airlines/kite/cars/{plate}/reports/{id}").status() == 204
-}
 
 // A `double_of` that's null is refused, since it has to be left out.
 data ShownReport { id: Text, double_of: Text? }
@@ -30,15 +22,6 @@ fn page_of(plate: Str) -> ShownCar {
 
 // The `double_of` of each of the car's reports, by time.
 fn doubles_of(plate: Str) -> List<Text?> { page_of(plate).reports.map(it => it.double_of) }
-
-fn day_and_clock(at: Moment) -> Text { "{at}"[9..19] }
-
-// As in `north 1T08:00:00 3T08:00:00 exited`, and then any flags, for each of the car's stays.
-fn stays_of(plate: Str) -> List<Text> {
-  page_of(plate).stays.map(it => {
-    ([it.lot, day_and_clock(it.began), day_and_clock(it.last_seen), it.ending] + it.flags).join(" ")
-  })
-}
 
 // What each of the car's stays costs in February.
 fn cents_of(plate: Str) -> List<Int> {
@@ -61,7 +44,7 @@ test "a car that's read twice at both gates has one stay, even after a restart" 
     for _ in 0..2 {
       again = report("entry", "A1", "02-01T08:00:05")
       expect again.status() == 200 and again.text_at("id") == ids[1]
-      expect stays_of("A1") == ["north 1T08:00:00 3T08:00:00 exited"]
+      expect stays_of("A1") == ["north 02-01T08:00 02-03T08:00 exited []"]
       expect total_cents("2027-02") == 4_800
       expect page_of("A1").reports.map(it => it.id) == ids
       expect doubles_of("A1") == [none, ids[0], none, ids[2]]
@@ -80,9 +63,12 @@ test "a read 60 seconds later is a double, and one 61 seconds later isn't" {
       _ = saw("exit", plate, 2)
     }
 
-    expect stays_of("B1") == ["north 1T08:00:00 2T08:00:00 exited"] and cents_of("B1") == [2_400]
-    expect stays_of("B2")
-      == ["north 1T08:00:00 1T08:00:00 seen_again no_exit", "north 1T08:01:01 2T08:00:00 exited"]
+    expect stays_of("B1") == ["north 02-01T08:00 02-02T08:00 exited []"]
+      and cents_of("B1") == [2_400]
+    expect stays_of("B2") == [
+      "north 02-01T08:00 02-01T08:00 seen_again [no_exit]",
+      "north 02-01T08:01:01 02-02T08:00 exited []",
+    ]
     expect cents_of("B2") == [0, 2_398] and doubles_of("B2") == [none, none, none]
   })
 }
@@ -95,8 +81,10 @@ test "a double read has no double of its own, in whatever order the reads arrive
     set_terms("2027-01", rent_free(0))
     for which in order { _ = saw("entry", "C1", 1, clocks[which]) }
     _ = saw("exit", "C1", 2)
-    expect stays_of("C1")
-      == ["north 1T08:00:00 1T08:00:00 seen_again no_exit", "north 1T08:01:20 2T08:00:00 exited"]
+    expect stays_of("C1") == [
+      "north 02-01T08:00 02-01T08:00 seen_again [no_exit]",
+      "north 02-01T08:01:20 02-02T08:00 exited []",
+    ]
     expect cents_of("C1") == [0, 2_398]
     expect doubles_of("C1") == [none, page_of("C1").reports[0].id, none, none]
   })
@@ -108,8 +96,10 @@ test "a quick return, an entry to another lot and a second lot check all count" 
     _ = saw("exit", "D1", 1, "08:00:20")
     _ = saw("entry", "D1", 1, "08:00:40")
     _ = saw("exit", "D1", 2)
-    expect stays_of("D1")
-      == ["north 1T08:00:00 1T08:00:20 exited", "north 1T08:00:40 2T08:00:00 exited"]
+    expect stays_of("D1") == [
+      "north 02-01T08:00 02-01T08:00:20 exited []",
+      "north 02-01T08:00:40 02-02T08:00 exited []",
+    ]
 
     _ = saw("entry", "D2", 1)
     _ = saw("entry", "D2", 1, "08:00:30", "field")
@@ -117,7 +107,7 @@ test "a quick return, an entry to another lot and a second lot check all count" 
 
     _ = saw("entry", "D3", 1)
     for clock in ["08:00:00", "08:00:30"] { _ = saw("present", "D3", 2, clock) }
-    expect stays_of("D3") == ["north 1T08:00:00 2T08:00:30 still_parked no_exit"]
+    expect stays_of("D3") == ["north 02-01T08:00 02-02T08:00:30 still_parked [no_exit]"]
     for plate in ["D1", "D2", "D3"] { expect doubles_of(plate).all(it => it is none) }
   })
 }
@@ -126,11 +116,13 @@ test "a late exit between two reads makes the second count, until it's withdrawn
   with_airport(() => {
     for clock in ["08:00:00", "08:00:40"] { _ = saw("entry", "D1", 1, clock) }
     between = saw("exit", "D1", 1, "08:00:20")
-    expect stays_of("D1")
-      == ["north 1T08:00:00 1T08:00:20 exited", "north 1T08:00:40 1T08:00:40 still_parked no_exit"]
+    expect stays_of("D1") == [
+      "north 02-01T08:00 02-01T08:00:20 exited []",
+      "north 02-01T08:00:40 02-01T08:00:40 still_parked [no_exit]",
+    ]
 
-    withdraw("D1", between)
-    expect stays_of("D1") == ["north 1T08:00:00 1T08:00:00 still_parked no_exit"]
+    withdraw_report("D1", between)
+    expect stays_of("D1") == ["north 02-01T08:00 02-01T08:00 still_parked [no_exit]"]
   })
 }
 
@@ -144,10 +136,10 @@ test "a double read doesn't cost a car its space, and counts once the first read
     _ = saw("exit", "E1", 3)
     expect cents_of("E1") == [0] and issue_bill("2027-02").int_at("due_cents") == 1_200
 
-    withdraw("E1", first)
+    withdraw_report("E1", first)
     expect doubles_of("E1") == [none, none, none]
-    expect stays_of("E1") == ["north 1T08:00:20 3T08:00:00 exited"]
-    expect operator().get("/airlines/kite/bills").text_at("months.1.status") == "outdated"
+    expect stays_of("E1") == ["north 02-01T08:00:20 02-03T08:00 exited []"]
+    expect february() == "outdated, 0 disputed"
     expect total_cents("2027-02") == 2_400
     revised = issue_bill("2027-02")
     expect revised.int_at("revision") == 2 and revised.int_at("due_cents") == 1_200
@@ -158,7 +150,7 @@ test "a double read that's withdrawn is no longer shown as one" {
   with_airport(() => {
     ids = ["08:00:00", "08:00:05", "08:00:09"].map(clock => saw("entry", "G1", 1, clock))
     expect doubles_of("G1") == [none, ids[0], ids[0]]
-    withdraw("G1", ids[1])
+    withdraw_report("G1", ids[1])
     expect doubles_of("G1") == [none, none, ids[0]]
   })
 }
@@ -174,7 +166,7 @@ test "a double read neither begins a trip nor disputes one" {
     expect stays_of("F1").size == 3
     reply = operator().get("/airlines/kite/disputed-trips/2027-02")
     trips = json.decode<DisputedTrips>(reply.body).trips
-    expect trips.map(it => day_and_clock(it.entry)) == ["1T08:00:00"]
+    expect trips.map(it => "{it.entry}") == ["2027-02-01T08:00:00.000Z"]
     expect trips[0].reports.map(it => it.id) == [strays[0]]
   })
 }

@@ -11,6 +11,7 @@ import ./model {
 }
 import ./scene {
   add_airline, issue_bill, key_for, operator, send_report, send_sweep, set_terms, with_airport,
+  withdraw_report, withdraw_sweep,
 }
 import ./stays { Seen, Sighting }
 
@@ -92,7 +93,7 @@ fn sweep_a_lot(edit airlines: List<Airline>, edit rng: Rng) {
   if rng.below(4) == 0 {
     id = pick(edit rng, sweeps.keys())
     edit mistake = sweeps.get(id) else panic("that's one of its keys")
-    expect operator().delete("/lots/{mistake.lot}/sweeps/{id}").status() == 204
+    withdraw_sweep(id, mistake.lot)
     mistake.is_withdrawn = true
   }
 
@@ -157,9 +158,8 @@ fn take_step(edit airline: Airline, edit rng: Rng) {
       send(edit airline, first.plate, Sighting { ..first.sighting, at })
     }
     :withdrawal => if not airline.reports.is_empty() {
-      cars = "/airlines/{airline.name}/cars"
       edit mistake = airline.reports[rng.below(airline.reports.size)]
-      expect operator().delete("{cars}/{mistake.plate}/reports/{mistake.id}").status() == 204
+      withdraw_report(mistake.plate, mistake.id, airline.name)
       mistake.is_withdrawn = true
     }
     :new_terms => draw_terms(edit airline, rng.below(month_count), edit rng)

@@ -7,7 +7,7 @@ import server/scenarios { anonymous, as_user }
 import server/two_worlds
 import ./scene {
   add_airline, issue_bill, key_for, operator, rent_free, rented, report, set_terms, sweep,
-  total_cents, with_airport,
+  total_cents, with_airport, withdraw_report, withdraw_sweep,
 }
 
 with scenarios
@@ -169,13 +169,13 @@ fn set_up_airline(name: Str) -> Customer {
   add_disputed_trip(name, name)
   _ = report("entry", name, "02-01T08:00", airline: name)
   mistake = report("absent", name, "03-01T09:00", airline: name)
-  _ = operator().delete("/airlines/{name}/cars/{name}/reports/{mistake.text_at("id")}")
+  withdraw_report(name, mistake.text_at("id"), name)
   _ = report("present", name, "03-01T09:00", airline: name)
   expect issue_bill("2027-02", name).status() == 201
 
-  swept = sweep("02-02T08:00", [name]).text_at("id")
+  sweep_id = sweep("02-02T08:00", [name]).text_at("id")
   expect operator().get("/lots/north/sweeps?month=2027-02").status() == 200
-  expect operator().delete("/lots/north/sweeps/{swept}").status() == 204
+  withdraw_sweep(sweep_id)
 
   for role in ["gate", "attendant"] { _ = key_for(role, "north") }
   manager = key_for("manager", name)

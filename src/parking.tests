@@ -5,7 +5,7 @@ import server/scenarios { kill, main_host, start }
 import ./bill
 import ./double_model { expected_counted }
 import ./gap_model { SentSweep, expected_filled }
-import ./scene { issue_bill, operator, rent_free, rented, set_terms, with_airport }
+import ./scene { issue_bill, operator, rent_free, rented, set_terms, stays_of, with_airport }
 import ./state { database, State }
 import ./stay_model { expected_stays }
 import ./trip_model { disputes, expected_missed_at, expected_trips }

@@ -1,9 +1,10 @@
 // Helpers for the tests that run the real server on a simulated network, disk and clock. Each of
 // those begins just after 09:00 on 2027-03-01.
-import json
+import json { Json }
 import server/scenarios { Reply, TestClient, as_user }
 import ./contract { Spaces, Terms }
 import ./main
+import ./model { ShownStay }
 
 const operator_token = "the-operators-long-token"
 
@@ -42,6 +43,14 @@ fn in_full(at: Str) -> Text {
   if at.count(":") == 1 { "2027-{at}:00Z" } else { "2027-{at}Z" }
 }
 
+fn in_short(at: Moment) -> Text {
+  with_seconds = "{at}"[5..19]
+  with_seconds.trim_suffix(":00")
+}
+
+// A time on a day of February.
+pub fn on(date: Int, clock: Str = "08:00") -> Text { "02-{date.zero_pad(2)}T{clock}" }
+
 // Sends a gate event or a lot check. `at` is in RFC 3339.
 pub fn send_report(seen: Str, plate: Str, at: Str, lot: Str, airline: Str) -> Reply {
   body = json.object().put("airline", airline).put("plate", plate).put("at", at)
@@ -58,6 +67,17 @@ pub fn report(seen: Str, plate: Str, at: Str, lot: Str = "north", airline: Str =
   send_report(seen, plate, in_full(at), lot, airline)
 }
 
+// Reports a new sighting of one of Kite's cars on a day of February, and returns its id.
+pub fn saw(seen: Str, plate: Str, date: Int, clock: Str = "08:00", lot: Str = "north") -> Text {
+  reply = report(seen, plate, on(date, clock), lot)
+  expect reply.status() == 201
+  reply.text_at("id")
+}
+
+pub fn withdraw_report(plate: Str, id: Str, airline: Str = "kite") {
+  expect operator().delete("/airlines/{airline}/cars/{plate}/reports/{id}").status() == 204
+}
+
 // `at` is in RFC 3339.
 pub fn send_sweep(at: Str, plates: [Text], lot: Str) -> Reply {
   operator().post("/lots/{lot}/sweeps", json.object().put("at", at).put("plates", plates).finish())
@@ -65,6 +85,17 @@ pub fn send_sweep(at: Str, plates: [Text], lot: Str) -> Reply {
 
 pub fn sweep(at: Str, plates: [Text], lot: Str = "north") -> Reply {
   send_sweep(in_full(at), plates, lot)
+}
+
+// Sends a new sweep of north at 02:00 on a day of February, and returns its id.
+pub fn swept(date: Int, plates: [Text]) -> Text {
+  reply = sweep(on(date, "02:00"), plates)
+  expect reply.status() == 201
+  reply.text_at("id")
+}
+
+pub fn withdraw_sweep(id: Str, lot: Str = "north") {
+  expect operator().delete("/lots/{lot}/sweeps/{id}").status() == 204
 }
 
 // $90 for each space, and for overflow 2 cents a minute if near, or 1 if remote.
@@ -93,4 +124,20 @@ pub fn total_cents(month: Str, airline: Str = "kite") -> Int {
 
 pub fn issue_bill(month: Str, airline: Str = "kite") -> Reply {
   operator().post("/airlines/{airline}/bills/{month}", "")
+}
+
+// Where Kite's February stands in its list of months, as in "ready, 1 disputed".
+pub fn february() -> Text {
+  reply = operator().get("/airlines/kite/bills?through=2027-02")
+  "{reply.text_at("months.0.status")}, {reply.int_at("months.0.disputed_trips")} disputed"
+}
+
+data ShownCar is Json { stays: List<ShownStay> }
+
+// Each of the stays of one of Kite's cars, as in "north 02-01T08:00 02-04T08:00 found_gone
+// [no_exit]".
+pub fn stays_of(plate: Str) -> List<Text> {
+  json.decode<ShownCar>(operator().get("/airlines/kite/cars/{plate}").body).stays.map(it => {
+    "{it.lot} {in_short(it.began)} {in_short(it.last_seen)} {it.ending} [{it.flags.join(",")}]"
+  })
 }

@@ -2,8 +2,8 @@ import json { Json }
 import random
 import server/scenarios { day, kill, move_clock, start }
 import ./scene {
-  add_airline, issue_bill, key_for, operator, rent_free, report, set_terms, sweep, total_cents,
-  with_airport,
+  add_airline, february, issue_bill, key_for, on, operator, rent_free, report, set_terms, stays_of,
+  sweep, total_cents, with_airport, withdraw_sweep,
 }
 
 with scenarios
@@ -152,15 +152,12 @@ test "the same lot, time and set of plates is a repeat, however late, and even i
       move_clock(delay)
       again = sweep("02-01T08:00", ["b-2", "A1", "a 1"])
       expect again.status() == 200 and again.text_at("id") == id
-      expect operator().delete("/lots/north/sweeps/{id}").status() == 204
+      withdraw_sweep(id)
       kill()
       start([])
     }
   })
 }
-
-// The time of day is 08:00 unless a test says otherwise, and the month is February.
-fn on(date: Int) -> Text { "02-{date.zero_pad(2)}T08:00" }
 
 // Sweeps north on each of days 2 to 7, and finds the plate on some of them.
 fn sweep_a_week(plate: Str, listed_on: [Int]) {
@@ -169,35 +166,19 @@ fn sweep_a_week(plate: Str, listed_on: [Int]) {
   }
 }
 
-// As in `north 02-01T08:00 02-04T08:00 exited []`, for each of the car's stays.
-fn stays_of(plate: Str) -> List<Text> {
-  car = operator().get("/airlines/kite/cars/{plate}")
-  List.filled_by(car.int_at("stays.size"), i => {
-    [lot, began, last_seen, ending] = ["lot", "began", "last_seen", "ending"].map(
-      field => car.text_at("stays.{i}.{field}")
-    ) else panic("that's four fields")
-    flags = car.json_at("stays.{i}.flags").replace(`"`, "")
-    "{lot} {began[5..16]} {last_seen[5..16]} {ending} {flags}"
-  })
-}
-
-fn february(field: Str) -> Text {
-  operator().get("/airlines/kite/bills").text_at("months.1.{field}")
-}
-
 test "sweeps fill in a missing exit, until the exit arrives" {
   with_airport(() => {
     set_terms("2027-01", rent_free(0))
     _ = report("entry", "A1", on(1))
     sweep_a_week("A1", [2, 4, 7])
     expect stays_of("A1") == ["north {on(1)} {on(4)} found_gone [no_exit,swept]"]
-    expect february("status") == "ready" and total_cents("2027-02") == 7_200
+    expect february() == "ready, 0 disputed" and total_cents("2027-02") == 7_200
     expect unmatched_in("north") == ["", "", "", "", "", "A1"]
 
     _ = report("exit", "A1", on(8))
     expect stays_of("A1") == ["north {on(1)} {on(8)} exited []"]
     expect total_cents("2027-02") == 16_800
-    expect february("disputed_trips") == "1"  // by the sweeps of days 5 and 6
+    expect february() == "ready, 1 disputed"  // by the sweeps of days 5 and 6
     expect unmatched_in("north") == ["", "", "", "", "", ""]
   })
 }
@@ -229,19 +210,21 @@ test "a late sweep makes a billed month outdated, and so does withdrawing it" {
     first_bill = operator().get("/airlines/kite/bills/2027-02").body
 
     id = sweep(on(5), ["C1"]).text_at("id")
-    expect february("status") == "outdated"
+    expect february() == "outdated, 0 disputed"
     second = issue_bill("2027-02")
     expect second.int_at("revision") == 2 and second.int_at("due_cents") == 3_600
     second_bill = operator().get("/airlines/kite/bills/2027-02")
     expect second_bill.json_at("statement.cars.0.stays.0.stay.flags") == `["no_exit","swept"]`
     expect second_bill.int_at("statement.cars.1.overflow_minutes") == 3 * 1_440
 
-    expect operator().delete("/lots/north/sweeps/{id}").status() == 204
+    withdraw_sweep(id)
     third = issue_bill("2027-02")
     expect third.int_at("revision") == 3 and third.int_at("due_cents") == -3_600
 
     again = sweep(on(5), ["C1"])
-    expect again.status() == 200 and again.text_at("id") == id and february("status") == "billed"
+    expect again.status() == 200
+      and again.text_at("id") == id
+      and february() == "billed, 0 disputed"
     expect operator().get("/airlines/kite/bills/2027-02?revision=1").body == first_bill
     expect operator().get("/airlines/kite/bills/2027-02?revision=2").body == second_bill.body
   })
@@ -254,12 +237,12 @@ test "two sweeps settle all of a month's doubts" {
     _ = sweep("03-01T00:00", ["D1"])
     doubts = operator().get("/lots/north/doubtful-stays")
     expect doubts.int_at("stays.size") == 1 and doubts.text_at("stays.0.plate") == "D2"
-    expect february("status") == "doubtful_stays"
+    expect february() == "doubtful_stays, 0 disputed"
 
     _ = sweep("03-01T00:01", ["D1"])
     expect stays_of("D1") == ["north {on(1)} 03-01T00:01 still_parked [no_exit,swept]"]
     expect stays_of("D2") == ["north {on(1)} {on(1)} found_gone [no_exit]"]
-    expect february("status") == "ready" and total_cents("2027-02") == 0
+    expect february() == "ready, 0 disputed" and total_cents("2027-02") == 0
   })
 }
 
