@@ -1,24 +1,16 @@
 import random
 import ./double_model { expected_counted, expected_doubles }
 import ./stays { Seen }
+import ./stories { Story }
 
 fn sighting_at(second: Int, lot: Str, seen: Seen) -> Sighting {
   Sighting { at: Moment.epoch() + 1s * second, lot, seen }
 }
 
-// Takes sightings such as "entry a 0, entry a 5", each with its lot and its second. Gives the
-// second of each double read, and of the event that counts for it.
+// The story's times are in seconds. Gives that of each double read, and of the event that counts
+// for it.
 fn doubles_in(story: Str) -> Text {
-  sightings = story.split(',').map(part => {
-    [seen, lot, second] = part.words().list() else panic("a sighting has three words")
-    sighting_at(
-      second.to_int() else panic("that's a number"),
-      lot,
-      Seen.from_name(seen) else panic("that's a kind of sighting"),
-    )
-  })
-
-  read(sightings).double_of
+  read(Story.read(story, 1s).sightings).double_of
     .map((double, first) => "{double.at.seconds()} of {first.at.seconds()}")
     .join(", ")
 }

@@ -1,41 +1,15 @@
 import random
 import ./gap_model { SentSweep, expected_filled }
 import ./stays { Seen }
-import ./sweep { Sweep }
+import ./stories { Story, describe, stored }
 
 fn minute(n: Int) -> Moment { Moment.epoch() + 1m * n }
 
-fn filled_stays(sightings: [Sighting], sent: [SentSweep]) -> List<Stay> {
-  var sweeps = Sweeps()
-  for id, it in sent {
-    withdrawn: Moment? = if it.is_withdrawn { it.at } else { none }
-    kept = Sweep { plates: Set.of(it.plates), by: "attendant", received: it.at, withdrawn }
-    sweeps.add((it.lot, it.at, "{id}"), kept)
-  }
-
-  rebuild([SeenCar { plate: "A", sightings }], sweeps)[0].stays
+fn filled_stays(story: Story) -> List<Stay> {
+  rebuild([SeenCar { plate: "A", sightings: story.sightings }], stored(story.sweeps))[0].stays
 }
 
-// Reads a story such as "entry a 0, listed a 5, missed a 6", each part with its lot and its minute.
-// `listed` and `missed` are sweeps.
-fn stays_in(story: Str) -> Text {
-  var sightings = List<Sighting>(), sent = List<SentSweep>()
-  for part in story.split(',') {
-    [word, lot, number] = part.words().list() else panic("a part has three words")
-    at = minute(number.to_int() else panic("that's a number"))
-    if Seen.from_name(word) is some(seen) {
-      sightings.push(Sighting { at, lot, seen })
-    } else {
-      sent.push(SentSweep { lot, at, plates: if word == "listed" { ["A"] } else { ["B"] } })
-    }
-  }
-
-  filled_stays(sightings, sent)
-    .map(stay => {
-      "{stay.lot} {stay.began.seconds() / 60}-{stay.last_seen.seconds() / 60} {stay.ending} {stay.flags()}"
-    })
-    .join(", ")
-}
+fn stays_in(story: Str) -> Text { describe(filled_stays(Story.read(story))) }
 
 test "one sweep may overlook a plate, but two in a row find the car gone" {
   expect stays_in("entry a 0, missed a 1, listed a 2, missed a 3")
@@ -98,6 +72,6 @@ test "filled stays match the model, with many ties, parts and withdrawals" (seed
       is_withdrawn: rng.below(6) == 0,
     })
 
-    expect filled_stays(sightings, sent) == expected_filled("A", sightings, sent)
+    expect filled_stays(Story { sightings, sweeps: sent }) == expected_filled("A", sightings, sent)
   }
 }

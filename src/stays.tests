@@ -1,25 +1,8 @@
 import random
 import ./stay_model { expected_stays }
+import ./stories { Story, describe }
 
-// Reads sightings such as "entry a 0, exit a 30", each with its lot and its minute.
-fn sightings_in(story: Str) -> List<Sighting> {
-  story.split(',').map(part => {
-    [seen, lot, minute] = part.words().list() else panic("a sighting has three words")
-    Sighting {
-      at: Moment.epoch() + 1m * (minute.to_int() else panic("that's a number")),
-      lot,
-      seen: Seen.from_name(seen) else panic("that's a kind of sighting"),
-    }
-  })
-}
-
-fn stays_in(story: Str) -> Text {
-  rebuild(sightings_in(story))
-    .map(stay => {
-      "{stay.lot} {stay.began.seconds() / 60}-{stay.last_seen.seconds() / 60} {stay.ending} {stay.flags()}"
-    })
-    .join(", ")
-}
+fn stays_in(story: Str) -> Text { describe(rebuild(Story.read(story).sightings)) }
 
 test "an entry and an exit make a stay, whichever arrives first" {
   expect rebuild([]).is_empty()
@@ -102,7 +85,7 @@ test "stays match the model for every tie in two lots, whatever comes before it 
 
     for before in ["absent a", "entry a", "entry b"] {
       for after in kinds {
-        sightings = sightings_in("{before} 0, {tie}{after} 9")
+        sightings = Story.read("{before} 0, {tie}{after} 9").sightings
         expect rebuild(sightings) == expected_stays(sightings)
       }
     }
@@ -118,7 +101,7 @@ test "a sighting in another lot, just as a car leaves, doesn't cut its stay shor
 // This doesn't use the model, which could share a mistake in the order that a tie is read.
 test "whatever else ties with it, a parked car's stay reaches a sighting in its own lot" {
   lots = ["a", "b", "c"]
-  possible = Seen.all.flat_map(seen => lots.flat_map(lot => sightings_in("{seen} {lot} 5")))
+  possible = Seen.all.flat_map(seen => lots.flat_map(lot => Story.read("{seen} {lot} 5").sightings))
   for chosen in 0..1 << possible.size {
     var tie = List<Sighting>()
     for bit, sighting in possible {
@@ -126,7 +109,7 @@ test "whatever else ties with it, a parked car's stay reaches a sighting in its 
     }
 
     for lot in lots {
-      stay = rebuild(sightings_in("entry {lot} 0") + tie)[0]
+      stay = rebuild(Story.read("entry {lot} 0").sightings + tie)[0]
       for own in tie.filter(it => it.lot == lot) {
         if own.seen is :present | :exit { expect stay.last_seen == own.at }
         if own.seen is :exit { expect stay.flags().is_empty() }

@@ -1,6 +1,6 @@
 import random { Rng }
 import ./gap_model { SentSweep }
-import ./sweep { Sweep }
+import ./stories { stored }
 
 const lots: [Str] = ["a", "b"]
 const plates: List<Text> = ["A", "B", "C", "D", "E"]
@@ -20,17 +20,6 @@ fn draw_search(edit rng: Rng) -> Search {
     start: draw_time(edit rng),
     end: if rng.below(2) == 0 { draw_time(edit rng) } else { none },
   }
-}
-
-fn kept(sent: [SentSweep]) -> Sweeps {
-  var sweeps = Sweeps()
-  for id, it in sent {
-    withdrawn: Moment? = if it.is_withdrawn { it.at } else { none }
-    part = Sweep { plates: Set.of(it.plates), by: "attendant", received: it.at, withdrawn }
-    sweeps.add((it.lot, it.at, "{id}"), part)
-  }
-
-  sweeps
 }
 
 // Follows one plate by itself, through a plain list.
@@ -67,7 +56,7 @@ test "a plate's trail is the same whichever others are followed with it" (seed: 
     })
 
     searches = List.filled_by(rng.below(40), _ => draw_search(edit rng))
-    expect follow(searches, kept(sent)) == Map.of(searches, it => (it, expected_trail(it, sent)))
+    expect follow(searches, stored(sent)) == Map.of(searches, it => (it, expected_trail(it, sent)))
   }
 }
 
@@ -86,7 +75,7 @@ test "following again finds every trail that a sweep or a withdrawal changes" (s
     SentSweep { lot, at, .. } = sent[changed]
     for way in Way.all {
       near = searches.filter(it => it.lot == lot and it.way == way and it.covers(at))
-      again = follow_again(near.map(it => (it, before[it].reached)), lot, way, at, kept(sent))
+      again = follow_again(near.map(it => (it, before[it].reached)), lot, way, at, stored(sent))
       for search in near {
         expect (again.get(search) else before[search]) == expected_trail(search, sent)
       }
