@@ -177,35 +177,50 @@ fn Parking.sweep(edit self, sent: SentSweep, id: Int) {
   @add_sweep((sent.lot, sent.at, "{id}"), kept)
 }
 
+type Step = trip | sighting | withdrawn_report | sweep | withdrawn_sweep
+
+// What to draw each step from. A step or a lot that's listed twice is twice as likely.
+data Mix {
+  steps: List<Step>,
+  lots: List<Text>,
+  first_time: Moment,
+  tick: Duration,  // from one possible time to the next
+  times: Size,
+  missed_one_in: Size,  // how often a sweep leaves a plate out
+}
+
+// Takes 50 drawn steps, and compares the stays and the disputed trips with the model after each.
 // The model knows nothing of the order, or of which stays a sweep was taken to affect.
-test "after every report, sweep and withdrawal, in any order, the stays match the model" (
-  seed: u32,
-) {
-  set_time_limit(120s)
+fn check_every_step(mix: Mix, seed: u32) {
   var rng = random.new(seed), parking = Parking {}, sent = List<SentSweep>()
   cars = [kites("A"), kites("B"), Car { ..kites("A"), airline: "lark" }]
-
-  // Any two reads of a gate are close enough to be doubles, or some are, or none.
-  tick = each(1us, 30s, 1h)
   for _ in 0..50 {
-    lot = ["north", "field"][rng.below(2)]
-    at = Moment.epoch() + tick * rng.below(12)
+    lot = mix.lots[rng.below(mix.lots.size)]
+    at = mix.first_time + mix.tick * rng.below(mix.times)
     car = cars[rng.below(cars.size)]
-    match rng.below(10) {
-      0..=3 => {
-        sighting = Sighting { at, lot, seen: stays.Seen.all[rng.below(4)] }
-        parking = parking.given(car, sighting, Limits {}) else panic("there's room")
+    match mix.steps[rng.below(mix.steps.size)] {
+      :trip => {
+        parking.see(car, Sighting { at, lot, seen: :entry })
+        parking.see(car, Sighting { at: at + mix.tick * rng.below(9), lot, seen: :exit })
       }
-      4 => if rng.choice(parking.reports_of(car)) is some((id, _)) { parking.withdraw(car, id, at) }
-      5 => if not sent.is_empty() {
+      :sighting => parking.see(car, Sighting { at, lot, seen: stays.Seen.all[rng.below(4)] })
+      :withdrawn_report => if rng.choice(parking.reports_of(car)) is some((id, _)) {
+        parking.withdraw(car, id, at)
+      }
+      :sweep => {
+        plates: List<Text> = ["A", "B"]
+        sent.push(SentSweep {
+          lot,
+          at,
+          plates: plates.filter(_ => rng.below(mix.missed_one_in) > 0),
+        })
+
+        parking.sweep(sent[sent.size - 1], sent.size - 1)
+      }
+      :withdrawn_sweep => if not sent.is_empty() {
         id = rng.below(sent.size)
         sent[id].is_withdrawn = true
         parking.withdraw_sweep(sent[id].lot, "{id}", at)
-      }
-      else => {
-        plates: List<Text> = ["A", "B"]
-        sent.push(SentSweep { lot, at, plates: plates.filter(_ => rng.below(3) > 0) })
-        parking.sweep(sent[sent.size - 1], sent.size - 1)
       }
     }
 
@@ -217,6 +232,30 @@ test "after every report, sweep and withdrawal, in any order, the stays match th
   }
 
   expect parking.stale_cars().is_empty()
+}
+
+fn Parking.see(edit self, car: Car, sighting: Sighting) {
+  self = @given(car, sighting, Limits {}) else panic("there's room")
+}
+
+test "after every report, sweep and withdrawal, in any order, the stays match the model" (
+  seed: u32,
+) {
+  set_time_limit(120s)
+  mix = Mix {
+    steps: List.filled(4, Step.sighting)
+      + List.filled(4, Step.sweep)
+      + [:withdrawn_report, :withdrawn_sweep],
+    lots: ["north", "field"],
+    first_time: Moment.epoch(),
+
+    // Any two reads of a gate are close enough to be doubles, or some are, or none.
+    tick: each(1us, 30s, 1h),
+    times: 12,
+    missed_one_in: 3,
+  }
+
+  check_every_step(mix, seed)
 }
 
 // Whether two standing sweeps in a row, in the middle of the stay, both leave the plate out.
@@ -234,41 +273,17 @@ test "after every step, in any order, a month lists just the trips that a report
   seed: u32,
 ) {
   set_time_limit(120s)
-  var rng = random.new(seed), parking = Parking {}, sent = List<SentSweep>()
-  cars = [kites("A"), kites("B"), Car { ..kites("A"), airline: "lark" }]
-  for _ in 0..50 {
-    lot = ["north", "north", "field"][rng.below(3)]
-    at = Moment.epoch() + 24h * (1 + 5 * rng.below(14))
-    car = cars[rng.below(cars.size)]
-    match rng.below(12) {
-      0 | 1 => for (seen, time) in [
-        (stays.Seen.entry, at),
-        (stays.Seen.exit, at + 24h * 5 * rng.below(9)),
-      ] {
-        parking =
-          parking.given(car, Sighting { at: time, lot, seen }, Limits {}) else panic("there's room")
-      }
-      2 => {
-        sighting = Sighting { at, lot, seen: stays.Seen.all[rng.below(4)] }
-        parking = parking.given(car, sighting, Limits {}) else panic("there's room")
-      }
-      3 => if rng.choice(parking.reports_of(car)) is some((id, _)) { parking.withdraw(car, id, at) }
-      4 | 5 => if not sent.is_empty() {
-        id = rng.below(sent.size)
-        sent[id].is_withdrawn = true
-        parking.withdraw_sweep(sent[id].lot, "{id}", at)
-      }
-      else => {
-        plates: List<Text> = ["A", "B"]
-        sent.push(SentSweep { lot, at, plates: plates.filter(_ => rng.below(2) == 0) })
-        parking.sweep(sent[sent.size - 1], sent.size - 1)
-      }
-    }
-
-    for it in cars { parking.check_disputed(it, sent) }
+  mix = Mix {
+    steps: List.filled(6, Step.sweep)
+      + [:trip, :trip, :sighting, :withdrawn_report, :withdrawn_sweep, :withdrawn_sweep],
+    lots: ["north", "north", "field"],
+    first_time: Moment.epoch() + 24h,
+    tick: 24h * 5,
+    times: 14,
+    missed_one_in: 2,
   }
 
-  expect parking.stale_cars().is_empty()
+  check_every_step(mix, seed)
 }
 
 fn Parking.check_disputed(self, car: Car, sent: [SentSweep]) {
