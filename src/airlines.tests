@@ -1,5 +1,7 @@
 import server/scenarios { kill, start }
-import ./scene { add_airline, issue_bill, key_for, operator, rented, with_server }
+import ./scene {
+  across_a_restart, add_airline, issue_bill, key_for, operator, rented, total_cents, with_server,
+}
 
 with scenarios
 
@@ -62,5 +64,26 @@ test "once a month's terms are removed, those before them run on, and its bill i
 
     refused = operator().delete("/airlines/lark/contract/2026-12")
     expect refused.status() == 409 and refused.text_at("error") == "first_terms"
+  })
+}
+
+test "terms for a month before the contract began can be overwritten, but not removed" {
+  with_server(() => {
+    add_airline("lark")
+    scene.set_terms("2027-01", rented(10), "lark")
+    too_early = operator().get("/airlines/lark/statements/2026-12")
+    expect too_early.status() == 409 and too_early.text_at("error") == "no_contract"
+
+    scene.set_terms("2026-12", rented(5), "lark")
+    expect total_cents("2026-12", "lark") == 45_000
+    before = operator().get("/airlines/lark").body
+    refused = operator().delete("/airlines/lark/contract/2026-12")
+    expect refused.status() == 409 and refused.text_at("error") == "first_terms"
+    expect operator().get("/airlines/lark").body == before
+
+    scene.set_terms("2026-12", rented(0), "lark")
+    across_a_restart(() => {
+      expect total_cents("2026-12", "lark") == 0 and total_cents("2027-02", "lark") == 90_000
+    })
   })
 }

@@ -1,8 +1,9 @@
 import json { Json }
 import server/scenarios { kill, start }
 import ./scene {
-  add_airline, february, issue_bill, key_for, operator, rent_free, report, saw, set_terms, sweep,
-  swept, total_cents, with_airport, withdraw_report, withdraw_sweep,
+  across_a_restart, add_airline, february, issue_bill, key_for, on, operator, rent_free, report,
+  saw, set_terms, stays_of, sweep, swept, total_cents, with_airport, withdraw_report,
+  withdraw_sweep,
 }
 
 with scenarios
@@ -216,5 +217,52 @@ test "a trip that sweeps dispute is listed and counted in each of its months" {
       expect missed_in(month) == ["2027-01-21T02:00:00.000Z"]
       expect months.int_at("months.{back + 1}.disputed_trips") == 1
     }
+  })
+}
+
+test "a late exit and a late entry settle a trip that sweeps dispute, and its bill is revised" {
+  with_airport(() => {
+    set_terms("2026-03", rent_free(0))
+    _ = saw("entry", "A1", 1)
+    _ = saw("exit", "A1", 28)
+    sweep_while_a1_is_away()
+    expect issue_bill("2027-02").int_at("total_cents") == 64_800
+
+    _ = saw("exit", "A1", 3)
+    first_stay = "north {on(1)} {on(3)} exited []"
+    expect february() == "outdated, 0 disputed" and total_cents("2027-02") == 7_800
+    expect stays_of("A1")
+      == [first_stay, "north {on(27, "02:00")} {on(28)} exited [no_entry,swept]"]
+
+    _ = saw("entry", "A1", 26)
+    expect issue_bill("2027-02").status() == 201
+    across_a_restart(() => {
+      expect stays_of("A1") == [first_stay, "north {on(26)} {on(28)} exited []"]
+      revised = operator().get("/airlines/kite/bills/2027-02")
+      expect revised.int_at("bill.revision") == 2 and revised.int_at("bill.total_cents") == 9_600
+      expect revised.int_at("bill.due_cents") == -55_200
+    })
+  })
+}
+
+fn check_b1_was_missed(date: Int) {
+  expect missed_in() == ["2027-{on(date, "02:00")}:00.000Z"]
+  expect february() == "ready, 1 disputed" and total_cents("2027-02") == 21_600
+}
+
+test "a trip's missed_at moves to the next two sweeps that miss it, and back again" {
+  with_airport(() => {
+    set_terms("2026-03", rent_free(0))
+    _ = saw("entry", "B1", 1)
+    _ = saw("exit", "B1", 10)
+    for date in 2..=10 {
+      _ = swept(date, if date is 3 | 4 | 7 | 8 { [] } else { ["B1"] })
+    }
+
+    check_b1_was_missed(3)
+    part = swept(4, ["B1"])
+    check_b1_was_missed(7)
+    withdraw_sweep(part)
+    across_a_restart(() => check_b1_was_missed(3))
   })
 }

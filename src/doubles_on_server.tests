@@ -4,8 +4,8 @@ import json { Json }
 import server/scenarios { kill, start }
 import ./model { DisputedTrip, ShownStay, Statement }
 import ./scene {
-  february, issue_bill, operator, rent_free, report, saw, set_terms, stays_of, total_cents,
-  with_airport, withdraw_report,
+  across_a_restart, february, issue_bill, operator, rent_free, report, saw, set_terms, stays_of,
+  swept, total_cents, with_airport, withdraw_report,
 }
 
 with scenarios
@@ -168,5 +168,23 @@ test "a double read neither begins a trip nor disputes one" {
     trips = json.decode<DisputedTrips>(reply.body).trips
     expect trips.map(it => "{it.entry}") == ["2027-02-01T08:00:00.000Z"]
     expect trips[0].reports.map(it => it.id) == [strays[0]]
+  })
+}
+
+test "a sweep between two reads is in the trip only while the first read counts" {
+  with_airport(() => {
+    set_terms("2026-03", rent_free(0))
+    first = saw("entry", "F1", 1, "01:59:40")
+    _ = saw("entry", "F1", 1, "02:00:10")
+    _ = saw("exit", "F1", 3, "02:00")
+    for date in [1, 2] { _ = swept(date, []) }
+    expect february() == "ready, 1 disputed" and total_cents("2027-02") == 4_801
+    disputed = operator().get("/airlines/kite/disputed-trips/2027-02")
+    expect disputed.text_at("trips.0.missed_at") == "2027-02-01T02:00:00.000Z"
+
+    withdraw_report("F1", first)
+    across_a_restart(() => {
+      expect february() == "ready, 0 disputed" and total_cents("2027-02") == 4_800
+    })
   })
 }

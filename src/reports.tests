@@ -1,6 +1,9 @@
 import json
 import server/scenarios { day, kill, move_clock, start }
-import ./scene { key_for, operator, rent_free, report, set_terms, total_cents, with_airport }
+import ./scene {
+  across_a_restart, february, key_for, on, operator, rent_free, report, saw, set_terms, stays_of,
+  total_cents, with_airport, withdraw_report,
+}
 
 with scenarios
 
@@ -96,6 +99,25 @@ test "a withdrawn report stops counting, even if it's sent again" {
     car = operator().get("/airlines/kite/cars/AB1")
     expect car.int_at("stays.size") == 1 and car.json_at("stays.0.flags") == "[]"
     expect car.text_at("reports.1.withdrawn").starts_with("2027-03-01")
+  })
+}
+
+test "an exit that was withdrawn by mistake can be sent again, timed a second later" {
+  with_airport(() => {
+    set_terms("2026-03", rent_free(0))
+    _ = saw("entry", "E1", 1)
+    exit = saw("exit", "E1", 3)
+    withdraw_report("E1", exit)
+    again = report("exit", "E1", on(3))
+    expect again.status() == 200 and again.text_at("id") == exit
+    expect stays_of("E1") == ["north {on(1)} {on(1)} still_parked [no_exit]"]
+    expect february() == "doubtful_stays, 0 disputed"
+
+    _ = saw("exit", "E1", 3, "08:00:01")
+    across_a_restart(() => {
+      expect not operator().get("/airlines/kite/cars/E1").contains("double_of")
+      expect february() == "ready, 0 disputed" and total_cents("2027-02") == 4_800
+    })
   })
 }
 

@@ -1,7 +1,7 @@
 // Helpers for the tests that run the real server on a simulated network, disk and clock. Each of
 // those begins just after 09:00 on 2027-03-01.
 import json { Json }
-import server/scenarios { Reply, TestClient, as_user }
+import server/scenarios { Reply, TestClient, as_user, kill, start }
 import ./contract { Spaces, Terms }
 import ./main
 import ./model { ShownStay }
@@ -36,6 +36,14 @@ pub fn with_airport(scene: fn()) {
     add_airline("kite")
     scene()
   })
+}
+
+// Runs the check, and then again after a restart.
+pub fn across_a_restart(check: fn()) {
+  check()
+  kill()
+  start([])
+  check()
 }
 
 // Tests write a time in 2027 as "02-01T08:00", or with its seconds as "02-01T08:00:05".

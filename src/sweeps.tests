@@ -2,8 +2,8 @@ import json { Json }
 import random
 import server/scenarios { day, kill, move_clock, start }
 import ./scene {
-  add_airline, february, issue_bill, key_for, on, operator, rent_free, report, set_terms, stays_of,
-  sweep, total_cents, with_airport, withdraw_sweep,
+  across_a_restart, add_airline, february, issue_bill, key_for, on, operator, rent_free, report,
+  saw, set_terms, stays_of, sweep, swept, total_cents, with_airport, withdraw_sweep,
 }
 
 with scenarios
@@ -316,5 +316,48 @@ test "a sweep in parts counts for every airline, and shows a manager no other pl
     for plate in ["H1", "ZZ9"] {
       expect manager.get("/airlines/kite/cars/{plate}").status() == 404
     }
+  })
+}
+
+test "a car that two sweeps miss is gone until its next report, though later sweeps list it" {
+  with_airport(() => {
+    set_terms("2026-03", rent_free(0))
+    _ = saw("entry", "C1", 1)
+    for clock in ["02:00", "02:01"] { _ = sweep(on(2, clock), []) }
+    for date in 3..=10 { _ = swept(date, ["C1"]) }
+    expect stays_of("C1") == ["north {on(1)} {on(1)} found_gone [no_exit]"]
+    expect operator().get("/lots/north/doubtful-stays").int_at("stays.size") == 0
+    expect unmatched_in("north") == List<Text>.filled(2, "") + List<Text>.filled(8, "C1")
+    expect february() == "ready, 0 disputed" and total_cents("2027-02") == 0
+
+    _ = saw("exit", "C1", 10)
+    across_a_restart(() => {
+      expect stays_of("C1") == ["north {on(1)} {on(10)} exited []"]
+      expect unmatched_in("north") == List<Text>.filled(10, "")
+      expect february() == "ready, 1 disputed" and total_cents("2027-02") == 21_600
+      disputed = operator().get("/airlines/kite/disputed-trips/2027-02")
+      expect disputed.text_at("trips.0.missed_at") == "2027-02-02T02:00:00.000Z"
+    })
+  })
+}
+
+test "a plate under two airlines is billed to both, until the exit that was missed arrives" {
+  with_airport(() => {
+    add_airline("lark")
+    for airline in ["kite", "lark"] { set_terms("2026-03", rent_free(0), airline) }
+    _ = saw("entry", "D1", 1)
+    _ = report("entry", "D1", on(3), airline: "lark")
+    _ = report("exit", "D1", on(13), airline: "lark")
+    for date in 2..=15 {
+      _ = swept(date, if date is 2 | 4..=13 { ["D1"] } else { [] })
+    }
+
+    expect stays_of("D1") == ["north {on(1)} {on(13, "02:00")} found_gone [no_exit,swept]"]
+    expect total_cents("2027-02") == 28_200 and total_cents("2027-02", "lark") == 24_000
+
+    _ = saw("exit", "D1", 2)
+    across_a_restart(() => {
+      expect total_cents("2027-02") == 2_400 and total_cents("2027-02", "lark") == 24_000
+    })
   })
 }
