@@ -3,27 +3,24 @@
 //
 //     export DATA=$(mktemp -d) PORT=8091 URL=http://127.0.0.1:8091 PROGRAM=$PWD/tmp/main
 //     stet run slow/most_doubled.stet
-import exec
 import json { Json }
 import tasks
-import time
-import /test/airport { report, spaces, start, timed }
+import /test/airport {
+  Stay, last_month, page_of, report, spaces, start, stop_cleanly, timed_request,
+}
 
 const cars = 5_000
 const trips_per_car = 10
 const trip_minutes = 2_880
 
-data Stay is Json { flags: List<Text> }
 data Charge is Json { stay: Stay }
 data CarCharge is Json { stays: List<Charge> }
 data Statement is Json { total_cents: Int, cars: List<CarCharge> }
-data Report is Json { id: Text, double_of: Text? }
-data Car is Json { reports: List<Report> }
 
 fn main() {
   api = airport.operator()
   server = start()
-  month = time.date(Clock.now()).year_month().plus_months(-1) else panic("last month exists")
+  month = last_month()
   airport.set_up(api, month)
 
   // For half of the cars, the second read of each entry and exit arrives before the first.
@@ -32,13 +29,13 @@ fn main() {
       entry = month.first_day().start_of_day() + 60h * trip
       for (seen, at) in [("entry", entry), ("exit", entry + 1m * trip_minutes)] {
         for later in if car % 2 == 0 { [0s, 60s] } else { [60s, 0s] } {
-          _ = api.post("/lots/north/events", :json(report(car, seen, at + later)))
+          report(api, car, seen, at + later)
         }
       }
     }
   })
 
-  shown = timed(api, "GET", "/airlines/kite/statements/{month}").parse_json<Statement>()
+  shown = timed_request(api, "GET", "/airlines/kite/statements/{month}").parse_json<Statement>()
   stays = shown.cars.flat_map(it => it.stays)
   if stays.size != cars * trips_per_car or stays.any(it => not it.stay.flags.is_empty()) {
     panic("a double read made a stay or a flag")
@@ -48,11 +45,11 @@ fn main() {
     panic("the total is wrong")
   }
 
-  reports = timed(api, "GET", "/airlines/kite/cars/CAR1").parse_json<Car>().reports
+  reports = page_of(api, 1).reports
   if reports.size != 4 * trips_per_car
       or reports.chunks(2).any(pair => pair[1].double_of != pair[0].id) {
     panic("a double read isn't listed with the event that counts")
   }
 
-  if exec.stop(server, :term, 10s) is not :exited(0) { panic("the server didn't stop cleanly") }
+  stop_cleanly(server)
 }

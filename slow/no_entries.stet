@@ -3,10 +3,10 @@
 //
 //     export DATA=$(mktemp -d) PORT=8091 URL=http://127.0.0.1:8091 PROGRAM=$PWD/tmp/main
 //     stet run slow/no_entries.stet
-import exec
 import tasks
-import /test/airport { report, start }
-import /test/large_lot { Stay, days_ago, in_under, last_month, parts_for, stays_of, sweep }
+import /test/airport {
+  Stay, days_ago, in_under, last_month, page_of, parts_for, report, start, stop_cleanly, sweep,
+}
 
 const cars = 20_000
 const nights = 350
@@ -23,7 +23,7 @@ fn main() {
   }
 
   _ = in_under(10m, "checking each car", () => tasks.map_index(cars, max_tasks: 50, car => {
-    _ = api.post("/lots/north/checks", :json(report(car, "present", last_night - 18h)))
+    report(api, car, "present", last_night - 18h)
   }))
 
   for part in parts {
@@ -40,8 +40,8 @@ fn main() {
   ]
 
   for car in 0..cars {
-    if stays_of(api, car) != expected { panic("a stay is wrong") }
+    if page_of(api, car).stays != expected { panic("a stay is wrong") }
   }
 
-  if exec.stop(server, :term, 10s) is not :exited(0) { panic("the server didn't stop cleanly") }
+  stop_cleanly(server)
 }

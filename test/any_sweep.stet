@@ -2,12 +2,13 @@
 // sweeps in each way, early, midway and last night. Whatever the gates saw of the cars, no change
 // may keep them waiting for long. The parts are small, so following the cars one at a time would
 // take as long here as in a far larger lot.
-import exec
 import json { Json }
 import tasks
 import web
-import ./airport { report, start }
-import ./large_lot { days_ago, in_under, last_month, parts_for, stays_of, sweep, withdraw }
+import ./airport {
+  days_ago, in_under, kill, last_month, page_of, parts_for, report, start, stop_cleanly, sweep,
+  withdraw,
+}
 
 const cars = 9_000
 const part_size = 100
@@ -43,7 +44,7 @@ fn Lot.check_cars(self, gap: Int?) {
   expected = [(entry, @night(gap else nights)), (@night((gap else 0) + 1), exit), (entry, exit)]
 
   for car in [0, 1, 2, cars - 3, cars - 2, cars - 1] {
-    if stays_of(@api, car).map(it => (it.began, it.last_seen)) != [expected[car % 3]] {
+    if page_of(@api, car).stays.map(it => (it.began, it.last_seen)) != [expected[car % 3]] {
       panic("a stay is wrong")
     }
   }
@@ -73,7 +74,7 @@ fn main() {
       ("exit", nights + 1, car % 3 == 0),
     ] {
       if is_missed { continue }
-      _ = api.post("/lots/north/events", :json(report(car, seen, lot.night(night))))
+      report(api, car, seen, lot.night(night))
     }
   })
 
@@ -90,8 +91,8 @@ fn main() {
     for id in [late, first, second] { lot.withdraw(id) }
   }
 
-  _ = exec.stop(server, :kill, 0s)
+  kill(server)
   server = in_under(time_to_start, "starting again", () => start())
   lot.check_cars(none)
-  if exec.stop(server, :term, 10s) is not :exited(0) { panic("the server didn't stop cleanly") }
+  stop_cleanly(server)
 }

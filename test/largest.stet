@@ -1,11 +1,12 @@
 // Runs the built server on the largest month that an airline may have, and kills it to see that the
 // bill is really on the disk.
-import exec
 import json { Json }
 import tasks
-import time
 import web
-import ./airport { report, set_rent, spaces, start, timed }
+import ./airport {
+  Terms, kill, last_month, report, send_report, set_terms, spaces, start, stop_cleanly, timed,
+  timed_request,
+}
 
 const cars = 5_000
 const trips_per_car = 10
@@ -20,45 +21,47 @@ data Occupancy is Json { covered: Int, overflow: Int }
 fn main() {
   api = airport.operator()
   var server = start()
-  month = time.date(Clock.now()).year_month().plus_months(-1) else panic("last month exists")
+  month = last_month()
   first = month.first_day().start_of_day()
   airport.set_up(api, month)
 
   // In each trip, all of the cars arrive within a minute, and leave two days later.
-  began = Clock.monotonic()
-  _ = tasks.map_index(cars, max_tasks: 200, car => {
-    for trip in 0..trips_per_car {
-      entry = first + 60h * trip + 10ms * (cars - car)
-      _ = api.post("/lots/north/events", :json(report(car, "entry", entry)))
-      _ = api.post("/lots/north/events", :json(report(car, "exit", entry + 1m * trip_minutes)))
-    }
-  })
+  _ = timed(
+    "{2 * cars * trips_per_car} events",
+    () => tasks.map_index(cars, max_tasks: 200, car => {
+      for trip in 0..trips_per_car {
+        entry = first + 60h * trip + 10ms * (cars - car)
+        report(api, car, "entry", entry)
+        report(api, car, "exit", entry + 1m * trip_minutes)
+      }
+    }),
+  )
 
-  Console.print("{2 * cars * trips_per_car} events in {Clock.monotonic() - began}")
-  one_more = web.Request { method: "POST", body: :json(report(cars, "entry", first)) }
-  if api.send("/lots/north/events", one_more).status() != 409 {
-    panic("a stay over the limit was taken")
-  }
+  if send_report(api, cars, "entry", first) != 409 { panic("a stay over the limit was taken") }
 
-  busiest = timed(api, "GET", "/airlines/kite/occupancy?at={first + 1h}").parse_json<Occupancy>()
+  busiest =
+    timed_request(api, "GET", "/airlines/kite/occupancy?at={first + 1h}").parse_json<Occupancy>()
   if busiest != Occupancy { covered: spaces, overflow: cars - spaces } {
     panic("the occupancy is wrong")
   }
 
-  _ = timed(api, "GET", "/airlines/kite/statements/{month}")
-  for _ in 0..2 { _ = timed(api, "POST", "/airlines/kite/bills/{month}") }
-  _ = timed(api, "GET", "/airlines/kite/bills")
+  _ = timed_request(api, "GET", "/airlines/kite/statements/{month}")
+  for _ in 0..2 {
+    _ = timed_request(api, "POST", "/airlines/kite/bills/{month}")
+  }
+
+  _ = timed_request(api, "GET", "/airlines/kite/bills")
 
   // The last revision puts the rent back to nothing.
   for cents in reverse 0..revisions {
-    set_rent(api, month, cents)
+    set_terms(api, month, Terms { rent_cents_per_space: cents })
     revised = api.send("/airlines/kite/bills/{month}", web.Request { method: "POST" })
     if revised.status() != 201 { panic("a revision wasn't issued") }
   }
 
-  _ = exec.stop(server, :kill, 0s)
+  kill(server)
   server = start()
-  billed = timed(api, "GET", "/airlines/kite/bills/{month}").parse_json<Bill>().statement
+  billed = timed_request(api, "GET", "/airlines/kite/bills/{month}").parse_json<Bill>().statement
   minutes = trips_per_car * trip_minutes
   if billed.cars.size != cars
       or billed.cars.any(it => it.covered_minutes + it.overflow_minutes != minutes) {
@@ -66,5 +69,5 @@ fn main() {
   }
 
   if billed.total_cents != (cars - spaces) * minutes { panic("the total is wrong") }
-  if exec.stop(server, :term, 10s) is not :exited(0) { panic("the server didn't stop cleanly") }
+  stop_cleanly(server)
 }

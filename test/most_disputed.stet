@@ -1,9 +1,7 @@
 // Runs the built server on a month that's full of disputed trips, each split into two stays.
-import exec
 import json { Json }
 import tasks
-import time
-import ./airport { report, start, timed }
+import ./airport { last_month, report, start, stop_cleanly, timed_request }
 
 const cars = 2_500
 const trips_per_car = 10
@@ -17,27 +15,28 @@ data Months is Json { months: List<Month> }
 fn main() {
   api = airport.operator()
   server = start()
-  month = time.date(Clock.now()).year_month().plus_months(-1) else panic("last month exists")
+  month = last_month()
   airport.set_up(api, month)
   _ = tasks.map_index(cars, max_tasks: 200, car => {
     for trip in 0..trips_per_car {
       entry = month.first_day().start_of_day() + 60h * trip
-      _ = api.post("/lots/north/events", :json(report(car, "entry", entry)))
-      _ = api.post("/lots/north/checks", :json(report(car, "absent", entry + 1h)))
-      _ = api.post("/lots/north/events", :json(report(car, "exit", entry + 2h)))
+      report(api, car, "entry", entry)
+      report(api, car, "absent", entry + 1h)
+      report(api, car, "exit", entry + 2h)
     }
   })
 
-  trips = timed(api, "GET", "/airlines/kite/disputed-trips/{month}").parse_json<Disputed>().trips
+  trips =
+    timed_request(api, "GET", "/airlines/kite/disputed-trips/{month}").parse_json<Disputed>().trips
   if trips.size != cars * trips_per_car
       or trips.any(it => it.reports != [Report { at: it.entry + 1h }]) {
     panic("the disputed trips are wrong")
   }
 
-  months = timed(api, "GET", "/airlines/kite/bills").parse_json<Months>().months
+  months = timed_request(api, "GET", "/airlines/kite/bills").parse_json<Months>().months
   if months.sum(it => it.disputed_trips) != trips.size {
     panic("the disputed trips are miscounted")
   }
 
-  if exec.stop(server, :term, 10s) is not :exited(0) { panic("the server didn't stop cleanly") }
+  stop_cleanly(server)
 }

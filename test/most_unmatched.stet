@@ -1,11 +1,9 @@
 // Runs the built server on a lot that's swept 10 times a day for a month, and whose 20,000 cars
 // belong to no airline.
-import exec
 import json { Json }
 import tasks
 import web
-import ./airport { start, timed }
-import ./large_lot { last_month, parts_for, sweep, withdraw }
+import ./airport { last_month, parts_for, start, stop_cleanly, sweep, timed_request, withdraw }
 
 const cars = 20_000
 const days = 28
@@ -22,7 +20,7 @@ fn page_after(api: web.Client, id: Text?) -> Page {
     "/lots/north/sweeps?month={month}"
   }
 
-  timed(api, "GET", path).parse_json<Page>()
+  timed_request(api, "GET", path).parse_json<Page>()
 }
 
 fn main() {
@@ -55,5 +53,5 @@ fn main() {
   second = page_after(api, ids[199])
   withdraw(api, ids[199])
   if page_after(api, ids[199]) != second { panic("a withdrawn sweep lost its place") }
-  if exec.stop(server, :term, 10s) is not :exited(0) { panic("the server didn't stop cleanly") }
+  stop_cleanly(server)
 }
