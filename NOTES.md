@@ -34,13 +34,9 @@ These are the rules that neither SPEC.md nor README.md gives.
   since their waiting still counts from arrival.
 - Overflow is priced by the minute from a daily rate, and rounded down to a cent for each stay in
   each month. Rent is for the whole month, used or not.
-- A stay is doubtful while its car should be parked, and hasn't been seen in this month or for a
-  week. A month's bill waits until each car that should be parked has been seen since the month
-  ended, or is known to have left. A stay that was ended by the car's return is flagged, but doesn't
-  hold up a bill.
-- A billed month is outdated only if its terms, or some stay's minutes or zone, have changed. Terms may
-  be set or removed for a past month. A revision charges or credits only the difference, and nothing is
-  issued until the operator asks.
+- A stay that was ended by its car's return is flagged, but doesn't hold up a bill.
+- A billed month is outdated, and gets a revision, only if its terms or some stay's minutes or zone have
+  changed. Terms may be set for a past month.
 
 ### Stays
 - Stays are worked out from the reports first. One with no entry begins when the car was first seen, so
@@ -69,12 +65,10 @@ These are the rules that neither SPEC.md nor README.md gives.
   in another, strictly between the two. So does an entry to another lot at the very moment of its own.
 - For a sweep's unmatched plates, a stay of any airline's car counts, on what's known now. It runs from
   `began` through `last_seen`, or onward if the car is still parked.
-- Stays are rebuilt from the reports and sweeps when the server starts, so an upgrade can make a
-  billed month outdated.
 
 ### What's taken
-- Plates ignore case, spaces, hyphens and dots, and have up to 16 letters and digits. The same plate
-  under two airlines is two cars. Plates are shown in upper case, but ß and ẞ are both shown as ß.
+- Plates ignore case, spaces, hyphens and dots, and have up to 16 letters and digits. They're shown in
+  upper case, but ß and ẞ are both shown as ß.
 - A report with the same car, lot, kind and time as an earlier one is a repeat, and so is a sweep with
   the same lot, time and set of plates. A repeat isn't saved again, even if the first was withdrawn. A
   withdrawn report or sweep is kept, and counts for nothing.
